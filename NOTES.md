@@ -1,0 +1,19 @@
+# Notes
+
+## Open questions about the spec
+- **Can a block go bad after it has passed its check?** The spec promises that confirmed data reads
+  back, so the fault model says no: a slot reads the same until it's written again. If one does go
+  bad, and a later block shows that it was confirmed, reading fails and doesn't end early in silence.
+- **May a reading that was never confirmed read back?** Yes, if it reached the tape whole, along
+  with all the readings before it. Recovery says how many there are, so the caller can carry on
+  from there with no repeat and no gap.
+
+## Rules that must always hold
+1. Every reading that I was told is safe reads back once, in order and unchanged, whenever the power
+   failed.
+2. I'm never given a torn block, or a leftover from an older recording, as if it were my data.
+3. No reading vanishes silently. It's either taken, or I'm told that it wasn't.
+4. A reading is only called safe once it has been read back from the tape and found good.
+5. A bad block is written again further along. The recorder never goes back over what it wrote.
+6. The buffer's memory is fixed when the recording starts.
+7. The tape keeps moving for as long as there's data to feed it, and a filling buffer never slows it.
