@@ -1,0 +1,89 @@
+// The layout of a block. Numbers are little-endian.
+//
+//   8 bytes   a CRC-64 of the rest of the block
+//   4 bytes   the number of the recording that it belongs to
+//   4 bytes   how many readings it holds
+//   8 bytes   its sequence number, which is the number of its first reading
+//   8 bytes   how many readings had been confirmed when it was written
+//   the rest  the readings, each as a 4-byte size and then its bytes
+//
+// The checksum comes first so that even the start of a torn write spoils what the slot held before.
+
+// Anything at all may be on a tape.
+must not panic
+
+import crc
+
+pub const header_size = 32
+
+// What each reading takes in a block, beyond its own bytes.
+pub const reading_overhead = 4
+
+const checksum_size = 8
+
+// Starting the CRC from this keeps blank tape and other formats from passing. It spells "STRTAPE1".
+const format_mark: u64 = 0x5354_5254_4150_4531
+
+pub data Header { recording: u32, count: u32 = 0, sequence: Size = 0, confirmed: Size = 0 }
+
+// Fills in the header and the checksum of a block whose readings are already in place.
+pub fn seal(edit block: [u8], header: Header) {
+  require block.size >= header_size
+
+  block.store_le32(8, header.recording)
+  block.store_le32(12, header.count)
+  block.store_le64(16, u64(header.sequence))
+  block.store_le64(24, u64(header.confirmed))
+  block.store_le64(0, crc.crc64(format_mark, block[checksum_size..]))
+}
+
+// Returns a block's header, or none if the block is blank, torn, garbled or in another format.
+pub fn open(block: [u8]) -> Header? {
+  if block.size < header_size { return none }
+  if block.load_le64(0) != crc.crc64(format_mark, block[checksum_size..]) { return none }
+
+  header = Header {
+    recording: block.load_le32(8),
+    count: block.load_le32(12),
+    sequence: try Size.of(block.load_le64(16)),
+    confirmed: try Size.of(block.load_le64(24)),
+  }
+
+  if holds_exactly(block[header_size..], header.count) { header } else { none }
+}
+
+// Stores a reading in a space that's just the size for it.
+pub fn put_reading(edit space: [u8], reading: [u8]) {
+  require reading.size <= 0xffff_ffff, space.size == reading_overhead + reading.size
+
+  space.store_le32(0, u32(reading.size))
+  space[reading_overhead..].copy_from(reading)
+}
+
+// Splits the first reading from those after it. Returns none if there isn't a whole one.
+fn split_reading(readings: [u8]) -> ([u8], [u8])? {
+  end = reading_overhead + Int(try readings.le32(0))
+  if end > readings.size { return none }
+  (readings[reading_overhead..end], readings[end..])
+}
+
+fn holds_exactly(readings: [u8], count: u32) -> Bool {
+  var rest = readings
+  for _ in 0..count {
+    (_, after) = split_reading(rest) else return false
+    rest = after
+  }
+
+  rest.is_empty()
+}
+
+// Calls visit with each of a block's readings, in order.
+pub fn each_reading<E>(block: [u8], visit: fn([u8]) fails E) fails E {
+  require block.size >= header_size
+
+  var rest = block[header_size..]
+  while split_reading(rest) is some((reading, after)) {
+    visit(reading)
+    rest = after
+  }
+}
