@@ -1,0 +1,154 @@
+// A simulated tape drive. Its tape is in memory, and its clock only moves while a caller waits for
+// it, so an hour of recording takes as long as copying the bytes does.
+
+pub module
+
+import ./drive { BlockSize, Drive, DriveError, Reservation, Specs, Speed }
+
+pub type BytesPerSecond = Int where it > 0
+pub type Speeds = List<BytesPerSecond> where 1 <= it.size <= 256 and it.is_sorted()
+pub type Delay = Duration where it >= 0s
+
+pub data Mechanics {
+  block_size: BlockSize = 65_536,
+  slots: Size = 32_768,
+  speeds: Speeds = [2_000_000, 4_000_000, 6_000_000, 8_000_000, 12_000_000, 16_000_000],
+
+  // How long the drive waits for the next block before it has to stop.
+  gap_time: Delay = 500us,
+
+  // How long it takes to stop, back up and get moving again, apart from any winding.
+  reposition_time: Delay = 1s,
+  wind_time_per_slot: Delay = 1ms,
+
+  // How long a moving tape takes to settle at another speed.
+  speed_change_time: Delay = 20ms,
+}
+
+pub data Stats { writes: Int = 0, repositionings: Int = 0, speed_changes: Int = 0 }
+
+type Direction = reading | writing
+
+// The tape's latest pass over a slot. It can go straight on to the next slot when this one ends.
+data Motion { direction: Direction, next_slot: Int, speed: Speed, begins: Duration, ends: Duration }
+
+// A write is on its way to the tape, or else it's there and its echo hasn't been collected.
+type Write = idle | under_way(slot: Size, ends: Duration) | finished(slot: Size)
+
+pub type SimulatedDrive {
+  mechanics: Mechanics,
+  pub readonly stats: Stats = Stats {},
+  tape: Map<Int, List<u8>> = Map(),
+  clock: Duration = 0s,
+  motion: Motion? = none,
+  write: Write = :idle,
+  latched: List<u8> = [],
+  reservation: Int = 0,
+}
+
+// Returns a drive with a blank tape in it.
+pub fn SimulatedDrive.new(take mechanics: Mechanics = Mechanics {}) -> SimulatedDrive {
+  SimulatedDrive { mechanics }
+}
+
+// What a slot holds, without moving the tape. A blank one holds nothing.
+pub fn SimulatedDrive.block_at(self, slot: Size) -> [u8] { @tape.get(slot) else [] }
+
+pub SimulatedDrive is Drive {
+  fn specs(self) -> Specs {
+    Specs { block_size: @mechanics.block_size, slots: @mechanics.slots, top_speed: @top_speed() }
+  }
+
+  fn now(self) -> Duration { @clock }
+
+  fn is_streaming_at(self, slot: Size) -> Bool { @can_go_straight_on(:writing, slot) }
+
+  fn reserve(edit self) -> Reservation {
+    @let_write_finish()
+    @write = :idle
+    @reservation += 1
+    Reservation { number: @reservation }
+  }
+
+  fn read(edit self, slot: Size, edit block: [u8]) -> Size {
+    @let_write_finish()
+    @advance_to(@move_over(:reading, slot, @top_speed()).ends)
+    @copy_out(slot, edit block)
+  }
+
+  fn begin_write(edit self, reservation: Reservation, slot: Size, speed: Speed, block: [u8]) {
+    @check(reservation)
+    if @write is not :idle { panic("the write before this one hasn't been waited for") }
+    if block.size > @mechanics.block_size { panic("the block doesn't fit in a slot") }
+
+    @write = :under_way(slot, @move_over(:writing, slot, speed).ends)
+    @latched = copy block
+    @stats.writes += 1
+  }
+
+  fn wait(edit self, reservation: Reservation, deadline: Duration, edit echo: [u8]) -> Size? {
+    @check(reservation)
+    match @write {
+      :idle => @advance_to(deadline)
+      :under_way(_, ends) => @advance_to(min(ends, deadline))
+      :finished(_) => {}
+    }
+
+    :finished(slot) = @write else return none
+    @write = :idle
+    if slot == 0 { 0 } else { @copy_out(slot - 1, edit echo) }
+  }
+}
+
+fn SimulatedDrive.top_speed(self) -> Speed { Speed(@mechanics.speeds.size - 1) }
+
+fn SimulatedDrive.check(self, reservation: Reservation) {
+  if reservation.number != @reservation { fail DriveError.reservation_lost }
+}
+
+fn SimulatedDrive.can_go_straight_on(self, direction: Direction, slot: Size) -> Bool {
+  motion = @motion else return false
+  motion.direction == direction
+    and motion.next_slot == slot
+    and @clock <= motion.ends + @mechanics.gap_time
+}
+
+// Sets the tape going over a slot, and returns when it will get there and when it will be past.
+fn SimulatedDrive.move_over(edit self, direction: Direction, slot: Size, speed: Speed) -> Motion {
+  if slot >= @mechanics.slots { panic("the slot is past the end of the tape") }
+  if speed > @top_speed() { panic("the drive has no such speed") }
+
+  var begins = @clock
+  if not @can_go_straight_on(direction, slot) {
+    distance = (slot - (@motion?.next_slot else 0)).abs()
+    begins += @mechanics.reposition_time + @mechanics.wind_time_per_slot * distance
+    @stats.repositionings += 1
+  } else if @motion?.speed != speed {
+    begins += @mechanics.speed_change_time
+    @stats.speed_changes += 1
+  }
+
+  slot_time = (@mechanics.block_size * 1_000_000).ceil_div(@mechanics.speeds[speed]) * 1us
+  motion = Motion { direction, next_slot: slot + 1, speed, begins, ends: begins + slot_time }
+  @motion = motion
+  motion
+}
+
+fn SimulatedDrive.let_write_finish(edit self) {
+  if @write is :under_way(_, ends) { @advance_to(ends) }
+}
+
+fn SimulatedDrive.advance_to(edit self, time: Duration) {
+  @clock = max(@clock, time)
+  if @write is :under_way(slot, ends) and ends <= @clock {
+    @tape[slot] = replace(edit @latched, [])
+    @write = :finished(slot)
+  }
+}
+
+fn SimulatedDrive.copy_out(self, slot: Size, edit into: [u8]) -> Size {
+  block = @block_at(slot)
+  if into.size < block.size { panic("there isn't room for the slot's block") }
+  into[..block.size].copy_from(block)
+  block.size
+}

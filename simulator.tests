@@ -1,0 +1,88 @@
+// A slot takes 100 ms at the slow speed, and 10 ms at the fast one.
+const mechanics = Mechanics { block_size: 100, slots: 50, speeds: [1000, 10_000] }
+
+// Writes a slot, waits for that, and returns the echo.
+fn write(reservation: Reservation, slot: Size, block: [u8], speed: Speed = 0) -> List<u8> {
+  var echo = [u8(0); 100]
+  Drive.begin_write(reservation, slot, speed, block)
+  size = Drive.wait(reservation, Drive.now() + 1h, edit echo) else panic("the write never ended")
+  copy echo[..size]
+}
+
+fn read(slot: Size) -> List<u8> {
+  var block = [u8(0); 100]
+  size = Drive.read(slot, edit block)
+  copy block[..size]
+}
+
+fn wait_until(reservation: Reservation, deadline: Duration) -> Size? {
+  var echo = [u8(0); 100]
+  Drive.wait(reservation, deadline, edit echo)
+}
+
+with Drive = SimulatedDrive(mechanics)
+
+test "what's written reads back, and the rest is blank" {
+  _ = write(Drive.reserve(), 3, "abc")
+  expect read(3) == "abc".bytes and read(2).is_empty()
+}
+
+test "the echo is of the slot before" {
+  reservation = Drive.reserve()
+  expect write(reservation, 0, "first").is_empty()
+  expect write(reservation, 1, "second") == "first".bytes
+}
+
+test "blocks that come in time keep the tape streaming" {
+  reservation = Drive.reserve()
+  for slot in 0..5 { _ = write(reservation, slot, "a") }
+  expect Drive.now() == 1s + 5 * 100ms
+  expect Drive.stats == Stats { writes: 5, repositionings: 1 }
+}
+
+test "a drive that runs dry has to reposition" {
+  reservation = Drive.reserve()
+  _ = write(reservation, 0, "a")
+  expect wait_until(reservation, 1100ms + 500us) is none and Drive.is_streaming_at(1)
+  expect wait_until(reservation, 1101ms) is none and not Drive.is_streaming_at(1)
+  _ = write(reservation, 1, "b")
+  expect Drive.now() == 1101ms + 1s + 100ms and Drive.stats.repositionings == 2
+}
+
+test "going to another slot takes a repositioning and some winding" {
+  reservation = Drive.reserve()
+  _ = write(reservation, 0, "a")
+  _ = write(reservation, 21, "b")
+  expect Drive.now() == 1100ms + 1s + 20ms + 100ms and Drive.stats.repositionings == 2
+}
+
+test "a change of speed takes time, but doesn't stop the tape" {
+  reservation = Drive.reserve()
+  _ = write(reservation, 0, "a")
+  _ = write(reservation, 1, "b", speed: 1)
+  expect Drive.now() == 1100ms + 20ms + 10ms
+  expect Drive.stats == Stats { writes: 2, repositionings: 1, speed_changes: 1 }
+}
+
+test "a wait ends at its deadline, and the write goes on" {
+  reservation = Drive.reserve()
+  Drive.begin_write(reservation, 0, 0, "a")
+  expect wait_until(reservation, 1050ms) is none and Drive.now() == 1050ms
+  expect wait_until(reservation, 1h) == 0 and Drive.now() == 1100ms
+}
+
+test "a read lets a write finish, and keeps its echo" {
+  reservation = Drive.reserve()
+  _ = write(reservation, 0, "ab")
+  Drive.begin_write(reservation, 1, 0, "c")
+  expect read(1) == "c".bytes
+  expect wait_until(reservation, 0s) == 2
+}
+
+test "only the latest reservation may write" {
+  first = Drive.reserve()
+  second = Drive.reserve()
+  expect write(first, 0, "a") fails :reservation_lost
+  expect wait_until(first, 1s) fails :reservation_lost
+  expect write(second, 0, "a") succeeds
+}
