@@ -3,6 +3,7 @@
 
 pub module
 
+import random
 import ./drive { BlockSize, Drive, DriveError, Reservation, Specs, Speed }
 
 pub type BytesPerSecond = Int where it > 0
@@ -25,7 +26,20 @@ pub data Mechanics {
   speed_change_time: Delay = 20ms,
 }
 
-pub data Stats { writes: Int = 0, repositionings: Int = 0, speed_changes: Int = 0 }
+// What can go wrong as a slot is written. Afterward, it reads the same until it's written again.
+pub type Flaw =
+  | garbled      // A burst of noise lands in the block.
+  | dropped      // Nothing is written, so the slot keeps whatever it held.
+  | false_alarm  // The block is good, but its echo is garbled.
+
+pub type Chance = F64 where 0.0 <= it <= 1.0
+
+// How often a write has a flaw, of any of the three kinds. The same seed gives the same flaws.
+pub data Faults { chance: Chance = 0.0, seed: Int = 0 }
+
+pub data Stats { writes: Int = 0, flaws: Int = 0, repositionings: Int = 0, speed_changes: Int = 0 }
+
+const burst_size = 8
 
 type Direction = reading | writing
 
@@ -33,7 +47,7 @@ type Direction = reading | writing
 data Motion { direction: Direction, next_slot: Int, speed: Speed, begins: Duration, ends: Duration }
 
 // A write is on its way to the tape, or else it's there and its echo hasn't been collected.
-type Write = idle | under_way(slot: Size, ends: Duration) | finished(slot: Size)
+type Write = idle | under_way(slot: Size, Motion) | finished(slot: Size)
 
 pub type SimulatedDrive {
   mechanics: Mechanics,
@@ -44,11 +58,40 @@ pub type SimulatedDrive {
   write: Write = :idle,
   latched: List<u8> = [],
   reservation: Int = 0,
+  flaw_chance: Chance,
+  rng: random.Rng,
+  flawed_slots: Map<Int, Flaw> = Map(),
+  latest_flaw: Flaw? = none,
+  false_alarm_slot: Int? = none,
+  has_power: Bool = true,
+  power_cut_time: Duration? = none,
 }
 
 // Returns a drive with a blank tape in it.
-pub fn SimulatedDrive.new(take mechanics: Mechanics = Mechanics {}) -> SimulatedDrive {
-  SimulatedDrive { mechanics }
+pub fn SimulatedDrive.new(
+  take mechanics: Mechanics = Mechanics {},
+  faults: Faults = Faults {},
+) -> SimulatedDrive {
+  SimulatedDrive { mechanics, flaw_chance: faults.chance, rng: random.new(faults.seed) }
+}
+
+// Gives every write to a slot this flaw from now on, or mends the slot if it's none.
+pub fn SimulatedDrive.set_flaw(edit self, slot: Size, flaw: Flaw?) {
+  if flaw is some(kind) { @flawed_slots[slot] = kind } else { _ = @flawed_slots.swap_remove(slot) }
+}
+
+// Spoils a block that's already on the tape, which no flaw does.
+pub fn SimulatedDrive.spoil(edit self, slot: Size) {
+  if edit @tape.get(slot) is some(block) { garble(edit block, edit @rng) }
+}
+
+// Cuts the power once the clock has moved on by this much. A block that's under the head is torn.
+pub fn SimulatedDrive.cut_power_after(edit self, delay: Delay) { @power_cut_time = @clock + delay }
+
+// Turns the power off, if it's still on, and then on again. The tape is left where it stopped.
+pub fn SimulatedDrive.restart(edit self) {
+  @lose_power()
+  @has_power = true
 }
 
 // What a slot holds, without moving the tape. A blank one holds nothing.
@@ -81,28 +124,34 @@ pub SimulatedDrive is Drive {
     if @write is not :idle { panic("the write before this one hasn't been waited for") }
     if block.size > @mechanics.block_size { panic("the block doesn't fit in a slot") }
 
-    @write = :under_way(slot, @move_over(:writing, slot, speed).ends)
+    @write = :under_way(slot, @move_over(:writing, slot, speed))
     @latched = copy block
+    @latest_flaw = @choose_flaw(slot)
     @stats.writes += 1
+    if @latest_flaw is not none { @stats.flaws += 1 }
   }
 
   fn wait(edit self, reservation: Reservation, deadline: Duration, edit echo: [u8]) -> Size? {
     @check(reservation)
     match @write {
       :idle => @advance_to(deadline)
-      :under_way(_, ends) => @advance_to(min(ends, deadline))
+      :under_way(_, motion) => @advance_to(min(motion.ends, deadline))
       :finished(_) => {}
     }
 
     :finished(slot) = @write else return none
     @write = :idle
-    if slot == 0 { 0 } else { @copy_out(slot - 1, edit echo) }
+    size = if slot == 0 { 0 } else { @copy_out(slot - 1, edit echo) }
+    if @false_alarm_slot == slot - 1 { garble(edit echo[..size], edit @rng) }
+    @false_alarm_slot = if @latest_flaw is some(:false_alarm) { slot } else { none }
+    size
   }
 }
 
 fn SimulatedDrive.top_speed(self) -> Speed { Speed(@mechanics.speeds.size - 1) }
 
 fn SimulatedDrive.check(self, reservation: Reservation) {
+  if not @has_power { fail DriveError.power_lost }
   if reservation.number != @reservation { fail DriveError.reservation_lost }
 }
 
@@ -135,15 +184,62 @@ fn SimulatedDrive.move_over(edit self, direction: Direction, slot: Size, speed: 
 }
 
 fn SimulatedDrive.let_write_finish(edit self) {
-  if @write is :under_way(_, ends) { @advance_to(ends) }
+  if not @has_power { fail DriveError.power_lost }
+  if @write is :under_way(_, motion) { @advance_to(motion.ends) }
 }
 
 fn SimulatedDrive.advance_to(edit self, time: Duration) {
-  @clock = max(@clock, time)
-  if @write is :under_way(slot, ends) and ends <= @clock {
-    @tape[slot] = replace(edit @latched, [])
+  @clock = max(@clock, min(time, @power_cut_time else time))
+  if @write is :under_way(slot, motion) and motion.ends <= @clock {
+    @put_on_tape(slot, @latched.size)
     @write = :finished(slot)
   }
+
+  if @power_cut_time is some(cut) and cut <= @clock {
+    @lose_power()
+    fail DriveError.power_lost
+  }
+}
+
+fn SimulatedDrive.lose_power(edit self) {
+  if @write is :under_way(slot, motion) and motion.begins < @clock {
+    elapsed = (@clock - motion.begins).micros()
+    @put_on_tape(slot, @latched.size * elapsed / (motion.ends - motion.begins).micros())
+  }
+
+  @write = :idle
+  @motion = none
+  @reservation += 1
+  @has_power = false
+  @power_cut_time = none
+}
+
+// Writes the first bytes of the latched block. If that isn't all of it, the slot keeps its old
+// tail.
+fn SimulatedDrive.put_on_tape(edit self, slot: Size, size: Size) {
+  var block = replace(edit @latched, [])
+  if @latest_flaw is some(:dropped) { return }
+  if @latest_flaw is some(:garbled) { garble(edit block, edit @rng) }
+
+  if size < block.size {
+    before = @block_at(slot)
+    block.truncate(size)
+    if size < before.size { block.extend(before[size..]) }
+  }
+
+  @tape[slot] = block
+}
+
+fn SimulatedDrive.choose_flaw(edit self, slot: Size) -> Flaw? {
+  if @flawed_slots.get(slot) is some(flaw) { return flaw }
+  if @rng.chance(@flaw_chance) { @rng.choice(Flaw.all) } else { none }
+}
+
+// Changes each of a run of bytes, somewhere in the block.
+fn garble(edit block: [u8], edit rng: random.Rng) {
+  size = min(burst_size, block.size)
+  start = rng.below(block.size - size + 1)
+  for edit byte in block[start..start + size] { byte ^= u8(1 + rng.below(255)) }
 }
 
 fn SimulatedDrive.copy_out(self, slot: Size, edit into: [u8]) -> Size {

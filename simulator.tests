@@ -86,3 +86,52 @@ test "only the latest reservation may write" {
   expect wait_until(first, 1s) fails :reservation_lost
   expect write(second, 0, "a") succeeds
 }
+
+test "each flaw leaves its own mark on the tape and the echo" {
+  flaw = each(Flaw.all)
+  reservation = Drive.reserve()
+  _ = write(reservation, 0, "old block")
+  Drive.set_flaw(0, flaw)
+  _ = write(reservation, 0, "new block")
+  echo = write(reservation, 1, "next")
+  expect echo != "new block".bytes and Drive.stats.flaws == 1
+  match flaw {
+    :garbled => { expect read(0) == echo and echo != "old block".bytes }
+    :dropped => { expect read(0) == echo and echo == "old block".bytes }
+    :false_alarm => { expect read(0) == "new block".bytes }
+  }
+
+  Drive.set_flaw(0, none)
+  _ = write(reservation, 0, "mended")
+  expect write(reservation, 1, "next") == "mended".bytes
+}
+
+test "flaws come about as often as was asked for"
+    with Drive = SimulatedDrive(mechanics, Faults { chance: 0.25 }) {
+  reservation = Drive.reserve()
+  for turn in 0..1000 { _ = write(reservation, turn % 50, "a") }
+  expect 200 <= Drive.stats.flaws <= 300
+}
+
+test "a power cut tears the block that's under the head" {
+  _ = write(Drive.reserve(), 0, "old old old ")
+  (delay, left) =
+    each((500ms, "old old old "), (1001ms + 50ms, "NEW NEd old "), (1001ms + 100ms, "NEW NEW NEW "))
+
+  Drive.cut_power_after(delay)
+  expect write(Drive.reserve(), 0, "NEW NEW NEW ") fails :power_lost
+  expect Drive.block_at(0) == left.bytes
+}
+
+test "nothing works without power, and a restart ends the reservation" {
+  reservation = Drive.reserve()
+  Drive.cut_power_after(0s)
+  expect wait_until(reservation, 1s) fails :power_lost
+  expect Drive.reserve() fails :power_lost
+  expect read(0) fails :power_lost
+  expect write(reservation, 0, "a") fails :power_lost
+
+  Drive.restart()
+  expect write(reservation, 0, "a") fails :reservation_lost
+  expect write(Drive.reserve(), 0, "a") succeeds
+}
