@@ -10,6 +10,8 @@ pub type BlockSize = Int where 64 <= it <= 1 << 30
 // One of a drive's speeds. The slowest is 0.
 pub type Speed = u8
 
+pub const no_deadline: Duration = Duration.from_seconds(Int.max_value())
+
 pub data Specs { block_size: BlockSize, slots: Size, top_speed: Speed }
 
 // The right to write. It lasts until the drive is reserved again or loses power.

@@ -1,0 +1,58 @@
+// A label is an empty block that says which recording is the tape's current one.
+//
+// Each recording gets a higher number than any before it, which is how leftovers are told apart. A
+// new label fills the zone that the current one isn't in, so a power cut can't destroy both.
+
+import ../drive { Drive, Reservation }
+import ./block { Header }
+import ./layout { TapeError, first_data_slot, label_zone_size, max_gap }
+
+pub data Label { recording: u32, slot: Size }
+
+// Returns the label with the highest number. `scratch` has to be able to hold a block.
+pub fn find(edit scratch: [u8]) -> Label? { newest_in(0, first_data_slot, edit scratch) }
+
+// Labels the tape for a new recording, and returns its number.
+pub fn write_next(reservation: Reservation, edit scratch: [u8]) -> u32 {
+  if Drive.specs().slots <= first_data_slot { fail TapeError.tape_full }
+
+  // The first data blocks count too, so that a tape whose labels have gone bad can be used again.
+  current = find(edit scratch)
+  first_data = newest_in(first_data_slot, first_data_slot + max_gap, edit scratch)
+  highest = max(current?.recording else 0, first_data?.recording else 0)
+  recording = highest.checked_add(1) else fail TapeError.too_many_recordings
+
+  fill_zone(reservation, free_zone(current), recording, edit scratch)
+  recording
+}
+
+// Returns the first slot of the zone that a new label goes in.
+fn free_zone(current: Label?) -> Size {
+  if current is some(label) and label.slot < label_zone_size { label_zone_size } else { 0 }
+}
+
+fn newest_in(start: Size, end: Size, edit scratch: [u8]) -> Label? {
+  var newest: Label? = none
+  for slot in start..min(end, Drive.specs().slots) {
+    size = Drive.read(slot, edit scratch)
+    header = block.open(scratch[..size]) else continue
+    if header.recording > (newest?.recording else 0) {
+      newest = Label { recording: header.recording, slot }
+    }
+  }
+
+  newest
+}
+
+// Writes a label in every slot of a zone, and fails unless one of them is seen to be good.
+fn fill_zone(reservation: Reservation, start: Size, recording: u32, edit scratch: [u8]) {
+  var label = [u8(0); block.header_size], is_checked = false
+  block.seal(edit label, Header { recording })
+  for slot in start..start + label_zone_size {
+    Drive.begin_write(reservation, slot, Drive.specs().top_speed, label)
+    size = Drive.wait(reservation, drive.no_deadline, edit scratch) else panic("every write ends")
+    if slot > start and scratch[..size] == label[..] { is_checked = true }
+  }
+
+  if not is_checked { fail TapeError.bad_stretch(start) }
+}
