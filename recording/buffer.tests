@@ -1,0 +1,74 @@
+type ReadingSize = Int where 0 <= it <= 30
+type Step = append(ReadingSize) | seal_newest | release
+
+fn readings_in(bytes: [u8]) -> List<List<u8>> {
+  var readings = List<List<u8>>()
+  block.each_reading(bytes, reading => readings.push(copy reading))
+  readings
+}
+
+test "a full buffer says so, until a block is released" {
+  var buffer = Buffer(64, 2, first: 0)
+  for _ in 0..4 { buffer.append([u8(1); 12], 0s) }
+  expect buffer.append([], 0s) fails :buffer_full
+  expect buffer.accepted == 4
+
+  buffer.release_oldest()
+  expect buffer.append([], 0s) succeeds
+  expect buffer.released == 2 and buffer.accepted == 5
+}
+
+test "a reading may fill a block, but no more" {
+  var buffer = Buffer(64, 2, first: 0)
+  expect buffer.append([u8(1); 29], 0s) fails :too_large(28)
+  expect buffer.append([u8(1); 28], 0s) succeeds
+}
+
+test "it knows how long its oldest reading has waited" {
+  var buffer = Buffer(64, 2, first: 0)
+  expect buffer.waiting_since() is none
+  for second in 1..=3 { buffer.append([u8(1); 12], second * 1s) }
+  expect buffer.waiting_since() == 1s
+  buffer.release_oldest()
+  expect buffer.waiting_since() == 3s
+}
+
+test "the ring agrees with a plain list of blocks" (steps: List<Step>) {
+  var buffer = Buffer(64, 3, first: 100)
+  var model = List<List<List<u8>>>(), is_open = false, released = 100
+  for turn, step in steps {
+    match step {
+      :append(size) => {
+        reading = List.filled(size, u8.wrap(turn))
+        fits = is_open and model[model.size - 1].sum(each => 4 + each.size) + 4 + size <= 32
+        if size > 28 {
+          expect buffer.append(reading, 0s) fails :too_large(28)
+        } else if not fits and model.size == 3 {
+          expect buffer.append(reading, 0s) fails :buffer_full
+        } else {
+          buffer.append(reading, 0s)
+          if not fits { model.push([]) }
+          model[model.size - 1].push(reading)
+          is_open = true
+        }
+      }
+      :seal_newest => if model.last() is some(newest) {
+        header = buffer.seal(model.size - 1, 9)
+        expect block.open(buffer.block(model.size - 1)) == header
+        sequence = released + model[..model.size - 1].sum(each => each.size)
+        expect header
+          == Header { recording: 9, count: u32(newest.size), sequence, confirmed: released }
+        is_open = false
+      }
+      :release => if model.size > Int(is_open) {
+        buffer.release_oldest()
+        released += model.remove(0).size
+      }
+    }
+
+    expect List.filled_by(buffer.blocks, index => readings_in(buffer.block(index))) == model
+    expect buffer.closed_blocks == model.size - Int(is_open)
+    expect buffer.released == released
+    expect buffer.accepted == released + model.sum(each => each.size)
+  }
+}
