@@ -243,6 +243,8 @@ fn garble(edit block: [u8], edit rng: random.Rng) {
 }
 
 fn SimulatedDrive.copy_out(self, slot: Size, edit into: [u8]) -> Size {
+  claim result <= into.size
+
   block = @block_at(slot)
   if into.size < block.size { panic("there isn't room for the slot's block") }
   into[..block.size].copy_from(block)

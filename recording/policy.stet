@@ -1,0 +1,77 @@
+// Decides what goes in the next slot, and how fast.
+
+import ../drive { Speed }
+import ./buffer { Capacity }
+
+pub data Situation {
+  capacity: Capacity,
+  blocks: Size,
+  closed_blocks: Size,
+  is_streaming: Bool,
+
+  // The oldest reading mustn't wait any longer.
+  is_due: Bool,
+
+  // Tape may be spent on part-filled and empty blocks, to keep from stopping.
+  may_pad: Bool,
+
+  // The oldest block is in the slot that was just written, and is expected to pass its check.
+  oldest_is_pending: Bool,
+} where closed_blocks <= blocks <= min(closed_blocks + 1, capacity)
+
+// `write` has the index of one of the buffer's blocks.
+pub type Step = write(Size) | write_filler | rest
+
+pub fn next_step(now: Situation) -> Step {
+  claim if result is :write(index) { index < now.blocks }
+
+  // A full buffer, or a reading that's due, always gets the tape moving.
+  claim if now.blocks == now.capacity or (now.is_due and now.blocks > 0) { result is :write(_) }
+
+  // A moving tape doesn't stop, or get a filler, while a finished block is waiting.
+  claim if now.is_streaming and now.closed_blocks > 0 { result is :write(_) }
+
+  // No block is passed over, apart from one that has just been written.
+  claim if result is :write(index) { index <= Int(now.oldest_is_pending) }
+
+  // Starting is costly, so it waits for a quarter of a buffer. The rest is for what comes
+  // meanwhile.
+  if not now.is_streaming and not now.is_due and now.closed_blocks * 4 < now.capacity {
+    return :rest
+  }
+
+  unsent = Int(now.oldest_is_pending)
+  writable = if now.is_due or now.may_pad { now.blocks } else { now.closed_blocks }
+  if unsent < writable { return :write(unsent) }
+
+  // The oldest is only checked when another slot is written, and a repeat of it is the most useful.
+  if writable > 0 { return :write(0) }
+  if now.may_pad { :write_filler } else { :rest }
+}
+
+// The speeds share the first half of the buffer in equal bands. The tape speeds up as soon as the
+// buffer reaches a higher band, but only slows once it's half a band below, so that it doesn't
+// hunt.
+pub fn next_speed(current: Speed, top: Speed, blocks: Size, capacity: Capacity) -> Speed {
+  require blocks <= capacity
+
+  claim result <= top
+  claim if blocks * 2 >= capacity { result == top }
+  claim if blocks == 0 { result == 0 }
+
+  half_bands = blocks * 4 * top / capacity
+  Speed(min(Int(current).clamp(half_bands / 2, (half_bands + 1) / 2), top))
+}
+
+// A fuller buffer never gets a slower speed.
+pub proof fn fuller_is_never_slower(
+  current: Speed,
+  top: Speed,
+  less: Size,
+  more: Size,
+  capacity: Capacity,
+) {
+  require less <= more <= capacity
+
+  claim next_speed(current, top, less, capacity) <= next_speed(current, top, more, capacity)
+}
