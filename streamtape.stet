@@ -11,7 +11,7 @@ import ./format/label
 import ./format/layout { first_data_slot, max_gap }
 import ./format/scan { End }
 import ./recording/buffer { Buffer }
-import ./recording/policy { Situation }
+import ./recording/policy { Padding, Situation }
 
 pub type Capacity = buffer.Capacity
 
@@ -31,6 +31,10 @@ pub data Options {
 
   // A stopped tape is started once a reading has waited this long, however empty the buffer is.
   max_wait: Duration = 10s,
+
+  // The longest lull, in slots, that's padded to keep the tape moving. Padding has to be earned by
+  // data, so a trickle of readings can't run through the tape.
+  padding_slots: u32 = 32,
 }
 
 // Readings are numbered from 0, in the order that they're accepted.
@@ -43,6 +47,7 @@ pub unique type Recorder {
   echo: List<u8>,
   now: Duration,
   speed: Speed = 0,
+  padding: Padding,
   next_slot: Size,
   last_good_slot: Size,
 
@@ -77,6 +82,7 @@ fn Recorder.after(end: End, reservation: Reservation, options: Options) -> Recor
     buffer: Buffer(specs.block_size, options.buffer_blocks, first: end.readings),
     echo: room_for_a_block(),
     now: Drive.now(),
+    padding: Padding(specs.block_size, options.padding_slots),
     next_slot: end.last_good_slot + 1,
     last_good_slot: end.last_good_slot,
   }
@@ -150,16 +156,25 @@ fn Recorder.feed_drive(edit self, is_flushing: Bool) {
     closed_blocks: @buffer.closed_blocks,
     is_streaming: Drive.is_streaming_at(@next_slot),
     is_due: is_flushing or @now >= @due_time(),
-    may_pad: false,
+    may_pad: @padding.is_allowed() and @obstacle() is none,
     oldest_is_pending: not @is_retrying and @unchecked is some(written) and @is_oldest(written),
   }
 
-  :write(index) = policy.next_step(situation) else return
+  next = policy.next_step(situation)
+  if next is :rest { return }
   if @obstacle() is some(error) { fail error }
   @speed = policy.next_speed(@speed, @specs.top_speed, situation.blocks, situation.capacity)
-  @writing = @buffer.seal(index, @recording)
-  Drive.begin_write(@reservation, @next_slot, @speed, @buffer.block(index))
+  if next is :write(index) {
+    @writing = @buffer.seal(index, @recording)
+    Drive.begin_write(@reservation, @next_slot, @speed, @buffer.block(index))
+  } else {
+    header = Header { recording: @recording, sequence: @confirmed(), confirmed: @confirmed() }
+    @writing = header
+    Drive.begin_write(@reservation, @next_slot, @speed, block.empty(header))
+  }
+
   @next_slot += 1
+  @padding.spend_slot()
 }
 
 // Why the next slot mustn't be written, if it mustn't.
@@ -183,5 +198,8 @@ fn Recorder.check(edit self, written: Header, echo_size: Size) {
 
   if is_good { @last_good_slot = @next_slot - 2 } else { @failed_checks += 1 }
   if is_oldest { @is_retrying = not is_good }
-  if is_oldest and is_good { @buffer.release_oldest() }
+  if is_oldest and is_good {
+    @padding.earn(echo_size - header_size)
+    @buffer.release_oldest()
+  }
 }

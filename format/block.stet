@@ -37,6 +37,13 @@ pub fn seal(edit block: [u8], header: Header) {
   block.store_le64(0, crc.crc64(format_mark, block[checksum_size..]))
 }
 
+// Returns a block with no readings, for a label or a filler.
+pub fn empty(header: Header) -> [u8; header_size] {
+  var block = [u8(0); header_size]
+  seal(edit block, header)
+  block
+}
+
 // Returns a block's header, or none if the block is blank, torn, garbled or in another format.
 pub fn open(block: [u8]) -> Header? {
   if block.size < header_size { return none }

@@ -46,8 +46,8 @@ fn newest_in(start: Size, end: Size, edit scratch: [u8]) -> Label? {
 
 // Writes a label in every slot of a zone, and fails unless one of them is seen to be good.
 fn fill_zone(reservation: Reservation, start: Size, recording: u32, edit scratch: [u8]) {
-  var label = [u8(0); block.header_size], is_checked = false
-  block.seal(edit label, Header { recording })
+  label = block.empty(Header { recording })
+  var is_checked = false
   for slot in start..start + label_zone_size {
     Drive.begin_write(reservation, slot, Drive.specs().top_speed, label)
     size = Drive.wait(reservation, drive.no_deadline, edit scratch) else panic("every write ends")

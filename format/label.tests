@@ -15,10 +15,9 @@ fn relabel() -> u32 {
 }
 
 fn plant(slot: Size, recording: u32) {
-  var bytes = [u8(0); block.header_size], scratch = [u8(0); 64]
-  block.seal(edit bytes, Header { recording })
+  var scratch = [u8(0); 64]
   reservation = Drive.reserve()
-  Drive.begin_write(reservation, slot, 0, bytes)
+  Drive.begin_write(reservation, slot, 0, block.empty(Header { recording }))
   _ = Drive.wait(reservation, drive.no_deadline, edit scratch)
 }
 

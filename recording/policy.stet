@@ -1,6 +1,6 @@
 // Decides what goes in the next slot, and how fast.
 
-import ../drive { Speed }
+import ../drive { BlockSize, Speed }
 import ./buffer { Capacity }
 
 pub data Situation {
@@ -48,6 +48,22 @@ pub fn next_step(now: Situation) -> Step {
   if writable > 0 { return :write(0) }
   if now.may_pad { :write_filler } else { :rest }
 }
+
+// How much tape may be spent to keep from stopping. Each slot costs its size, and each confirmed
+// byte earns two, so the tape keeps moving for as long as about half of it holds readings.
+pub type Padding { block_size: BlockSize, limit: Int, allowance: Int = 0 }
+  where 0 <= allowance <= limit < 1 << 62
+
+pub fn Padding.new(block_size: BlockSize, most_slots: u32) -> Padding {
+  Padding { block_size, limit: block_size * most_slots }
+}
+
+pub fn Padding.is_allowed(self) -> Bool { @allowance >= @block_size }
+
+pub fn Padding.earn(edit self, bytes: Size) { @allowance = min(@allowance + 2 * bytes, @limit) }
+
+// Data is written whether or not there's an allowance, and leaves no debt.
+pub fn Padding.spend_slot(edit self) { @allowance = max(@allowance - @block_size, 0) }
 
 // The speeds share the first half of the buffer in equal bands. The tape speeds up as soon as the
 // buffer reaches a higher band, but only slows once it's half a band below, so that it doesn't
