@@ -72,6 +72,17 @@ pub fn Recorder.start(options: Options = Options {}) -> Recorder
   Recorder.after(end, reservation, options)
 }
 
+// Finds the end of the tape's recording, and carries on from there. `confirmed` then says how many
+// readings the tape holds, which may be more than were confirmed before a power cut.
+pub fn Recorder.resume(options: Options = Options {}) -> Recorder
+    fails drive.DriveError | layout.TapeError uses drive.Drive {
+  reservation = Drive.reserve()
+  var scratch = room_for_a_block()
+  Recorder.after(scan.to_end(edit scratch, _ => {}), reservation, options)
+}
+
+// Writing goes on after the last good slot, and not after the last block of data. A block that a
+// reader would skip may lie between them, and if a write there were dropped, it could pass for new.
 fn Recorder.after(end: End, reservation: Reservation, options: Options) -> Recorder {
   specs = Drive.specs()
   Recorder {
@@ -116,6 +127,12 @@ pub fn Recorder.run_until(edit self, deadline: Duration)
 pub fn Recorder.flush(edit self) fails Stopped | drive.DriveError | layout.TapeError
     uses drive.Drive {
   while @buffer.blocks > 0 { @step(drive.no_deadline, is_flushing: true) }
+}
+
+// Calls visit with each reading that's accepted but not confirmed, in order. This still works after
+// a failure, so that they can go on another tape.
+pub fn Recorder.each_unconfirmed<E>(self, visit: fn([u8]) fails E) fails E {
+  for index in 0..@buffer.blocks { block.each_reading(@buffer.block(index), visit) }
 }
 
 // Calls visit with each reading of the tape's current recording, in order, and returns their count.

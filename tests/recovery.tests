@@ -1,0 +1,84 @@
+import streamtape { Options, Recorder, Stopped }
+import ../drive { Drive }
+import ../simulator { Mechanics, SimulatedDrive }
+import ./helpers { append_some, on_tape, reading, readings, run_for, small }
+
+with Drive = SimulatedDrive(small)
+
+const options = Options { buffer_blocks: 16 }
+
+fn unconfirmed(recorder: Recorder) -> List<List<u8>> {
+  var found = List<List<u8>>()
+  recorder.each_unconfirmed(each => found.push(copy each))
+  found
+}
+
+test "there's nothing to resume on a blank tape" {
+  expect Recorder.resume(options) fails :no_recording
+}
+
+test "a recording carries on after a power cut" {
+  var first = Recorder.start(options)
+  append_some(edit first, 20)
+  Drive.cut_power_after(1150ms)
+  expect first.flush() fails :power_lost
+  expect first.append(reading(20)) fails Stopped {}
+  Drive.restart()
+
+  var second = Recorder.resume(options)
+  expect 0 < first.confirmed() <= second.confirmed() < 20
+  append_some(edit second, 30 - second.confirmed())
+  second.flush()
+  expect on_tape() == readings(30)
+}
+
+test "a block from before the cut doesn't pass for one from after it" {
+  // The first block is garbled, and the power fails just after the second is written.
+  var first = Recorder.start(options)
+  Drive.set_flaw(64, :garbled)
+  append_some(edit first, 4, batch: 1)
+  while Drive.block_at(65).is_empty() { run_for(edit first, 10ms) }
+
+  Drive.restart()
+  Drive.set_flaw(64, none)
+  Drive.set_flaw(65, :dropped)
+  var second = Recorder.resume(options)
+  expect second.confirmed() == 0
+  append_some(edit second, 4, batch: 2)
+  second.flush()
+  expect on_tape() == readings(4, batch: 2)
+}
+
+test "a recorder that's been taken over can't write on its successor's readings" {
+  var first = Recorder.start(options)
+  append_some(edit first, 32, batch: 1)
+  run_for(edit first, 1100ms)
+
+  var second = Recorder.resume(options)
+  kept = second.confirmed()
+  append_some(edit second, 10, batch: 2)
+  run_for(edit second, 1100ms)
+  expect run_for(edit first, 1s) fails :reservation_lost
+  second.flush()
+  expect on_tape() == readings(kept, batch: 1) + readings(kept + 10, batch: 2)[kept..]
+}
+
+test "a recording with a hole isn't resumed, so what follows the hole isn't written over" {
+  var recorder = Recorder.start(options)
+  append_some(edit recorder, 20)
+  recorder.flush()
+  Drive.spoil(66)
+  expect Recorder.resume(options) fails :missing(4)
+}
+
+test "what a full tape had no room for can still be had"
+    with Drive = SimulatedDrive(Mechanics { ..small, slots: 68 }) {
+  var recorder = Recorder.start(options)
+  append_some(edit recorder, 21)
+  expect recorder.flush() fails :tape_full
+  expect unconfirmed(recorder) == readings(21)[recorder.confirmed()..]
+
+  var resumed = Recorder.resume(options)
+  append_some(edit resumed, 1)
+  expect resumed.flush() fails :tape_full
+}
