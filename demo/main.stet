@@ -1,0 +1,110 @@
+// Records made-up wind tunnel runs on a flawed tape, through power cuts, and checks what reads
+// back.
+
+import cli
+import streamtape { Recorder, Refusal }
+import ../drive { Drive }
+import ../simulator { Faults, Mechanics, SimulatedDrive }
+import ./tunnel { Tunnel, largest_reading, make_reading }
+
+// Records made-up wind tunnel runs on a simulated tape, and reads them back.
+data Settings is cli.Cli {
+  megabytes: u16 = 400,  // how much to record
+  power_cuts: u8 = 0,    // how many times the power fails
+  seed: Int = 1,         // chooses the runs and the tape's flaws
+  one_speed: Bool,       // use a drive that only has the top speed, for comparison
+}
+
+data Totals {
+  bytes: Int = 0,
+  refused: Int = 0,
+  confirmed: Int = 0,
+  failed_checks: Int = 0,
+  most_blocks: Int = 0,
+}
+
+data Mismatch { reading: Int }
+
+Mismatch is Shown {
+  fn text(self) -> Text { "reading {@reading} didn't read back as it was recorded" }
+}
+
+// Records until the tunnel has produced this many bytes in all.
+fn capture(edit recorder: Recorder, edit source: Tunnel, edit totals: Totals, until_bytes: Int) {
+  var bytes = [u8(0); largest_reading]
+  while totals.bytes < until_bytes {
+    size = make_reading(recorder.accepted(), edit bytes)
+    recorder.run_until(Drive.now() + source.time_to_next(size))
+
+    // A tunnel can't wait, so all that can be done with a refused reading is to count it.
+    recorder.append(bytes[..size]) catch Refusal.buffer_full { totals.refused += 1 }
+    totals.bytes += size
+    totals.most_blocks = max(totals.most_blocks, recorder.buffered_blocks())
+  }
+}
+
+fn record(edit tape: SimulatedDrive, settings: Settings) -> Totals {
+  var source = Tunnel(settings.seed), totals = Totals {}
+  sessions = Int(settings.power_cuts) + 1
+  for session in 1..=sessions {
+    with Drive = edit tape {
+      var recorder = if session == 1 { Recorder.start() } else { Recorder.resume() }
+      if recorder.confirmed() < totals.confirmed { fail Mismatch { reading: recorder.confirmed() } }
+      if session > 1 {
+        Console.print("  recovered {recorder.confirmed().with_commas()}")
+      }
+
+      until_bytes = Int(settings.megabytes) * 1_000_000 * session / sessions
+      capture(edit recorder, edit source, edit totals, until_bytes)
+      if session == sessions {
+        recorder.flush()
+      } else {
+        Console.print(
+          "power cut, with {recorder.confirmed().with_commas()} of {recorder.accepted().with_commas()} readings confirmed"
+        )
+      }
+
+      totals.confirmed = recorder.confirmed()
+      totals.failed_checks += recorder.failed_checks
+    }
+
+    tape.restart()
+  }
+
+  totals
+}
+
+// Reads the tape, and fails unless it has exactly the readings that were confirmed.
+fn verify(confirmed: Int) {
+  var expected = [u8(0); largest_reading], number = 0
+  _ = streamtape.read_back(reading => {
+    size = make_reading(number, edit expected)
+    if reading != expected[..size] { fail Mismatch { reading: number } }
+    number += 1
+  })
+
+  if number != confirmed { fail Mismatch { reading: min(number, confirmed) } }
+}
+
+fn main() -> u8 {
+  settings = cli.read<Settings>("demo") catch e { return cli.report(e) }
+  mechanics = if settings.one_speed { Mechanics { speeds: [16_000_000] } } else { Mechanics {} }
+  var tape = SimulatedDrive(mechanics, Faults { chance: 0.01, seed: settings.seed })
+
+  totals = record(edit tape, settings)
+  stats = tape.stats
+  tape_time = with Drive = edit tape { Drive.now() }
+  Console.print(
+    "the tunnel made {totals.bytes / 1_000_000} MB in {tape_time.seconds()} s of tape time"
+  )
+  Console.print("slots written: {stats.writes}")
+  Console.print("failed checks: {totals.failed_checks}")
+  Console.print("repositionings: {stats.repositionings}")
+  Console.print("speed changes: {stats.speed_changes}")
+  Console.print("most blocks buffered: {totals.most_blocks}")
+  Console.print("readings refused: {totals.refused}")
+
+  with Drive = edit tape { verify(totals.confirmed) }
+  Console.print("all {totals.confirmed.with_commas()} confirmed readings read back unchanged")
+  0
+}
