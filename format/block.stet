@@ -9,9 +9,6 @@
 //
 // The checksum comes first so that even the start of a torn write spoils what the slot held before.
 
-// Anything at all may be on a tape.
-must not panic
-
 import crc
 
 pub const header_size = 32
@@ -30,6 +27,9 @@ pub data Header { recording: u32, count: u32 = 0, sequence: Size = 0, confirmed:
 pub fn seal(edit block: [u8], header: Header) {
   require block.size >= header_size
 
+  claim has_checksum(block) and has_header(block, header)
+  claim block[header_size..] == (old block)[header_size..]
+
   block.store_le32(8, header.recording)
   block.store_le32(12, header.count)
   block.store_le64(16, u64(header.sequence))
@@ -46,6 +46,9 @@ pub fn empty(header: Header) -> [u8; header_size] {
 
 // Returns a block's header, or none if the block is blank, torn, garbled or in another format.
 pub fn open(block: [u8]) -> Header? {
+  claim never panics  // Anything at all may be on a tape.
+  claim if result is some(found) { has_checksum(block) and has_header(block, found) }
+
   if block.size < header_size { return none }
   if block.load_le64(0) != crc.crc64(format_mark, block[checksum_size..]) { return none }
 
@@ -62,6 +65,8 @@ pub fn open(block: [u8]) -> Header? {
 // Stores a reading in a space that's just the size for it.
 pub fn put_reading(edit space: [u8], reading: [u8]) {
   require reading.size <= 0xffff_ffff, space.size == reading_overhead + reading.size
+
+  claim space.load_le32(0) == reading.size and space[reading_overhead..] == reading
 
   space.store_le32(0, u32(reading.size))
   space[reading_overhead..].copy_from(reading)
@@ -93,4 +98,16 @@ pub fn each_reading<E>(block: [u8], visit: fn([u8]) fails E) fails E {
     visit(reading)
     rest = after
   }
+}
+
+pub spec fn has_checksum(block: [u8]) -> Bool {
+  block.size >= header_size and block.load_le64(0) == crc.crc64_of(format_mark, block[8..])
+}
+
+pub spec fn has_header(block: [u8], header: Header) -> Bool {
+  block.size >= header_size
+    and block.load_le32(8) == header.recording
+    and block.load_le32(12) == header.count
+    and block.load_le64(16) == header.sequence
+    and block.load_le64(24) == header.confirmed
 }

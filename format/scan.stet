@@ -27,24 +27,43 @@ fn judge(header: Header, recording: u32, readings: Size) -> Verdict {
 // block.
 pub fn to_end<E>(edit scratch: [u8], visit: fn([u8]) fails E) -> End {
   current = label.find(edit scratch) else fail TapeError.no_recording
-  slots = Drive.specs().slots
   var end = End { recording: current.recording, readings: 0, last_good_slot: first_data_slot - 1 }
-  for slot in first_data_slot..slots {
+  for slot in first_data_slot..Drive.specs().slots {
     if slot > end.last_good_slot + max_gap { break }
     size = Drive.read(slot, edit scratch)
-    header = block.open(scratch[..size]) else continue
-    match judge(header, end.recording, end.readings) {
-      :next => {
-        visit(scratch[..size])
-        end.readings += header.count
-        end.last_good_slot = slot
-      }
-      :skip => end.last_good_slot = slot
-      :leftover => {}
-      :after_a_hole => fail TapeError.missing(end.readings)
-      :too_new => fail TapeError.label_missing
-    }
+    bytes = scratch[..size]
+    if end.take_in(slot, bytes) { visit(bytes) }
   }
 
   end
+}
+
+// Moves the end on past what a slot holds, and returns whether that has the next readings.
+fn End.take_in(edit self, slot: Size, bytes: [u8]) -> Bool {
+  // A block only counts if it's intact, is from this recording, and starts at the next reading.
+  claim if succeeds and result {
+    block.has_checksum(bytes)
+      and bytes.load_le32(8) == @recording
+      and bytes.load_le64(16) == old @readings
+      and @readings == old @readings + bytes.load_le32(12)
+  } else {
+    @readings == old @readings
+  }
+
+  claim @recording == old @recording
+
+  header = block.open(bytes) else return false
+  match judge(header, @recording, @readings) {
+    :next => {
+      @readings += header.count
+      @last_good_slot = slot
+      return true
+    }
+    :skip => @last_good_slot = slot
+    :leftover => {}
+    :after_a_hole => fail TapeError.missing(@readings)
+    :too_new => fail TapeError.label_missing
+  }
+
+  false
 }
