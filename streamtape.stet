@@ -110,6 +110,9 @@ pub fn Recorder.buffered_blocks(self) -> Size { @buffer.blocks }
 
 // Copies a reading into the buffer. It never waits: with no room, it fails with `:buffer_full`.
 pub fn Recorder.append(edit self, reading: [u8]) fails Refusal | Stopped {
+  claim @accepted() == (old self).accepted() + Int(succeeds)
+  claim @confirmed() == (old self).confirmed()
+
   if @has_failed { fail Stopped {} }
   @buffer.append(reading, @now)
 }
@@ -126,6 +129,8 @@ pub fn Recorder.run_until(edit self, deadline: Duration)
 // Feeds the drive until every reading that was accepted is confirmed.
 pub fn Recorder.flush(edit self) fails Stopped | drive.DriveError | layout.TapeError
     uses drive.Drive {
+  claim if succeeds { @confirmed() == (old self).accepted() }
+
   while @buffer.blocks > 0 { @step(drive.no_deadline, is_flushing: true) }
 }
 
@@ -167,6 +172,13 @@ fn Recorder.due_time(self) -> Duration {
 }
 
 fn Recorder.feed_drive(edit self, is_flushing: Bool) {
+  // It only writes the next slot, which is on the tape and near enough for a reader to find.
+  claim before Drive.begin_write(_, slot, _, _) {
+    slot == old @next_slot and slot < old @specs.slots and slot <= old @last_good_slot + max_gap
+  }
+
+  claim if succeeds { @next_slot == old @next_slot + Drive.begin_write.calls.size }
+
   situation = Situation {
     capacity: @buffer.capacity(),
     blocks: @buffer.blocks,
@@ -208,6 +220,17 @@ fn Recorder.is_oldest(self, header: Header) -> Bool {
 // Compares the echo with what was written. A good block is only confirmed if it's the oldest, since
 // a reader skips one that follows a bad block. That one stays in the buffer, and is written again.
 fn Recorder.check(edit self, written: Header, echo_size: Size) {
+  // A block only leaves the buffer if the echo is intact, and has its readings byte for byte.
+  claim @buffer.blocks == old @buffer.blocks or {
+    seen = @echo[..echo_size]
+    block.has_checksum(seen)
+      and block.has_header(seen, written)
+      and written.sequence == old @buffer.released
+      and seen[header_size..] == (old @buffer).readings_in(0)
+  }
+
+  claim @buffer.blocks < old @buffer.blocks or @confirmed() == (old self).confirmed()
+
   echo = @echo[..echo_size]
   is_oldest = @is_oldest(written)
   is_good = block.open(echo) == written

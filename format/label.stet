@@ -15,12 +15,9 @@ pub fn find(edit scratch: [u8]) -> Label? { newest_in(0, first_data_slot, edit s
 // Labels the tape for a new recording, and returns its number.
 pub fn write_next(reservation: Reservation, edit scratch: [u8]) -> u32 {
   // The label that was found is never written over, and the new one outranks it.
-  claim before Drive.begin_write(_, slot, _, _) {
-    every find(_) returned found { slot != found?.slot }
-  }
-
+  claim before Drive.begin_write(_, slot, _, _) { last find returned found and slot != found?.slot }
   claim if succeeds {
-    every find(_) returned found { result > (found?.recording else 0) }
+    last find returned found and result > (found?.recording else 0)
   }
 
   if Drive.specs().slots <= first_data_slot { fail TapeError.tape_full }

@@ -39,6 +39,20 @@ pub type Buffer {
   pub readonly released: Size,
   pub readonly accepted: Size,
 }
+  claim 2 <= @cells.size <= 1 << 32 and @oldest < @cells.size
+  claim @closed_blocks <= @blocks <= min(@closed_blocks + 1, @cells.size)
+
+  // Its blocks hold the readings from `released` up to `accepted`, with no gap and no overlap.
+  claim @released == @sequence_at(0)
+  claim every index in 0..@blocks {
+    @sequence_at(index + 1) == @sequence_at(index) + @cells[@place_of(index)].count
+  }
+
+  // Its memory is fixed.
+  claim every cell in @cells { header_size <= cell.size <= cell.bytes.size == @block_size }
+  claim every pub method {
+    @cells.size == old @cells.size and @block_size == old @block_size
+  }
 
 // Returns an empty buffer, whose first reading will have the given number.
 pub fn Buffer.new(block_size: BlockSize, capacity: Capacity, first: Size) -> Buffer {
@@ -51,6 +65,29 @@ pub fn Buffer.capacity(self) -> Size { @cells.size }
 pub fn Buffer.largest_reading(self) -> Size { @block_size - header_size - reading_overhead }
 
 pub fn Buffer.append(edit self, reading: [u8], now: Duration) fails Refusal {
+  claim never allocates
+
+  // A reading is only refused if it's too large or every block is in use, and then nothing changes.
+  claim if fails {
+    identical(self, old self) and (reading.size > @block_size - 36 or @blocks == @cells.size)
+  }
+
+  // Otherwise it goes after all the others, and they stay as they were.
+  claim if succeeds {
+    @accepted == old @accepted + 1
+      and @released == old @released
+      and if @blocks == old @blocks {
+        is_extended((old self).readings_in(@blocks - 1), reading, @readings_in(@blocks - 1))
+      } else {
+        @blocks == old @blocks + 1 and is_extended([], reading, @readings_in(@blocks - 1))
+      }
+  }
+
+  claim every index in 0..@blocks - 1 { @readings_in(index) == (old self).readings_in(index) }
+  claim every index in 0..old @closed_blocks {
+    @readings_in(index) == (old self).readings_in(index)
+  }
+
   if reading.size > @largest_reading() { fail :too_large(@largest_reading()) }
   needed = reading_overhead + reading.size
   if not @newest_has_room(needed) {
@@ -74,6 +111,9 @@ pub fn Buffer.waiting_since(self) -> Duration? {
 pub fn Buffer.seal(edit self, index: Size, recording: u32) -> Header {
   require index < @blocks
 
+  claim @blocks == old @blocks and @released == old @released and index < @closed_blocks
+  claim every each in 0..@blocks { @readings_in(each) == (old self).readings_in(each) }
+
   @closed_blocks = max(@closed_blocks, index + 1)
   edit cell = @cells[@position(index)]
   header = Header { recording, count: cell.count, sequence: cell.sequence, confirmed: @released }
@@ -92,8 +132,12 @@ pub fn Buffer.block(self, index: Size) -> [u8] {
 pub fn Buffer.release_oldest(edit self) {
   require @closed_blocks > 0
 
+  claim @blocks == old @blocks - 1
+  claim every index in 0..@blocks { @readings_in(index) == (old self).readings_in(index + 1) }
+
+  second = @position(1)
   @released += @cells[@oldest].count
-  @oldest = @position(1)
+  @oldest = second
   @blocks -= 1
   @closed_blocks -= 1
 }
@@ -108,6 +152,8 @@ fn Buffer.newest_has_room(self, needed: Size) -> Bool {
 }
 
 fn Buffer.open_block(edit self, now: Duration) {
+  require @blocks < @cells.size
+
   edit cell = @cells[@position(@blocks)]
   cell.size = header_size
   cell.sequence = @accepted
@@ -115,4 +161,28 @@ fn Buffer.open_block(edit self, now: Duration) {
   cell.opened = now
   @closed_blocks = @blocks
   @blocks += 1
+}
+
+spec fn Buffer.place_of(self, index: Int) -> Int {
+  if @oldest + index < @cells.size { @oldest + index } else { @oldest + index - @cells.size }
+}
+
+// The number of a block's first reading, or of the next one to be accepted if there's no such
+// block.
+spec fn Buffer.sequence_at(self, index: Int) -> Int {
+  if index < @blocks { @cells[@place_of(index)].sequence } else { @accepted }
+}
+
+// The bytes of a block that follow its header.
+pub spec fn Buffer.readings_in(self, index: Int) -> [u8] {
+  cell = @cells[@place_of(index)]
+  cell.bytes[header_size..cell.size]
+}
+
+// Whether `after` is `before`, and then the reading's size, and then its bytes.
+spec fn is_extended(before: [u8], reading: [u8], after: [u8]) -> Bool {
+  after.size == before.size + 4 + reading.size
+    and after[..before.size] == before
+    and after[before.size..before.size + 4].load_le32(0) == reading.size
+    and after[before.size + 4..] == reading
 }
