@@ -203,8 +203,8 @@ fn SimulatedDrive.advance_to(edit self, time: Duration) {
 
 fn SimulatedDrive.lose_power(edit self) {
   if @write is :under_way(slot, motion) and motion.begins < @clock {
-    elapsed = (@clock - motion.begins).micros()
-    @put_on_tape(slot, @latched.size * elapsed / (motion.ends - motion.begins).micros())
+    elapsed = i128((@clock - motion.begins).micros())
+    @put_on_tape(slot, Size(elapsed * @latched.size / (motion.ends - motion.begins).micros()))
   }
 
   @write = :idle

@@ -5,7 +5,7 @@ const mechanics = Mechanics { block_size: 100, slots: 50, speeds: [1000, 10_000]
 fn write(reservation: Reservation, slot: Size, block: [u8], speed: Speed = 0) -> List<u8> {
   var echo = [u8(0); 100]
   Drive.begin_write(reservation, slot, speed, block)
-  size = Drive.wait(reservation, Drive.now() + 1h, edit echo) else panic("the write never ended")
+  size = Drive.wait(reservation, drive.no_deadline, edit echo) else panic("the write never ended")
   copy echo[..size]
 }
 
@@ -134,4 +134,11 @@ test "nothing works without power, and a restart ends the reservation" {
   Drive.restart()
   expect write(reservation, 0, "a") fails :reservation_lost
   expect write(Drive.reserve(), 0, "a") succeeds
+}
+
+test "a large block on a very slow drive tears in the right place"
+    with Drive = SimulatedDrive(Mechanics { block_size: 1 << 30, speeds: [1] }) {
+  Drive.cut_power_after(1s + (1 << 29) * 1s)
+  expect write(Drive.reserve(), 0, List.filled(100_000, u8(1))) fails :power_lost
+  expect Drive.block_at(0).size == 50_000
 }
