@@ -61,3 +61,10 @@ test "a good checksum doesn't excuse a number that's out of range" {
   block.store_le64(0, crc.crc64(format_mark, block[8..]))
   expect open(block) is none
 }
+
+test "a good checksum doesn't excuse a reading that runs past the end" {
+  var block = sample()
+  block.store_le32(header_size, each(u32(7), u32(0xffff_ffff)))
+  seal(edit block, Header { recording: 7, count: 2 })
+  expect open(block) is none
+}

@@ -57,7 +57,7 @@ fn fill_zone(reservation: Reservation, start: Size, recording: u32, edit scratch
   for slot in start..start + label_zone_size {
     Drive.begin_write(reservation, slot, Drive.specs().top_speed, label)
     size = Drive.wait(reservation, drive.no_deadline, edit scratch) else panic("every write ends")
-    if slot > start and scratch[..size] == label[..] { is_checked = true }
+    if scratch[..size] == label[..] { is_checked = true }
   }
 
   if not is_checked { fail TapeError.bad_stretch(start) }
