@@ -17,3 +17,15 @@
 5. A bad block is written again further along. The recorder never goes back over what it wrote.
 6. The buffer's memory is fixed when the recording starts.
 7. The tape keeps moving for as long as there's data to feed it, and a filling buffer never slows it.
+
+## Other rules
+- More than 30 bad slots in a row fail with `bad_stretch`. Resuming tries the same slots again, so a
+  lasting scratch of that length ends the tape.
+- The first 64 slots hold labels. The last slot can't be checked, so what it holds is never confirmed.
+- After a failure of the drive or the tape, a recorder fails with `Stopped`. Resume with a new one.
+- Starting or resuming takes the drive from any earlier recorder, which fails with `reservation_lost`.
+- Reading back during a recording is allowed, and costs the tape its place.
+- A `start` that fails leaves either the old recording whole, or the new one empty.
+- A recording with a confirmed block that has gone bad reads up to that block, fails with `missing`,
+  and can't be resumed. A new recording can still be started.
+- An empty reading is a reading like any other.
