@@ -28,6 +28,8 @@ DriveError is Shown {
   }
 }
 
+// A slot or a speed that's beyond the specs, or a block that doesn't fit, is a bug in the caller,
+// and the simulated drive panics at it.
 pub port Drive {
   specs() readonly -> Specs
 

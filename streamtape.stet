@@ -14,7 +14,6 @@ import ./recording/buffer { Buffer }
 import ./recording/policy { Padding, Situation }
 
 pub type Capacity = buffer.Capacity
-
 pub type Refusal = buffer.Refusal
 pub type TapeError = layout.TapeError
 
