@@ -1,0 +1,9 @@
+import system { FakeEnv, FakeLog, FakeStdout }
+
+test "a short day reads back" {
+  var env = FakeEnv.new(), stdout = FakeStdout.new()
+  env.arguments = ["--kilobytes", "200", "--block-size", "4096"]
+  code = with Env = env, Stdout, Console = edit stdout, Log = FakeLog.new() { main() }
+  expect code == 0
+  expect stdout.out.utf8_lossy().count("read back and 0 refused") == 5
+}
