@@ -1,0 +1,235 @@
+// A recorder with no shortcuts, and a test that the real one does the same to the tape. It keeps
+// its blocks in a list, takes every step in full, and decodes every echo.
+
+import random
+import streamtape { Options, Recorder, Refusal, Stopped }
+import ../drive { Drive, Reservation, Speed }
+import ../format/block { Header, header_size }
+import ../format/layout { TapeError, max_gap }
+import ../format/scan
+import ../recording/policy { Padding, Situation }
+import ../simulator { Faults, Mechanics, SimulatedDrive }
+
+type Block { bytes: List<u8>, count: u32 = 0, sequence: Size, opened: Duration }
+
+type PlainRecorder {
+  options: Options,
+  reservation: Reservation,
+  recording: u32,
+  blocks: List<Block> = [],
+  closed_blocks: Size = 0,
+  accepted: Size,
+  confirmed: Size,
+  now: Duration,
+  speed: Speed = 0,
+  padding: Padding,
+  next_slot: Size,
+  last_good_slot: Size,
+  writing: Header? = none,
+  unchecked: Header? = none,
+  is_retrying: Bool = false,
+  has_failed: Bool = false,
+  failed_checks: Int = 0,
+}
+
+fn PlainRecorder.resume(options: Options) -> PlainRecorder {
+  reservation = Drive.reserve()
+  var scratch = List.filled(Drive.specs().block_size, u8(0))
+  end = scan.to_end(edit scratch, _ => {})
+  PlainRecorder {
+    options,
+    reservation,
+    recording: end.recording,
+    accepted: end.readings,
+    confirmed: end.readings,
+    now: Drive.now(),
+    padding: Padding(Drive.specs().block_size, options.padding_slots),
+    next_slot: end.last_good_slot + 1,
+    last_good_slot: end.last_good_slot,
+  }
+}
+
+fn PlainRecorder.append(edit self, reading: [u8]) {
+  if @has_failed { fail Stopped {} }
+  block_size = Drive.specs().block_size
+  if 36 + reading.size > block_size { fail Refusal.too_large(block_size - 36) }
+  if @closed_blocks == @blocks.size
+      or @blocks[@blocks.size - 1].bytes.size + 4 + reading.size > block_size {
+    if @blocks.size == @options.buffer_blocks { fail Refusal.buffer_full }
+    @closed_blocks = @blocks.size
+    @blocks.push(Block { bytes: List.filled(header_size, 0), sequence: @accepted, opened: @now })
+  }
+
+  edit newest = @blocks[@blocks.size - 1]
+  newest.bytes.put_le32(u32(reading.size))
+  newest.bytes.extend(reading)
+  newest.count += 1
+  @accepted += 1
+}
+
+fn PlainRecorder.run_until(edit self, deadline: Duration) {
+  loop {
+    @step(deadline, is_flushing: false)
+    if @now >= deadline { return }
+  }
+}
+
+fn PlainRecorder.flush(edit self) {
+  while @blocks.size > 0 { @step(drive.no_deadline, is_flushing: true) }
+}
+
+fn PlainRecorder.step(edit self, deadline: Duration, is_flushing: Bool) {
+  if @has_failed { fail Stopped {} }
+  @has_failed = true
+
+  @now = Drive.now()
+  if @writing is none { @feed_drive(is_flushing) }
+  wake_time = if @writing is none { min(deadline, @due_time()) } else { deadline }
+  var echo = List.filled(Drive.specs().block_size, u8(0))
+  if Drive.wait(@reservation, wake_time, edit echo) is some(size) {
+    if @unchecked is some(written) { @check(written, echo[..size]) }
+    @unchecked = @writing.take()
+  }
+
+  @now = Drive.now()
+  @has_failed = false
+}
+
+fn PlainRecorder.due_time(self) -> Duration {
+  oldest = @blocks.first() else return drive.no_deadline
+  oldest.opened + @options.max_wait
+}
+
+fn PlainRecorder.feed_drive(edit self, is_flushing: Bool) {
+  situation = Situation {
+    capacity: @options.buffer_blocks,
+    blocks: @blocks.size,
+    closed_blocks: @closed_blocks,
+    is_streaming: Drive.is_streaming_at(@next_slot),
+    is_due: is_flushing or @now >= @due_time(),
+    may_pad: @padding.is_allowed() and @obstacle() is none,
+    oldest_is_pending: not @is_retrying and @unchecked is some(written) and @is_oldest(written),
+  }
+
+  next = policy.next_step(situation)
+  if next is :rest { return }
+  if @obstacle() is some(error) { fail error }
+  @speed = policy.next_speed(@speed, Drive.specs().top_speed, @blocks.size, situation.capacity)
+  var header = Header { recording: @recording, sequence: @confirmed, confirmed: @confirmed }
+  var bytes = List.filled(header_size, u8(0))
+  if next is :write(index) {
+    @closed_blocks = max(@closed_blocks, index + 1)
+    header = Header { ..header, count: @blocks[index].count, sequence: @blocks[index].sequence }
+    bytes = copy @blocks[index].bytes
+  }
+
+  block.seal(edit bytes, header)
+  @writing = header
+  Drive.begin_write(@reservation, @next_slot, @speed, bytes)
+  @next_slot += 1
+  @padding.spend_slot()
+}
+
+fn PlainRecorder.obstacle(self) -> TapeError? {
+  if @next_slot >= Drive.specs().slots { return :tape_full }
+  if @next_slot > @last_good_slot + max_gap { return :bad_stretch(@last_good_slot + 1) }
+  none
+}
+
+fn PlainRecorder.is_oldest(self, header: Header) -> Bool {
+  header.count > 0 and header.sequence == @confirmed
+}
+
+fn PlainRecorder.check(edit self, written: Header, echo: [u8]) {
+  is_oldest = @is_oldest(written)
+  is_good = block.open(echo) == written
+    and (not is_oldest or echo[header_size..] == @blocks[0].bytes[header_size..])
+
+  if is_good { @last_good_slot = @next_slot - 2 } else { @failed_checks += 1 }
+  if is_oldest { @is_retrying = not is_good }
+  if is_oldest and is_good {
+    @padding.earn(echo.size - header_size)
+    @confirmed += @blocks.remove(0).count
+    @closed_blocks -= 1
+  }
+}
+
+type Call = append(List<u8>) | run_for(Duration) | flush
+
+fn any_call(edit dice: random.Rng, block_size: Size) -> Call {
+  match dice.below(100) {
+    0 => :flush
+    1..=5 => :run_for(dice.below(200) * 1ms)
+    6..=39 => :run_for(dice.between(-1, 4) * 1ms)
+    40..=59 => :append(dice.bytes(dice.below(block_size - 32)))
+    else => :append(dice.bytes(dice.below(min(block_size - 32, 150))))
+  }
+}
+
+// Each of these makes a call, and returns all that a caller could then see.
+fn on_tuned(edit recorder: Recorder, call: Call) -> Text {
+  var failure = ""
+  {
+    match call {
+      :append(reading) => recorder.append(reading)
+      :run_for(time) => recorder.run_until(Drive.now() + time)
+      :flush => recorder.flush()
+    }
+  } catch error {
+    failure = "{error}"
+  }
+
+  counts = (recorder.accepted(), recorder.confirmed(), recorder.buffered_blocks())
+  "{counts} {recorder.failed_checks} {Drive.now()} {failure}"
+}
+
+fn on_plain(edit recorder: PlainRecorder, call: Call) -> Text {
+  var failure = ""
+  {
+    match call {
+      :append(reading) => recorder.append(reading)
+      :run_for(time) => recorder.run_until(Drive.now() + time)
+      :flush => recorder.flush()
+    }
+  } catch error {
+    failure = "{error}"
+  }
+
+  counts = (recorder.accepted, recorder.confirmed, recorder.blocks.size)
+  "{counts} {recorder.failed_checks} {Drive.now()} {failure}"
+}
+
+test "the recorder does just what the plain one does" (seed: Int) {
+  set_time_limit(120s)
+
+  var dice = random.new(seed)
+  block_size = [64, 333, 2500][dice.below(3)]
+  speeds = List.filled_by(3, speed => simulator.BytesPerSecond(block_size * (100 << speed)))
+  mechanics = Mechanics { block_size, slots: 220, speeds, reposition_time: 20ms }
+  options = Options {
+    buffer_blocks: dice.between(2, 12),
+    max_wait: dice.below(100) * 1ms,
+    padding_slots: u32(dice.below(4)),
+  }
+
+  var tape = SimulatedDrive(mechanics, Faults { chance: 0.3 * dice.float(), seed })
+  with Drive = edit tape { _ = Recorder.start(options) }
+  var twin = copy tape
+  for _ in 0..3 {
+    var tuned = with Drive = edit tape { Recorder.resume(options) }
+    var plain = with Drive = edit twin { PlainRecorder.resume(options) }
+    delay = dice.below(1500) * 1ms
+    tape.cut_power_after(delay)
+    twin.cut_power_after(delay)
+    for _ in 0..100 {
+      call = any_call(edit dice, block_size)
+      outcome = with Drive = edit tape { on_tuned(edit tuned, call) }
+      expected = with Drive = edit twin { on_plain(edit plain, call) }
+      expect outcome == expected and tape.stats == twin.stats
+    }
+
+    tape.restart()
+    twin.restart()
+    for slot in 0..mechanics.slots { expect tape.block_at(slot) == twin.block_at(slot) }
+  }
+}
