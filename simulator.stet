@@ -5,6 +5,8 @@ pub module
 
 import random
 import ./drive { BlockSize, Drive, DriveError, Reservation, Specs, Speed }
+import ./simulation/cell { Cell }
+import ./simulation/copying
 
 pub type BytesPerSecond = Int where it > 0
 pub type Speeds = List<BytesPerSecond> where 1 <= it.size <= 256 and it.is_sorted()
@@ -52,11 +54,11 @@ type Write = idle | under_way(slot: Size, Motion) | finished(slot: Size)
 pub type SimulatedDrive {
   mechanics: Mechanics,
   pub readonly stats: Stats = Stats {},
-  tape: Map<Int, List<u8>> = Map(),
+  tape: Map<Int, Cell> = Map(),
   clock: Duration = 0s,
   motion: Motion? = none,
   write: Write = :idle,
-  latched: List<u8> = [],
+  latched: Cell = Cell(),
   reservation: Int = 0,
   flaw_chance: Chance,
   rng: random.Rng,
@@ -82,7 +84,7 @@ pub fn SimulatedDrive.set_flaw(edit self, slot: Size, flaw: Flaw?) {
 
 // Spoils a block that's already on the tape, which no flaw does.
 pub fn SimulatedDrive.spoil(edit self, slot: Size) {
-  if edit @tape.get(slot) is some(block) { garble(edit block, edit @rng) }
+  if edit @tape.get(slot) is some(held) { garble(edit held.block(), edit @rng) }
 }
 
 // Cuts the power once the clock has moved on by this much. A block that's under the head is torn.
@@ -95,7 +97,10 @@ pub fn SimulatedDrive.restart(edit self) {
 }
 
 // What a slot holds, without moving the tape. A blank one holds nothing.
-pub fn SimulatedDrive.block_at(self, slot: Size) -> [u8] { @tape.get(slot) else [] }
+pub fn SimulatedDrive.block_at(self, slot: Size) -> [u8] {
+  held = @tape.get(slot) else return []
+  held.block()
+}
 
 pub SimulatedDrive is Drive {
   fn specs(self) -> Specs {
@@ -125,7 +130,7 @@ pub SimulatedDrive is Drive {
     if block.size > @mechanics.block_size { panic("the block doesn't fit in a slot") }
 
     @write = :under_way(slot, @move_over(:writing, slot, speed))
-    @latched = copy block
+    @latched.store(block, @mechanics.block_size)
     @latest_flaw = @choose_flaw(slot)
     @stats.writes += 1
     if @latest_flaw is not none { @stats.flaws += 1 }
@@ -217,17 +222,17 @@ fn SimulatedDrive.lose_power(edit self) {
 // Writes the first bytes of the latched block. If that isn't all of it, the slot keeps its old
 // tail.
 fn SimulatedDrive.put_on_tape(edit self, slot: Size, size: Size) {
-  var block = replace(edit @latched, [])
   if @latest_flaw is some(:dropped) { return }
-  if @latest_flaw is some(:garbled) { garble(edit block, edit @rng) }
+  if @latest_flaw is some(:garbled) { garble(edit @latched.block(), edit @rng) }
 
-  if size < block.size {
+  if size < @latched.size {
     before = @block_at(slot)
-    block.truncate(size)
-    if size < before.size { block.extend(before[size..]) }
+    torn = @latched.block()[..size] + before[min(size, before.size)..]
+    @latched.store(torn, @mechanics.block_size)
   }
 
-  @tape[slot] = block
+  // The slot's old memory is used for the next block.
+  swap(edit @tape.get_or_insert(slot, Cell()), edit @latched)
 }
 
 fn SimulatedDrive.choose_flaw(edit self, slot: Size) -> Flaw? {
@@ -247,6 +252,6 @@ fn SimulatedDrive.copy_out(self, slot: Size, edit into: [u8]) -> Size {
 
   block = @block_at(slot)
   if into.size < block.size { panic("there isn't room for the slot's block") }
-  into[..block.size].copy_from(block)
+  copying.from_cold(edit into[..block.size], block)
   block.size
 }
