@@ -109,8 +109,8 @@ pub fn Recorder.buffered_blocks(self) -> Size { @buffer.blocks }
 
 // Copies a reading into the buffer. It never waits: with no room, it fails with `:buffer_full`.
 pub fn Recorder.append(edit self, reading: [u8]) fails Refusal | Stopped {
-  claim @accepted() == (old self).accepted() + Int(succeeds)
-  claim @confirmed() == (old self).confirmed()
+  tested claim @accepted() == (old self).accepted() + Int(succeeds)
+  tested claim @confirmed() == (old self).confirmed()
 
   if @has_failed { fail Stopped {} }
   @buffer.append(reading, @now)
@@ -128,7 +128,7 @@ pub fn Recorder.run_until(edit self, deadline: Duration)
 // Feeds the drive until every reading that was accepted is confirmed.
 pub fn Recorder.flush(edit self) fails Stopped | drive.DriveError | layout.TapeError
     uses drive.Drive {
-  claim if succeeds { @confirmed() == (old self).accepted() }
+  tested claim if succeeds { @confirmed() == (old self).accepted() }
 
   while @buffer.blocks > 0 { @step(drive.no_deadline, is_flushing: true) }
 }
@@ -220,7 +220,7 @@ fn Recorder.is_oldest(self, header: Header) -> Bool {
 // a reader skips one that follows a bad block. That one stays in the buffer, and is written again.
 fn Recorder.check(edit self, written: Header, echo_size: Size) {
   // A block only leaves the buffer if the echo is intact, and has its readings byte for byte.
-  claim @buffer.blocks == old @buffer.blocks or {
+  tested claim @buffer.blocks == old @buffer.blocks or {
     seen = @echo[..echo_size]
     block.has_checksum(seen)
       and block.has_header(seen, written)
@@ -228,7 +228,7 @@ fn Recorder.check(edit self, written: Header, echo_size: Size) {
       and seen[header_size..] == (old @buffer).readings_in(0)
   }
 
-  claim @buffer.blocks < old @buffer.blocks or @confirmed() == (old self).confirmed()
+  tested claim @buffer.blocks < old @buffer.blocks or @confirmed() == (old self).confirmed()
 
   echo = @echo[..echo_size]
   is_oldest = @is_oldest(written)

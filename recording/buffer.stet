@@ -1,6 +1,7 @@
 // A fixed ring of blocks, which holds each reading from when it's accepted until it's confirmed.
 // Readings are copied straight into the block that will go to the drive.
 
+import hint
 import ../drive { BlockSize }
 import ../format/block { Header, header_size, reading_overhead }
 
@@ -17,20 +18,25 @@ Refusal is Shown {
   }
 }
 
-// The first `size` bytes are a block. `opened` is when its first reading came.
-type Cell {
-  bytes: List<u8>,
-  size: Size = header_size,
-  sequence: Size = 0,
-  count: u32 = 0,
-  opened: Duration = 0s,
-}
+// A block is the buffer's memory from `start` to `end`. `opened` is when its first reading came.
+type Cell { start: Size = 0, end: Size = 0, sequence: Size = 0, opened: Duration = 0s }
 
 // Blocks are numbered from the oldest, which is 0. All but the newest are closed, and take no more
 // readings. The newest is closed once it has been sealed, so that its repeats hold the same ones.
 pub type Buffer {
   block_size: BlockSize,
+  memory: List<u8>,
   cells: List<Cell>,
+
+  // From index `blocks` on, these are the starts of the unused parts of the memory. The one that
+  // was freed last comes first, since it's still in the processor's cache. It also means that the
+  // system never has to provide more of the memory than has been needed at once.
+  vacant: List<Size>,
+
+  // The open block ends at `cursor`, which its cell doesn't follow, and may grow up to `limit`.
+  // If there's no open block, they're equal.
+  cursor: Size = 0,
+  limit: Size = 0,
   oldest: Size = 0,
   pub readonly blocks: Size = 0,
   pub readonly closed_blocks: Size = 0,
@@ -39,25 +45,29 @@ pub type Buffer {
   pub readonly released: Size,
   pub readonly accepted: Size,
 }
-  claim 2 <= @cells.size <= 1 << 32 and @oldest < @cells.size
-  claim @closed_blocks <= @blocks <= min(@closed_blocks + 1, @cells.size)
+  tested claim 2 <= @cells.size <= 1 << 32 and @oldest < @cells.size
+  tested claim @closed_blocks <= @blocks <= min(@closed_blocks + 1, @cells.size)
 
   // Its blocks hold the readings from `released` up to `accepted`, with no gap and no overlap.
-  claim @released == @sequence_at(0)
-  claim every index in 0..@blocks {
-    @sequence_at(index + 1) == @sequence_at(index) + @cells[@place_of(index)].count
-  }
+  tested claim @released == @sequence_at(0)
+  tested claim every index in 0..@blocks { @sequence_at(index) <= @sequence_at(index + 1) }
 
   // Its memory is fixed.
-  claim every cell in @cells { header_size <= cell.size <= cell.bytes.size == @block_size }
+  tested claim @memory.size == @cells.size * @block_size and @vacant.size == @cells.size
   claim every pub method {
     @cells.size == old @cells.size and @block_size == old @block_size
   }
 
 // Returns an empty buffer, whose first reading will have the given number.
 pub fn Buffer.new(block_size: BlockSize, capacity: Capacity, first: Size) -> Buffer {
-  cells = List.filled_by(capacity, _ => Cell { bytes: List.filled(block_size, u8(0)) })
-  Buffer { block_size, cells, released: first, accepted: first }
+  Buffer {
+    block_size,
+    memory: List.filled(capacity * block_size, u8(0)),
+    cells: List.filled(capacity, Cell {}),
+    vacant: List.filled_by(capacity, place => place * block_size),
+    released: first,
+    accepted: first,
+  }
 }
 
 pub fn Buffer.capacity(self) -> Size { @cells.size }
@@ -68,12 +78,12 @@ pub fn Buffer.append(edit self, reading: [u8], now: Duration) fails Refusal {
   claim never allocates
 
   // A reading is only refused if it's too large or every block is in use, and then nothing changes.
-  claim if fails {
+  tested claim if fails {
     identical(self, old self) and (reading.size > @block_size - 36 or @blocks == @cells.size)
   }
 
   // Otherwise it goes after all the others, and they stay as they were.
-  claim if succeeds {
+  tested claim if succeeds {
     @accepted == old @accepted + 1
       and @released == old @released
       and if @blocks == old @blocks {
@@ -83,23 +93,20 @@ pub fn Buffer.append(edit self, reading: [u8], now: Duration) fails Refusal {
       }
   }
 
-  claim every index in 0..@blocks - 1 { @readings_in(index) == (old self).readings_in(index) }
-  claim every index in 0..old @closed_blocks {
+  tested claim every index in 0..@blocks - 1 {
     @readings_in(index) == (old self).readings_in(index)
   }
 
-  if reading.size > @largest_reading() { fail :too_large(@largest_reading()) }
-  needed = reading_overhead + reading.size
-  if not @newest_has_room(needed) {
-    if @blocks == @cells.size { fail :buffer_full }
-    @open_block(now)
+  tested claim every index in 0..old @closed_blocks {
+    @readings_in(index) == (old self).readings_in(index)
   }
 
-  edit cell = @cells[@position(@blocks - 1)]
-  block.put_reading(edit cell.bytes[cell.size..cell.size + needed], reading)
-  cell.size += needed
-  cell.count += 1
+  if reading_overhead + reading.size > @limit - @cursor { @open_block(reading.size, now) }
+  start = @cursor
+  end = start + reading_overhead + reading.size
+  @cursor = end
   @accepted += 1
+  block.put_reading(edit @memory[start..end], reading)
 }
 
 // When the oldest reading came, if there is one.
@@ -111,13 +118,14 @@ pub fn Buffer.waiting_since(self) -> Duration? {
 pub fn Buffer.seal(edit self, index: Size, recording: u32) -> Header {
   require index < @blocks
 
-  claim @blocks == old @blocks and @released == old @released and index < @closed_blocks
-  claim every each in 0..@blocks { @readings_in(each) == (old self).readings_in(each) }
+  tested claim @blocks == old @blocks and @released == old @released and index < @closed_blocks
+  tested claim every each in 0..@blocks { @readings_in(each) == (old self).readings_in(each) }
 
-  @closed_blocks = max(@closed_blocks, index + 1)
-  edit cell = @cells[@position(index)]
-  header = Header { recording, count: cell.count, sequence: cell.sequence, confirmed: @released }
-  block.seal(edit cell.bytes[..cell.size], header)
+  if index == @closed_blocks { @close_newest() }
+  cell = @cells[@position(index)]
+  count = u32(@first_in(index + 1) - cell.sequence)
+  header = Header { recording, count, sequence: cell.sequence, confirmed: @released }
+  block.seal(edit @memory[cell.start..cell.end], header)
   header
 }
 
@@ -125,18 +133,21 @@ pub fn Buffer.block(self, index: Size) -> [u8] {
   require index < @blocks
 
   cell = @cells[@position(index)]
-  cell.bytes[..cell.size]
+  @memory[cell.start..if index < @closed_blocks { cell.end } else { @cursor }]
 }
 
 // Forgets the oldest block, which is now safe on the tape.
 pub fn Buffer.release_oldest(edit self) {
   require @closed_blocks > 0
 
-  claim @blocks == old @blocks - 1
-  claim every index in 0..@blocks { @readings_in(index) == (old self).readings_in(index + 1) }
+  tested claim @blocks == old @blocks - 1
+  tested claim every index in 0..@blocks {
+    @readings_in(index) == (old self).readings_in(index + 1)
+  }
 
   second = @position(1)
-  @released += @cells[@oldest].count
+  @released = @first_in(1)
+  @vacant[@blocks - 1] = @cells[@oldest].start
   @oldest = second
   @blocks -= 1
   @closed_blocks -= 1
@@ -147,20 +158,31 @@ fn Buffer.position(self, index: Size) -> Size {
   if at < @cells.size { at } else { at - @cells.size }
 }
 
-fn Buffer.newest_has_room(self, needed: Size) -> Bool {
-  @closed_blocks < @blocks and @cells[@position(@blocks - 1)].size + needed <= @block_size
+// The number of a block's first reading, or of the next to be accepted if there's no such block.
+fn Buffer.first_in(self, index: Size) -> Size {
+  if index < @blocks { @cells[@position(index)].sequence } else { @accepted }
 }
 
-fn Buffer.open_block(edit self, now: Duration) {
-  require @blocks < @cells.size
+// Makes room for a reading that the open block, if there is one, can't take.
+fn Buffer.open_block(edit self, reading_size: Size, now: Duration) {
+  hint.no_inline()
+  if reading_size > @largest_reading() { fail Refusal.too_large(@largest_reading()) }
+  if @blocks == @cells.size { fail Refusal.buffer_full }
+  if @closed_blocks < @blocks { @close_newest() }
 
-  edit cell = @cells[@position(@blocks)]
-  cell.size = header_size
-  cell.sequence = @accepted
-  cell.count = 0
-  cell.opened = now
-  @closed_blocks = @blocks
+  start = @vacant[@blocks]
+  @cells[@position(@blocks)] = Cell { start, sequence: @accepted, opened: now }
+  @cursor = start + header_size
+  @limit = start + @block_size
   @blocks += 1
+}
+
+fn Buffer.close_newest(edit self) {
+  require @closed_blocks < @blocks
+
+  @cells[@position(@closed_blocks)].end = @cursor
+  @limit = @cursor
+  @closed_blocks += 1
 }
 
 spec fn Buffer.place_of(self, index: Int) -> Int {
@@ -176,7 +198,7 @@ spec fn Buffer.sequence_at(self, index: Int) -> Int {
 // The bytes of a block that follow its header.
 pub spec fn Buffer.readings_in(self, index: Int) -> [u8] {
   cell = @cells[@place_of(index)]
-  cell.bytes[header_size..cell.size]
+  @memory[cell.start + header_size..if index < @closed_blocks { cell.end } else { @cursor }]
 }
 
 // Whether `after` is `before`, and then the reading's size, and then its bytes.

@@ -72,3 +72,13 @@ test "the ring agrees with a plain list of blocks" (steps: List<Step>) {
     expect buffer.accepted == released + model.sum(each => each.size)
   }
 }
+
+test "the memory that was freed last is used next, so a short queue touches little of it" {
+  var buffer = Buffer(64, 100, first: 0)
+  for turn in 0..200 {
+    buffer.append([u8(1); 28], 0s)
+    if turn >= 2 { buffer.release_oldest() }
+  }
+
+  expect buffer.memory[3 * 64..].all(byte => byte == 0)
+}
