@@ -232,13 +232,21 @@ fn Recorder.check(edit self, written: Header, echo_size: Size) {
 
   echo = @echo[..echo_size]
   is_oldest = @is_oldest(written)
-  is_good = block.open(echo) == written
-    and (not is_oldest or echo[header_size..] == @buffer.block(0)[header_size..])
-
+  is_good = if is_oldest { @is_oldest_block(echo, written) } else { block.open(echo) == written }
   if is_good { @last_good_slot = @next_slot - 2 } else { @failed_checks += 1 }
   if is_oldest { @is_retrying = not is_good }
   if is_oldest and is_good {
     @padding.earn(echo_size - header_size)
     @buffer.release_oldest()
   }
+}
+
+// Whether the echo is of the buffer's oldest block, as it was written with this header.
+fn Recorder.is_oldest_block(self, echo: [u8], written: Header) -> Bool {
+  oldest = @buffer.block(0)
+
+  // Unless the block has been sealed again for a repeat, the buffer still has just what was
+  // written. An echo that's equal to that is intact, and needn't be decoded.
+  if block.peek(oldest) == written { return echo == oldest }
+  block.open(echo) == written and echo[header_size..] == oldest[header_size..]
 }

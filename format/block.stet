@@ -49,17 +49,22 @@ pub fn open(block: [u8]) -> Header? {
   claim never panics  // Anything at all may be on a tape.
   claim if result is some(found) { has_checksum(block) and has_header(block, found) }
 
-  if block.size < header_size { return none }
+  header = try peek(block)
   if block.load_le64(0) != crc.crc64(format_mark, block[checksum_size..]) { return none }
+  if holds_exactly(block[header_size..], header.count) { header } else { none }
+}
 
-  header = Header {
+// Returns what a block's header says, without checking that the block is intact.
+pub fn peek(block: [u8]) -> Header? {
+  claim if result is some(found) { has_header(block, found) }
+
+  if block.size < header_size { return none }
+  Header {
     recording: block.load_le32(8),
     count: block.load_le32(12),
     sequence: try Size.of(block.load_le64(16)),
     confirmed: try Size.of(block.load_le64(24)),
   }
-
-  if holds_exactly(block[header_size..], header.count) { header } else { none }
 }
 
 // Stores a reading in a space that's just the size for it.
