@@ -3,6 +3,7 @@
 
 pub module
 
+import hint
 import random
 import ./drive { BlockSize, Drive, DriveError, Reservation, Specs, Speed }
 import ./simulation/cell { Cell }
@@ -138,19 +139,32 @@ pub SimulatedDrive is Drive {
 
   fn wait(edit self, reservation: Reservation, deadline: Duration, edit echo: [u8]) -> Size? {
     @check(reservation)
-    match @write {
-      :idle => @advance_to(deadline)
-      :under_way(_, motion) => @advance_to(min(motion.ends, deadline))
-      :finished(_) => {}
+
+    // Most waits are much shorter than a write, and nothing happens in them.
+    time = max(@clock, deadline)
+    if @write is :under_way(_, motion) and time < motion.ends and @power_cut_time is none {
+      @clock = time
+      return none
     }
 
-    :finished(slot) = @write else return none
-    @write = :idle
-    size = if slot == 0 { 0 } else { @copy_out(slot - 1, edit echo) }
-    if @false_alarm_slot == slot - 1 { garble(edit echo[..size], edit @rng) }
-    @false_alarm_slot = if @latest_flaw is some(:false_alarm) { slot } else { none }
-    size
+    @wait_for_echo(deadline, edit echo)
   }
+}
+
+fn SimulatedDrive.wait_for_echo(edit self, deadline: Duration, edit echo: [u8]) -> Size? {
+  hint.no_inline()
+  match @write {
+    :idle => @advance_to(deadline)
+    :under_way(_, motion) => @advance_to(min(motion.ends, deadline))
+    :finished(_) => {}
+  }
+
+  :finished(slot) = @write else return none
+  @write = :idle
+  size = if slot == 0 { 0 } else { @copy_out(slot - 1, edit echo) }
+  if @false_alarm_slot == slot - 1 { garble(edit echo[..size], edit @rng) }
+  @false_alarm_slot = if @latest_flaw is some(:false_alarm) { slot } else { none }
+  size
 }
 
 fn SimulatedDrive.top_speed(self) -> Speed { Speed(@mechanics.speeds.size - 1) }

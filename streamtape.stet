@@ -5,6 +5,7 @@
 
 pub module
 
+import hint
 import ./drive { Drive, Reservation, Specs, Speed }
 import ./format/block { Header, header_size }
 import ./format/label
@@ -119,10 +120,14 @@ pub fn Recorder.append(edit self, reading: [u8]) fails Refusal | Stopped {
 // Feeds the drive until its clock reaches the deadline. Call it whenever there's nothing to append.
 pub fn Recorder.run_until(edit self, deadline: Duration)
     fails Stopped | drive.DriveError | layout.TapeError uses drive.Drive {
-  loop {
-    @step(deadline, is_flushing: false)
-    if @now >= deadline { return }
-  }
+  // A caller may come here after every reading, and then one step is nearly always enough.
+  @step(deadline, is_flushing: false)
+  if @now < deadline { @run_on(deadline) }
+}
+
+fn Recorder.run_on(edit self, deadline: Duration) {
+  hint.no_inline()
+  while @now < deadline { @step(deadline, is_flushing: false) }
 }
 
 // Feeds the drive until every reading that was accepted is confirmed.
@@ -149,20 +154,28 @@ pub fn read_back<E>(visit: fn([u8]) fails E) -> Size fails E | drive.DriveError 
 fn room_for_a_block() -> List<u8> { List.filled(Drive.specs().block_size, u8(0)) }
 
 // Gives the drive a block if it should have one, and waits for the next thing to happen.
-fn Recorder.step(edit self, deadline: Duration, is_flushing: Bool) {
+inline fn Recorder.step(edit self, deadline: Duration, is_flushing: Bool) {
   if @has_failed { fail Stopped {} }
   @has_failed = true  // This stays set if anything below fails.
 
-  @now = Drive.now()
-  if @writing is none { @feed_drive(is_flushing) }
-  wake_time = if @writing is none { min(deadline, @due_time()) } else { deadline }
-  if Drive.wait(@reservation, wake_time, edit @echo) is some(size) {
-    if @unchecked is some(written) { @check(written, size) }
-    @unchecked = @writing.take()
-  }
-
+  wake_time = if @writing is none { @begin_slot(deadline, is_flushing) } else { deadline }
+  if Drive.wait(@reservation, wake_time, edit @echo) is some(size) { @end_slot(size) }
   @now = Drive.now()
   @has_failed = false
+}
+
+// Gives an idle drive a block if it should have one, and returns how long it can then be left.
+fn Recorder.begin_slot(edit self, deadline: Duration, is_flushing: Bool) -> Duration {
+  hint.no_inline()
+  @now = Drive.now()
+  @feed_drive(is_flushing)
+  if @writing is none { min(deadline, @due_time()) } else { deadline }
+}
+
+fn Recorder.end_slot(edit self, echo_size: Size) {
+  hint.no_inline()
+  if @unchecked is some(written) { @check(written, echo_size) }
+  @unchecked = @writing.take()
 }
 
 fn Recorder.due_time(self) -> Duration {

@@ -68,3 +68,12 @@ test "a good checksum doesn't excuse a reading that runs past the end" {
   seal(edit block, Header { recording: 7, count: 2 })
   expect open(block) is none
 }
+
+test "a reading of any size is stored exactly" {
+  for size in 0..300 {
+    reading = List.filled_by(size, at => u8(1 + at % 255))
+    var space = List.filled(reading_overhead + size, u8(0))
+    put_reading(edit space, reading)
+    expect space.load_le32(0) == size and space[reading_overhead..] == reading
+  }
+}
