@@ -102,13 +102,16 @@ fn split_reading(readings: [u8]) -> ([u8], [u8])? {
 }
 
 fn holds_exactly(readings: [u8], count: u32) -> Bool {
-  var rest = readings
-  for _ in 0..count {
-    (_, after) = split_reading(rest) else return false
-    rest = after
+  var at = 0, found = 0
+  while at <= readings.size - reading_overhead {
+    // Each step waits for the one before, so it matters that the size is in the nearest cache.
+    readings.prefetch(at + 512)
+    readings.prefetch(at + 576)
+    at += reading_overhead + Int(readings.load_le32(at))
+    found += 1
   }
 
-  rest.is_empty()
+  at == readings.size and found == count
 }
 
 // Calls visit with each of a block's readings, in order.

@@ -77,3 +77,27 @@ test "a reading of any size is stored exactly" {
     expect space.load_le32(0) == size and space[reading_overhead..] == reading
   }
 }
+
+// The count as it was checked before that was tuned.
+fn plainly_holds_exactly(readings: [u8], count: u32) -> Bool {
+  var rest = readings
+  for _ in 0..count {
+    (_, after) = split_reading(rest) else return false
+    rest = after
+  }
+
+  rest.is_empty()
+}
+
+test "readings are counted as they plainly would be, even if they're cut short or changed" (
+  readings: List<List<u8>>,
+  change: (u16, u8)?,
+) {
+  var bytes = sealed(Header { recording: 1 }, readings).split_off(header_size)
+  if change is some((at, byte)) and bytes.size > 0 { bytes[at % bytes.size] = byte }
+  for size in max(bytes.size - 9, 0)..=bytes.size {
+    for count in u32(max(readings.size - 3, 0))..=u32(readings.size + 2) {
+      expect holds_exactly(bytes[..size], count) == plainly_holds_exactly(bytes[..size], count)
+    }
+  }
+}
