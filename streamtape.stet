@@ -90,7 +90,7 @@ fn Recorder.after(end: End, reservation: Reservation, options: Options) -> Recor
     specs,
     reservation,
     recording: end.recording,
-    buffer: Buffer(specs.block_size, options.buffer_blocks, first: end.readings),
+    buffer: Buffer(specs.block_size, options.buffer_blocks, end.recording, first: end.readings),
     echo: room_for_a_block(),
     now: Drive.now(),
     padding: Padding(specs.block_size, options.padding_slots),
@@ -206,7 +206,7 @@ fn Recorder.feed_drive(edit self, is_flushing: Bool) {
   if @obstacle() is some(error) { fail error }
   @speed = policy.next_speed(@speed, @specs.top_speed, situation.blocks, situation.capacity)
   if next is :write(index) {
-    @writing = @buffer.seal(index, @recording)
+    @writing = @buffer.seal(index)
     Drive.begin_write(@reservation, @next_slot, @speed, @buffer.block(index))
   } else {
     header = Header { recording: @recording, sequence: @confirmed(), confirmed: @confirmed() }

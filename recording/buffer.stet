@@ -22,9 +22,10 @@ Refusal is Shown {
 type Cell { start: Size = 0, end: Size = 0, sequence: Size = 0, opened: Duration = 0s }
 
 // Blocks are numbered from the oldest, which is 0. All but the newest are closed, and take no more
-// readings. The newest is closed once it has been sealed, so that its repeats hold the same ones.
+// readings. The newest is closed once it has been written, so that its repeats hold the same ones.
 pub type Buffer {
   block_size: BlockSize,
+  recording: u32,
   memory: List<u8>,
   cells: List<Cell>,
 
@@ -59,9 +60,15 @@ pub type Buffer {
   }
 
 // Returns an empty buffer, whose first reading will have the given number.
-pub fn Buffer.new(block_size: BlockSize, capacity: Capacity, first: Size) -> Buffer {
+pub fn Buffer.new(
+  block_size: BlockSize,
+  capacity: Capacity,
+  recording: u32,
+  first: Size,
+) -> Buffer {
   Buffer {
     block_size,
+    recording,
     memory: List.filled(capacity * block_size, u8(0)),
     cells: List.filled(capacity, Cell {}),
     vacant: List.filled_by(capacity, place => place * block_size),
@@ -115,17 +122,20 @@ pub fn Buffer.waiting_since(self) -> Duration? {
 }
 
 // Closes a block and gets it ready to be written. Returns its header.
-pub fn Buffer.seal(edit self, index: Size, recording: u32) -> Header {
+pub fn Buffer.seal(edit self, index: Size) -> Header {
   require index < @blocks
 
   tested claim @blocks == old @blocks and @released == old @released and index < @closed_blocks
   tested claim every each in 0..@blocks { @readings_in(each) == (old self).readings_in(each) }
 
-  if index == @closed_blocks { @close_newest() }
-  cell = @cells[@position(index)]
-  count = u32(@first_in(index + 1) - cell.sequence)
-  header = Header { recording, count, sequence: cell.sequence, confirmed: @released }
-  block.seal(edit @memory[cell.start..cell.end], header)
+  header = @header_of(index, confirmed: @released)
+  if index == @closed_blocks {
+    @close_newest(header)
+  } else if block.peek(@block(index)) != header {
+    cell = @cells[@position(index)]
+    block.seal(edit @memory[cell.start..cell.end], header)
+  }
+
   header
 }
 
@@ -163,12 +173,24 @@ fn Buffer.first_in(self, index: Size) -> Size {
   if index < @blocks { @cells[@position(index)].sequence } else { @accepted }
 }
 
+fn Buffer.header_of(self, index: Size, confirmed: Size) -> Header {
+  sequence = @first_in(index)
+  Header { recording: @recording, count: u32(@first_in(index + 1) - sequence), sequence, confirmed }
+}
+
 // Makes room for a reading that the open block, if there is one, can't take.
 fn Buffer.open_block(edit self, reading_size: Size, now: Duration) {
   hint.no_inline()
   if reading_size > @largest_reading() { fail Refusal.too_large(@largest_reading()) }
   if @blocks == @cells.size { fail Refusal.buffer_full }
-  if @closed_blocks < @blocks { @close_newest() }
+
+  // The checksum is quickest to work out now, while the block is in the processor's cache. It's
+  // nearly always written just as the block before it becomes the oldest, so it gets the header
+  // for that.
+  if @closed_blocks < @blocks {
+    confirmed = @first_in(max(@closed_blocks - 1, 0))
+    @close_newest(@header_of(@closed_blocks, confirmed))
+  }
 
   start = @vacant[@blocks]
   @cells[@position(@blocks)] = Cell { start, sequence: @accepted, opened: now }
@@ -177,10 +199,12 @@ fn Buffer.open_block(edit self, reading_size: Size, now: Duration) {
   @blocks += 1
 }
 
-fn Buffer.close_newest(edit self) {
+fn Buffer.close_newest(edit self, header: Header) {
   require @closed_blocks < @blocks
 
-  @cells[@position(@closed_blocks)].end = @cursor
+  edit cell = @cells[@position(@closed_blocks)]
+  cell.end = @cursor
+  block.seal(edit @memory[cell.start..cell.end], header)
   @limit = @cursor
   @closed_blocks += 1
 }

@@ -8,7 +8,7 @@ fn readings_in(bytes: [u8]) -> List<List<u8>> {
 }
 
 test "a full buffer says so, until a block is released" {
-  var buffer = Buffer(64, 2, first: 0)
+  var buffer = Buffer(64, 2, recording: 9, first: 0)
   for _ in 0..4 { buffer.append([u8(1); 12], 0s) }
   expect buffer.append([], 0s) fails :buffer_full
   expect buffer.accepted == 4
@@ -19,13 +19,13 @@ test "a full buffer says so, until a block is released" {
 }
 
 test "a reading may fill a block, but no more" {
-  var buffer = Buffer(64, 2, first: 0)
+  var buffer = Buffer(64, 2, recording: 9, first: 0)
   expect buffer.append([u8(1); 29], 0s) fails :too_large(28)
   expect buffer.append([u8(1); 28], 0s) succeeds
 }
 
 test "it knows how long its oldest reading has waited" {
-  var buffer = Buffer(64, 2, first: 0)
+  var buffer = Buffer(64, 2, recording: 9, first: 0)
   expect buffer.waiting_since() is none
   for second in 1..=3 { buffer.append([u8(1); 12], second * 1s) }
   expect buffer.waiting_since() == 1s
@@ -34,7 +34,7 @@ test "it knows how long its oldest reading has waited" {
 }
 
 test "the ring agrees with a plain list of blocks" (steps: List<Step>) {
-  var buffer = Buffer(64, 3, first: 100)
+  var buffer = Buffer(64, 3, recording: 9, first: 100)
   var model = List<List<List<u8>>>(), is_open = false, released = 100
   for turn, step in steps {
     match step {
@@ -53,7 +53,7 @@ test "the ring agrees with a plain list of blocks" (steps: List<Step>) {
         }
       }
       :seal_newest => if model.last() is some(newest) {
-        header = buffer.seal(model.size - 1, 9)
+        header = buffer.seal(model.size - 1)
         expect block.open(buffer.block(model.size - 1)) == header
         sequence = released + model[..model.size - 1].sum(each => each.size)
         expect header
@@ -74,11 +74,21 @@ test "the ring agrees with a plain list of blocks" (steps: List<Step>) {
 }
 
 test "the memory that was freed last is used next, so a short queue touches little of it" {
-  var buffer = Buffer(64, 100, first: 0)
+  var buffer = Buffer(64, 100, recording: 9, first: 0)
   for turn in 0..200 {
     buffer.append([u8(1); 28], 0s)
     if turn >= 2 { buffer.release_oldest() }
   }
 
   expect buffer.memory[3 * 64..].all(byte => byte == 0)
+}
+
+test "a block is written with the latest count of confirmed readings, whenever it was closed" {
+  var buffer = Buffer(64, 4, recording: 9, first: 100)
+  for _ in 0..4 { buffer.append([u8(1); 28], 0s) }
+  for _ in 0..each(0, 1, 2) { buffer.release_oldest() }
+  for index in 0..buffer.blocks {
+    header = buffer.seal(index)
+    expect header.confirmed == buffer.released and block.open(buffer.block(index)) == header
+  }
 }

@@ -28,6 +28,7 @@ pub simd fn to_cold(edit to: [u8], from: [u8]) {
 
   var at: Size = 0
   while at + line_size <= from.size {
+    from.prefetch(at + 2048)
     to.prefetch(at + 2048)
     copy_line(edit to[at..at + line_size], from[at..at + line_size])
     at += line_size
