@@ -60,6 +60,9 @@ pub type SimulatedDrive {
   motion: Motion? = none,
   write: Write = :idle,
   latched: Cell = Cell(),
+
+  // The memory that the next block will be latched in. It's warmed while this one is written.
+  spare: Cell = Cell(),
   reservation: Int = 0,
   flaw_chance: Chance,
   rng: random.Rng,
@@ -144,6 +147,7 @@ pub SimulatedDrive is Drive {
     time = max(@clock, deadline)
     if @write is :under_way(_, motion) and time < motion.ends and @power_cut_time is none {
       @clock = time
+      @spare.warm()
       return none
     }
 
@@ -245,8 +249,9 @@ fn SimulatedDrive.put_on_tape(edit self, slot: Size, size: Size) {
     @latched.store(torn, @mechanics.block_size)
   }
 
-  // The slot's old memory is used for the next block.
+  // The slot's old memory is used again, for the block after next.
   swap(edit @tape.get_or_insert(slot, Cell()), edit @latched)
+  swap(edit @latched, edit @spare)
 }
 
 fn SimulatedDrive.choose_flaw(edit self, slot: Size) -> Flaw? {

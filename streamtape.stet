@@ -8,6 +8,7 @@ pub module
 import hint
 import ./drive { Drive, Reservation, Specs, Speed }
 import ./format/block { Header, header_size }
+import ./format/bulk
 import ./format/label
 import ./format/layout { first_data_slot, max_gap }
 import ./format/scan { End }
@@ -260,6 +261,6 @@ fn Recorder.is_oldest_block(self, echo: [u8], written: Header) -> Bool {
 
   // Unless the block has been sealed again for a repeat, the buffer still has just what was
   // written. An echo that's equal to that is intact, and needn't be decoded.
-  if block.peek(oldest) == written { return echo == oldest }
+  if block.peek(oldest) == written { return bulk.is_same(echo, oldest) }
   block.open(echo) == written and echo[header_size..] == oldest[header_size..]
 }

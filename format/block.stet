@@ -10,6 +10,7 @@
 // The checksum comes first so that even the start of a torn write spoils what the slot held before.
 
 import crc
+import ./bulk
 
 pub const header_size = 32
 
@@ -74,24 +75,7 @@ pub inline fn put_reading(edit space: [u8], reading: [u8]) {
   tested claim space.load_le32(0) == reading.size and space[reading_overhead..] == reading
 
   space.store_le32(0, u32(reading.size))
-  copy_reading(edit space[reading_overhead..], reading)
-}
-
-// A plain copy picks its method by the size, which the processor can't predict if sizes vary. So a
-// short reading is always copied in eight pieces, which overlap as much as they have to.
-inline fn copy_reading(edit to: [u8], from: [u8]) {
-  require to.size == from.size
-
-  if 16 <= from.size <= 128 {
-    for piece in 0..8 {
-      at = min(16 * piece, from.size - 16)
-      var bytes = [u8(0); 16]
-      for k in 0..16 { bytes[k] = from[at + k] }
-      for k in 0..16 { to[at + k] = bytes[k] }
-    }
-  } else {
-    to.copy_from(from)
-  }
+  bulk.copy_reading(edit space[reading_overhead..], reading)
 }
 
 // Splits the first reading from those after it. Returns none if there isn't a whole one.

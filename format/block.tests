@@ -70,7 +70,7 @@ test "a good checksum doesn't excuse a reading that runs past the end" {
 }
 
 test "a reading of any size is stored exactly" {
-  for size in 0..300 {
+  for size in 0..600 {
     reading = List.filled_by(size, at => u8(1 + at % 255))
     var space = List.filled(reading_overhead + size, u8(0))
     put_reading(edit space, reading)

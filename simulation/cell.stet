@@ -1,28 +1,37 @@
 // The memory for one block of a simulated tape. It's used again for any block of about that size.
 
+import ../format/bulk { line_size }
 import ./copying
 
-pub type Cell { room: List<u8> = [], pub readonly size: Size = 0 } where size <= room.size
+// The first `warmed` bytes have been asked into the cache since the block was stored.
+pub type Cell { room: List<u8> = [], pub readonly size: Size = 0, warmed: Int = 0 }
+  where size <= room.size
 
 pub fn Cell.new() -> Cell { Cell {} }
 
 pub fn Cell.block(self) -> edit [u8] { @room[..@size] }
 
+// Replaces the block. `largest` is the most that a slot holds.
 pub fn Cell.store(edit self, block: [u8], largest: Size) {
-  size = room_for(block.size, largest)
-  if size == @room.size {
+  require block.size <= largest
+
+  // A block that nearly fills a slot gets the room for a full one.
+  room_size = if block.size >= largest - largest / 16 { largest } else { block.size }
+  if room_size == @room.size {
     copying.to_cold(edit @room[..block.size], block)
     @size = block.size
+    @warmed = 0
   } else {
-    var room = List<u8>()
-    room.reserve_exact(size)
-    room.extend(block)
-    room.grow_to(size, 0)
-    self = Cell { room, size: block.size }
+    self = Cell { room: copying.to_new(block, room_size), size: block.size }
   }
 }
 
-// A block that nearly fills a slot gets the room for a full one.
-fn room_for(size: Size, largest: Size) -> Size {
-  if size >= largest - largest / 16 { max(size, largest) } else { size }
+// Asks for a little more of the memory to be brought into the cache, ready for the next `store`.
+pub inline fn Cell.warm(edit self) {
+  at = @warmed
+  if at < @room.size {
+    @room.prefetch(at)
+    @room.prefetch(at + line_size)
+    @warmed = at + 2 * line_size
+  }
 }

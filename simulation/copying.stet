@@ -1,7 +1,10 @@
 // Copies blocks to and from a tape that's far larger than the processor's caches. A plain copy
 // spends most of its time waiting for memory, so these ask for each line well before it's needed.
 
-pub const line_size = 64
+import ../format/bulk { copy_piece, line_size }
+
+// How many bytes ahead a copy asks for.
+const lead = 2048
 
 // For a source that's unlikely to be in a cache. Memory serves several runs faster than one.
 pub simd fn from_cold(edit to: [u8], from: [u8]) {
@@ -11,9 +14,8 @@ pub simd fn from_cold(edit to: [u8], from: [u8]) {
   var at: Size = 0
   while at + line_size <= part {
     for run in 0..4 {
-      start = run * part + at
-      from.prefetch(start + 512)
-      copy_line(edit to[start..start + line_size], from[start..start + line_size])
+      from.prefetch(run * part + at + lead / 4)
+      copy_piece<line_size>(edit to, from, run * part + at)
     }
 
     at += line_size
@@ -28,19 +30,24 @@ pub simd fn to_cold(edit to: [u8], from: [u8]) {
 
   var at: Size = 0
   while at + line_size <= from.size {
-    from.prefetch(at + 2048)
-    to.prefetch(at + 2048)
-    copy_line(edit to[at..at + line_size], from[at..at + line_size])
+    from.prefetch(at + lead)
+    to.prefetch(at + lead)
+    copy_piece<line_size>(edit to, from, at)
     at += line_size
   }
 
   to[at..].copy_from(from[at..])
 }
 
-inline fn copy_line(edit to: [u8], from: [u8]) {
-  require to.size == line_size, from.size == line_size
+// Returns a copy in new memory, which is filled out to this size with zeros.
+pub fn to_new(from: [u8], size: Size) -> List<u8> {
+  var to = List<u8>()
+  to.reserve_exact(size)
+  for piece in from.chunks(16 * line_size) {
+    for line in 0..16 { to.prefetch(to.size + lead + line * line_size) }
+    to.extend(piece)
+  }
 
-  var line = [u8(0); line_size]
-  for k in 0..line_size { line[k] = from[k] }
-  for k in 0..line_size { to[k] = line[k] }
+  to.grow_to(size, 0)
+  to
 }
