@@ -156,6 +156,8 @@ pub SimulatedDrive is Drive {
 }
 
 fn SimulatedDrive.wait_for_echo(edit self, deadline: Duration, edit echo: [u8]) -> Size? {
+  claim if succeeds and result is some(size) { size <= echo.size }
+
   hint.no_inline()
   match @write {
     :idle => @advance_to(deadline)

@@ -111,8 +111,8 @@ pub fn Recorder.buffered_blocks(self) -> Size { @buffer.blocks }
 
 // Copies a reading into the buffer. It never waits: with no room, it fails with `:buffer_full`.
 pub fn Recorder.append(edit self, reading: [u8]) fails Refusal | Stopped {
-  tested claim @accepted() == (old self).accepted() + Int(succeeds)
-  tested claim @confirmed() == (old self).confirmed()
+  claim @accepted() == (old self).accepted() + Int(succeeds)
+  claim @confirmed() == (old self).confirmed()
 
   if @has_failed { fail Stopped {} }
   @buffer.append(reading, @now)
@@ -134,7 +134,7 @@ fn Recorder.run_on(edit self, deadline: Duration) {
 // Feeds the drive until every reading that was accepted is confirmed.
 pub fn Recorder.flush(edit self) fails Stopped | drive.DriveError | layout.TapeError
     uses drive.Drive {
-  tested claim if succeeds { @confirmed() == (old self).accepted() }
+  claim if succeeds { @confirmed() == (old self).accepted() }
 
   while @buffer.blocks > 0 { @step(drive.no_deadline, is_flushing: true) }
 }
@@ -234,7 +234,7 @@ fn Recorder.is_oldest(self, header: Header) -> Bool {
 // a reader skips one that follows a bad block. That one stays in the buffer, and is written again.
 fn Recorder.check(edit self, written: Header, echo_size: Size) {
   // A block only leaves the buffer if the echo is intact, and has its readings byte for byte.
-  tested claim @buffer.blocks == old @buffer.blocks or {
+  claim @buffer.blocks == old @buffer.blocks or {
     seen = @echo[..echo_size]
     block.has_checksum(seen)
       and block.has_header(seen, written)
@@ -242,7 +242,7 @@ fn Recorder.check(edit self, written: Header, echo_size: Size) {
       and seen[header_size..] == (old @buffer).readings_in(0)
   }
 
-  tested claim @buffer.blocks < old @buffer.blocks or @confirmed() == (old self).confirmed()
+  claim @buffer.blocks < old @buffer.blocks or @confirmed() == (old self).confirmed()
 
   echo = @echo[..echo_size]
   is_oldest = @is_oldest(written)

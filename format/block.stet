@@ -72,7 +72,7 @@ pub fn peek(block: [u8]) -> Header? {
 pub inline fn put_reading(edit space: [u8], reading: [u8]) {
   require reading.size <= 0xffff_ffff, space.size == reading_overhead + reading.size
 
-  tested claim space.load_le32(0) == reading.size and space[reading_overhead..] == reading
+  claim space.load_le32(0) == reading.size and space[reading_overhead..] == reading
 
   space.store_le32(0, u32(reading.size))
   bulk.copy_reading(edit space[reading_overhead..], reading)

@@ -6,7 +6,7 @@ pub const line_size = 64
 // Returns `first == second`. It's for bytes that are nearly always the same, and doesn't stop
 // early.
 pub simd fn is_same(first: [u8], second: [u8]) -> Bool {
-  tested claim result == (first == second)
+  claim result == (first == second)
 
   if first.size != second.size { return false }
   var differences = [u8(0); line_size], at: Size = 0
@@ -23,7 +23,7 @@ pub simd fn is_same(first: [u8], second: [u8]) -> Bool {
 pub inline fn copy_reading(edit to: [u8], from: [u8]) {
   require to.size == from.size
 
-  tested claim to == from
+  claim to == from
 
   if from.size < 16 {
     to.copy_from(from)
@@ -39,8 +39,12 @@ pub inline fn copy_reading(edit to: [u8], from: [u8]) {
 simd fn copy_long(edit to: [u8], from: [u8]) {
   require to.size == from.size, from.size >= 2 * line_size
 
+  claim to == from
+
   var at: Size = 0
   while at + 2 * line_size < from.size {
+    invariant every i in 0..at { to[i] == from[i] }
+
     copy_piece<line_size>(edit to, from, at)
     copy_piece<line_size>(edit to, from, at + line_size)
     at += 2 * line_size
@@ -53,6 +57,10 @@ simd fn copy_long(edit to: [u8], from: [u8]) {
 // Copies the `n` bytes from `at` on, as one vector.
 pub inline fn copy_piece<n>(edit to: [u8], from: [u8], at: Size) {
   require to.size == from.size, at + n <= from.size
+
+  claim every i in 0..to.size {
+    to[i] == if at <= i < at + n { from[i] } else { (old to)[i] }
+  }
 
   var piece = [u8(0); n]
   for k in 0..n { piece[k] = from[at + k] }

@@ -46,17 +46,37 @@ pub type Buffer {
   pub readonly released: Size,
   pub readonly accepted: Size,
 }
-  tested claim 2 <= @cells.size <= 1 << 32 and @oldest < @cells.size
-  tested claim @closed_blocks <= @blocks <= min(@closed_blocks + 1, @cells.size)
+  claim 2 <= @cells.size <= 1 << 32 and @oldest < @cells.size
+  claim @closed_blocks <= @blocks <= min(@closed_blocks + 1, @cells.size)
 
   // Its blocks hold the readings from `released` up to `accepted`, with no gap and no overlap.
-  tested claim @released == @sequence_at(0)
-  tested claim every index in 0..@blocks { @sequence_at(index) <= @sequence_at(index + 1) }
+  claim @released == @sequence_at(0)
+  claim every index in 0..@blocks { @sequence_at(index) <= @sequence_at(index + 1) }
+
+  // Each block, and each vacancy, has a part of the memory to itself.
+  claim @vacant.size == @cells.size
+  claim every index in 0..@cells.size { @start_of(index) + @block_size <= @memory.size }
+  claim every first in 0..@cells.size, second in 0..@cells.size {
+    first == second or (@start_of(first) - @start_of(second)).abs() >= @block_size
+  }
+
+  claim every index in 0..@blocks {
+    header_size <= @end_of(index) - @start_of(index) <= @block_size
+  }
+
+  claim @limit
+    == if @closed_blocks < @blocks { @start_of(@closed_blocks) + @block_size } else { @cursor }
+
+  // A closed block is intact.
+  claim every index in 0..@closed_blocks {
+    block.has_checksum(@memory[@start_of(index)..@end_of(index)])
+  }
 
   // Its memory is fixed.
-  tested claim @memory.size == @cells.size * @block_size and @vacant.size == @cells.size
   claim every pub method {
-    @cells.size == old @cells.size and @block_size == old @block_size
+    @cells.size == old @cells.size
+      and @block_size == old @block_size
+      and @memory.size == old @memory.size
   }
 
 // Returns an empty buffer, whose first reading will have the given number.
@@ -85,12 +105,12 @@ pub fn Buffer.append(edit self, reading: [u8], now: Duration) fails Refusal {
   claim never allocates
 
   // A reading is only refused if it's too large or every block is in use, and then nothing changes.
-  tested claim if fails {
+  claim if fails {
     identical(self, old self) and (reading.size > @block_size - 36 or @blocks == @cells.size)
   }
 
   // Otherwise it goes after all the others, and they stay as they were.
-  tested claim if succeeds {
+  claim if succeeds {
     @accepted == old @accepted + 1
       and @released == old @released
       and if @blocks == old @blocks {
@@ -100,11 +120,9 @@ pub fn Buffer.append(edit self, reading: [u8], now: Duration) fails Refusal {
       }
   }
 
-  tested claim every index in 0..@blocks - 1 {
-    @readings_in(index) == (old self).readings_in(index)
-  }
+  claim every index in 0..@blocks - 1 { @readings_in(index) == (old self).readings_in(index) }
 
-  tested claim every index in 0..old @closed_blocks {
+  claim every index in 0..old @closed_blocks {
     @readings_in(index) == (old self).readings_in(index)
   }
 
@@ -125,15 +143,16 @@ pub fn Buffer.waiting_since(self) -> Duration? {
 pub fn Buffer.seal(edit self, index: Size) -> Header {
   require index < @blocks
 
-  tested claim @blocks == old @blocks and @released == old @released and index < @closed_blocks
-  tested claim every each in 0..@blocks { @readings_in(each) == (old self).readings_in(each) }
+  claim @blocks == old @blocks and @released == old @released and index < @closed_blocks
+  claim result.sequence == @sequence_at(index)
+  claim result.sequence + result.count == @sequence_at(index + 1)
+  claim every each in 0..@blocks { @readings_in(each) == (old self).readings_in(each) }
 
   header = @header_of(index, confirmed: @released)
   if index == @closed_blocks {
     @close_newest(header)
   } else if block.peek(@block(index)) != header {
-    cell = @cells[@position(index)]
-    block.seal(edit @memory[cell.start..cell.end], header)
+    @reseal(index, header)
   }
 
   header
@@ -150,10 +169,8 @@ pub fn Buffer.block(self, index: Size) -> [u8] {
 pub fn Buffer.release_oldest(edit self) {
   require @closed_blocks > 0
 
-  tested claim @blocks == old @blocks - 1
-  tested claim every index in 0..@blocks {
-    @readings_in(index) == (old self).readings_in(index + 1)
-  }
+  claim @blocks == old @blocks - 1
+  claim every index in 0..@blocks { @readings_in(index) == (old self).readings_in(index + 1) }
 
   second = @position(1)
   @released = @first_in(1)
@@ -199,14 +216,43 @@ fn Buffer.open_block(edit self, reading_size: Size, now: Duration) {
   @blocks += 1
 }
 
+fn Buffer.reseal(edit self, index: Size, header: Header) {
+  require index < @closed_blocks
+
+  claim identical(self, Buffer { ..old self, memory: @memory })
+  claim every each in 0..@blocks { @readings_in(each) == (old self).readings_in(each) }
+
+  cell = @cells[@position(index)]
+  prove cell.start == @start_of(index) and cell.end == @end_of(index)
+  prove every each in 0..@blocks {
+    each == index or @end_of(each) <= @start_of(index) or @end_of(index) <= @start_of(each)
+  }
+
+  seal_within(edit @memory, cell.start, cell.end, header)
+}
+
 fn Buffer.close_newest(edit self, header: Header) {
   require @closed_blocks < @blocks
 
+  claim every each in 0..@blocks { @readings_in(each) == (old self).readings_in(each) }
+
   edit cell = @cells[@position(@closed_blocks)]
   cell.end = @cursor
-  block.seal(edit @memory[cell.start..cell.end], header)
+  seal_within(edit @memory, cell.start, cell.end, header)
   @limit = @cursor
   @closed_blocks += 1
+}
+
+// Seals one block of the memory, and leaves all but its header alone.
+fn seal_within(edit memory: [u8], start: Size, end: Size, header: Header) {
+  require start + header_size <= end <= memory.size
+
+  claim block.has_checksum(memory[start..end])
+  claim every from in 0..=memory.size, to in from..=memory.size {
+    if to <= start or start + header_size <= from { memory[from..to] == (old memory)[from..to] }
+  }
+
+  block.seal(edit memory[start..end], header)
 }
 
 spec fn Buffer.place_of(self, index: Int) -> Int {
@@ -221,8 +267,15 @@ spec fn Buffer.sequence_at(self, index: Int) -> Int {
 
 // The bytes of a block that follow its header.
 pub spec fn Buffer.readings_in(self, index: Int) -> [u8] {
-  cell = @cells[@place_of(index)]
-  @memory[cell.start + header_size..if index < @closed_blocks { cell.end } else { @cursor }]
+  @memory[@start_of(index) + header_size..@end_of(index)]
+}
+
+spec fn Buffer.start_of(self, index: Int) -> Int {
+  if index < @blocks { @cells[@place_of(index)].start } else { @vacant[index] }
+}
+
+spec fn Buffer.end_of(self, index: Int) -> Int {
+  if index < @closed_blocks { @cells[@place_of(index)].end } else { @cursor }
 }
 
 // Whether `after` is `before`, and then the reading's size, and then its bytes.

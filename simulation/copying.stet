@@ -10,9 +10,17 @@ const lead = 2048
 pub simd fn from_cold(edit to: [u8], from: [u8]) {
   require to.size == from.size
 
+  claim to == from
+
   part = from.size / (4 * line_size) * line_size
   var at: Size = 0
   while at + line_size <= part {
+    invariant at <= part and at % line_size == 0
+    invariant every i in 0..at { to[i] == from[i] }
+    invariant every i in part..part + at { to[i] == from[i] }
+    invariant every i in 2 * part..2 * part + at { to[i] == from[i] }
+    invariant every i in 3 * part..3 * part + at { to[i] == from[i] }
+
     for run in 0..4 {
       from.prefetch(run * part + at + lead / 4)
       copy_piece<line_size>(edit to, from, run * part + at)
@@ -27,6 +35,8 @@ pub simd fn from_cold(edit to: [u8], from: [u8]) {
 // For a destination that's unlikely to be in a cache.
 pub simd fn to_cold(edit to: [u8], from: [u8]) {
   require to.size == from.size
+
+  claim to == from
 
   var at: Size = 0
   while at + line_size <= from.size {
