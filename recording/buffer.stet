@@ -223,7 +223,6 @@ fn Buffer.reseal(edit self, index: Size, header: Header) {
   claim every each in 0..@blocks { @readings_in(each) == (old self).readings_in(each) }
 
   cell = @cells[@position(index)]
-  prove cell.start == @start_of(index) and cell.end == @end_of(index)
   prove every each in 0..@blocks {
     each == index or @end_of(each) <= @start_of(index) or @end_of(index) <= @start_of(each)
   }

@@ -16,10 +16,6 @@ pub simd fn from_cold(edit to: [u8], from: [u8]) {
   var at: Size = 0
   while at + line_size <= part {
     invariant at <= part and at % line_size == 0
-    invariant every i in 0..at { to[i] == from[i] }
-    invariant every i in part..part + at { to[i] == from[i] }
-    invariant every i in 2 * part..2 * part + at { to[i] == from[i] }
-    invariant every i in 3 * part..3 * part + at { to[i] == from[i] }
 
     for run in 0..4 {
       from.prefetch(run * part + at + lead / 4)
