@@ -3,7 +3,6 @@
 
 pub module
 
-import hint
 import random
 import ./drive { BlockSize, Drive, DriveError, Reservation, Specs, Speed }
 import ./simulation/cell { Cell }
@@ -158,7 +157,6 @@ pub SimulatedDrive is Drive {
 fn SimulatedDrive.wait_for_echo(edit self, deadline: Duration, edit echo: [u8]) -> Size? {
   claim if succeeds and result is some(size) { size <= echo.size }
 
-  hint.no_inline()
   match @write {
     :idle => @advance_to(deadline)
     :under_way(_, motion) => @advance_to(min(motion.ends, deadline))

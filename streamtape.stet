@@ -5,7 +5,6 @@
 
 pub module
 
-import hint
 import ./drive { Drive, Reservation, Specs, Speed }
 import ./format/block { Header, header_size }
 import ./format/bulk
@@ -127,7 +126,6 @@ pub fn Recorder.run_until(edit self, deadline: Duration)
 }
 
 fn Recorder.run_on(edit self, deadline: Duration) {
-  hint.no_inline()
   while @now < deadline { @step(deadline, is_flushing: false) }
 }
 
@@ -167,14 +165,12 @@ inline fn Recorder.step(edit self, deadline: Duration, is_flushing: Bool) {
 
 // Gives an idle drive a block if it should have one, and returns how long it can then be left.
 fn Recorder.begin_slot(edit self, deadline: Duration, is_flushing: Bool) -> Duration {
-  hint.no_inline()
   @now = Drive.now()
   @feed_drive(is_flushing)
   if @writing is none { min(deadline, @due_time()) } else { deadline }
 }
 
 fn Recorder.end_slot(edit self, echo_size: Size) {
-  hint.no_inline()
   if @unchecked is some(written) { @check(written, echo_size) }
   @unchecked = @writing.take()
 }

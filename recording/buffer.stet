@@ -1,7 +1,6 @@
 // A fixed ring of blocks, which holds each reading from when it's accepted until it's confirmed.
 // Readings are copied straight into the block that will go to the drive.
 
-import hint
 import ../drive { BlockSize }
 import ../format/block { Header, header_size, reading_overhead }
 
@@ -197,7 +196,6 @@ fn Buffer.header_of(self, index: Size, confirmed: Size) -> Header {
 
 // Makes room for a reading that the open block, if there is one, can't take.
 fn Buffer.open_block(edit self, reading_size: Size, now: Duration) {
-  hint.no_inline()
   if reading_size > @largest_reading() { fail Refusal.too_large(@largest_reading()) }
   if @blocks == @cells.size { fail Refusal.buffer_full }
 
