@@ -74,6 +74,23 @@ that reads back. That's about 90 s of tape time, and under a second of real time
 repositions 4 times, of which 3 are to label the tape and get started. With only its top speed, it
 repositions 19 times. The simulated tape is kept in memory, so the demo needs as much as it records.
 
+## Speed and memory
+    stet build bench/main.stet -o tmp/bench
+    tmp/bench
+
+That's a day of captures on one tape: five recordings of 800 MB, each resumed after two power cuts and
+then read back and compared. Two have readings of 16 to 128 bytes, and three of 128 to 2,048.
+
+| On one core of a shared 2.1 GHz Xeon | Before tuning | Now |
+|-|-|-|
+| The day | 4.5 s, 935 MB | 2.9 s, 899 MB |
+| With 1 MB blocks, and a flaw in one write of five | 6.0 s, 2,049 MB | 3.9 s, 1,129 MB |
+| With recordings of 1 KB | 110 ms | 2 ms |
+
+Nearly half of the day's time goes to moving blocks to and from the simulated tape, at the speed of
+main memory, since resuming reads the whole recording too. Nearly all of its memory is that tape. The
+buffer is allocated in full at the start, but only as much of it is touched as is ever in use at once.
+
 ## How it works
 - **The drive** has 32,768 slots of 64 KiB, and six speeds from 2 to 16 MB/s. If a block is late, it
   takes a second to stop, back up and get moving. The read head is one slot behind the write head.
@@ -92,7 +109,8 @@ repositions 19 times. The simulated tape is kept in memory, so the demo needs as
   its checksum rests on the CRC, which misses about one in 2^64.
 - The buffer only refuses a reading that's too large, or when all its blocks are in use, and then
   nothing changes. Otherwise it stores the reading after the others, and leaves those as they were.
-- The buffer never grows, and adding a reading to it never allocates.
+- The buffer never grows, and adding a reading to it never allocates. No two of its blocks share
+  memory, and each has a correct checksum once it's closed.
 - The check of a block only confirms it if what the read head saw is intact, and has its readings
   byte for byte. When `flush` returns, every accepted reading is confirmed.
 - Each block of data or padding goes in the recorder's next slot, which then moves on by one, and is
@@ -108,3 +126,5 @@ repositions 19 times. The simulated tape is kept in memory, so the demo needs as
   a cut in and after each, and generated runs of flaws, cuts and new recordings against a plain list.
 - That good blocks do get confirmed, and that up to 30 bad slots in a row are passed.
 - How seldom the tape repositions, how much of it padding takes, and the simulator itself.
+- That tuning changed nothing but speed and memory. The tests keep a plain recorder and a plain drive,
+  and compare each with the real one, call by call, in generated runs.
