@@ -240,6 +240,15 @@ fn SimulatedDrive.lose_power(edit self) {
 // Writes the first bytes of the latched block. If that isn't all of it, the slot keeps its old
 // tail.
 fn SimulatedDrive.put_on_tape(edit self, slot: Size, size: Size) {
+  // A whole write with no flaw leaves just that block, and no write touches another slot.
+  claim if old @latest_flaw is none and size == old @latched.size {
+    @block_at(slot) == (old self).latched.block()
+  }
+
+  claim every other: Size {
+    other == slot or @block_at(other) == (old self).block_at(other)
+  }
+
   if @latest_flaw is some(:dropped) { return }
   if @latest_flaw is some(:garbled) { garble(edit @latched.block(), edit @rng) }
 
@@ -267,7 +276,7 @@ fn garble(edit block: [u8], edit rng: random.Rng) {
 }
 
 fn SimulatedDrive.copy_out(self, slot: Size, edit into: [u8]) -> Size {
-  claim result <= into.size
+  claim result <= into.size and into[..result] == @block_at(slot)
 
   block = @block_at(slot)
   if into.size < block.size { panic("there isn't room for the slot's block") }

@@ -15,6 +15,8 @@ pub fn Cell.block(self) -> edit [u8] { @room[..@size] }
 pub fn Cell.store(edit self, block: [u8], largest: Size) {
   require block.size <= largest
 
+  claim @block() == block
+
   // A block that nearly fills a slot gets the room for a full one.
   room_size = if block.size >= largest - largest / 16 { largest } else { block.size }
   if room_size == @room.size {

@@ -47,9 +47,14 @@ pub simd fn to_cold(edit to: [u8], from: [u8]) {
 
 // Returns a copy in new memory, which is filled out to this size with zeros.
 pub fn to_new(from: [u8], size: Size) -> List<u8> {
+  claim result.size == max(size, from.size) and result[..from.size] == from
+  claim every at in from.size..size { result[at] == 0 }
+
   var to = List<u8>()
   to.reserve_exact(size)
   for piece in from.chunks(16 * line_size) {
+    invariant to + _rest.remaining().flat_map(rest => rest) == from
+
     for line in 0..16 { to.prefetch(to.size + lead + line * line_size) }
     to.extend(piece)
   }
