@@ -49,6 +49,7 @@ pub fn empty(header: Header) -> [u8; header_size] {
 pub fn open(block: [u8]) -> Header? {
   claim never panics  // Anything at all may be on a tape.
   claim if result is some(found) { has_checksum(block) and has_header(block, found) }
+  claim (result is not none) == is_intact(block)
 
   header = try peek(block)
   if block.load_le64(0) != crc.crc64(format_mark, block[checksum_size..]) { return none }
@@ -58,6 +59,7 @@ pub fn open(block: [u8]) -> Header? {
 // Returns what a block's header says, without checking that the block is intact.
 pub fn peek(block: [u8]) -> Header? {
   claim if result is some(found) { has_header(block, found) }
+  claim (result is not none) == has_a_header(block)
 
   if block.size < header_size { return none }
   Header {
@@ -86,8 +88,17 @@ fn split_reading(readings: [u8]) -> ([u8], [u8])? {
 }
 
 fn holds_exactly(readings: [u8], count: u32) -> Bool {
+  claim result == (is_whole(readings) and split(readings).size == count)
+
   var at = 0, found = 0
   while at <= readings.size - reading_overhead {
+    invariant if at <= readings.size {
+      is_whole(readings) == is_whole(readings[at..])
+        and split(readings).size == found + split(readings[at..]).size
+    } else {
+      not is_whole(readings)
+    }
+
     // Each step waits for the one before, so it matters that the size is in the nearest cache.
     readings.prefetch(at + 512)
     readings.prefetch(at + 576)
@@ -102,11 +113,74 @@ fn holds_exactly(readings: [u8], count: u32) -> Bool {
 pub fn each_reading<E>(block: [u8], visit: fn([u8]) fails E) fails E {
   require block.size >= header_size
 
+  claim before hand_over(reading, _) { readings_of(block).get(hand_over.calls.size) == reading }
+  claim if succeeds { hand_over.calls.size == readings_of(block).size }
+
   var rest = block[header_size..]
   while split_reading(rest) is some((reading, after)) {
-    visit(reading)
+    invariant hand_over.calls.size <= readings_of(block).size
+    invariant readings_of(block)[hand_over.calls.size..] == split(rest)
+
+    hand_over(reading, visit)
     rest = after
   }
+}
+
+// A claim can't name a closure's calls, so every reading goes to the caller through here.
+pub fn hand_over<E>(reading: [u8], visit: fn([u8]) fails E) fails E { visit(reading) }
+
+// ## What the bytes mean
+
+// Whether these bytes are a block that a reader may believe.
+pub spec fn is_intact(block: [u8]) -> Bool {
+  has_a_header(block)
+    and has_checksum(block)
+    and is_whole(block[header_size..])
+    and readings_of(block).size == block.load_le32(12)
+}
+
+pub spec fn readings_of(block: [u8]) -> [[u8]] {
+  if block.size < header_size { [] } else { split(block[header_size..]) }
+}
+
+// The whole readings that these bytes start with.
+pub spec fn split(bytes: [u8]) -> [[u8]] {
+  if not starts_with_reading(bytes) { return [] }
+  end = 4 + bytes.load_le32(0)
+  [bytes[4..end]] + split(bytes[end..])
+}
+
+// Whether `split` leaves nothing over.
+pub spec fn is_whole(bytes: [u8]) -> Bool {
+  bytes.size == 0 or (starts_with_reading(bytes) and is_whole(bytes[4 + bytes.load_le32(0)..]))
+}
+
+spec fn starts_with_reading(bytes: [u8]) -> Bool {
+  bytes.size >= 4 and 4 + bytes.load_le32(0) <= bytes.size
+}
+
+// Whether `after` is `before`, and then the reading's size, and then its bytes.
+pub spec fn is_extended(before: [u8], reading: [u8], after: [u8]) -> Bool {
+  after.size == before.size + 4 + reading.size
+    and after[..before.size] == before
+    and after[before.size..before.size + 4].load_le32(0) == reading.size
+    and after[before.size + 4..] == reading
+}
+
+// A reading that's stored after some others is split off after them, unchanged.
+pub proof fn splits_back(before: [u8], reading: [u8], after: [u8]) {
+  require is_whole(before), is_extended(before, reading, after)
+
+  claim is_whole(after) and split(after) == split(before) + [reading]
+
+  if before.size > 0 {
+    end = 4 + before.load_le32(0)
+    splits_back(before[end..], reading, after[end..])
+  }
+}
+
+spec fn has_a_header(block: [u8]) -> Bool {
+  block.size >= header_size and block.load_le64(16) <= 1 << 56 and block.load_le64(24) <= 1 << 56
 }
 
 pub spec fn has_checksum(block: [u8]) -> Bool {

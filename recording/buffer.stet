@@ -2,7 +2,7 @@
 // Readings are copied straight into the block that will go to the drive.
 
 import ../drive { BlockSize }
-import ../format/block { Header, header_size, reading_overhead }
+import ../format/block { Header, header_size, is_extended, reading_overhead }
 
 pub type Capacity = Int where 2 <= it <= 1 << 32
 
@@ -273,12 +273,4 @@ spec fn Buffer.start_of(self, index: Int) -> Int {
 
 spec fn Buffer.end_of(self, index: Int) -> Int {
   if index < @closed_blocks { @cells[@place_of(index)].end } else { @cursor }
-}
-
-// Whether `after` is `before`, and then the reading's size, and then its bytes.
-spec fn is_extended(before: [u8], reading: [u8], after: [u8]) -> Bool {
-  after.size == before.size + 4 + reading.size
-    and after[..before.size] == before
-    and after[before.size..before.size + 4].load_le32(0) == reading.size
-    and after[before.size + 4..] == reading
 }
