@@ -6,11 +6,19 @@
 import ../drive { Drive, Reservation }
 import ./block { Header }
 import ./layout { TapeError, first_data_slot, label_zone_size, max_gap }
+import ./tape { Slots, current_recording, drive_holds, highest_in, recording_in }
 
 pub data Label { recording: u32, slot: Size }
 
 // Returns the label with the highest number. `scratch` has to be able to hold a block.
-pub fn find(edit scratch: [u8]) -> Label? { newest_in(0, first_data_slot, edit scratch) }
+pub fn find(edit scratch: [u8]) -> Label? {
+  claim never uses Drive.begin_write
+  claim every slots: Slots {
+    if succeeds and drive_holds(slots) { is_newest(result, slots, 0, first_data_slot) }
+  }
+
+  newest_in(0, first_data_slot, edit scratch)
+}
 
 // Labels the tape for a new recording, and returns its number.
 pub fn write_next(reservation: Reservation, edit scratch: [u8]) -> u32 {
@@ -38,8 +46,16 @@ fn free_zone(current: Label?) -> Size {
 }
 
 fn newest_in(start: Size, end: Size, edit scratch: [u8]) -> Label? {
+  claim every slots: Slots {
+    if succeeds and drive_holds(slots) { is_newest(result, slots, start, end) }
+  }
+
   var newest: Label? = none
   for slot in start..min(end, Drive.specs().slots) {
+    invariant every slots: Slots {
+      if drive_holds(slots) { is_newest(newest, slots, start, slot) }
+    }
+
     size = Drive.read(slot, edit scratch)
     header = block.open(scratch[..size]) else continue
     if header.recording > (newest?.recording else 0) {
@@ -61,4 +77,13 @@ fn fill_zone(reservation: Reservation, start: Size, recording: u32, edit scratch
   }
 
   if not is_checked { fail TapeError.bad_stretch(start) }
+}
+
+// Whether this is a block with the highest number in these slots, or none if they have no block.
+pub spec fn is_newest(found: Label?, slots: [[u8]], start: Int, end: Int) -> Bool {
+  label = found else return highest_in(slots, start, end) == 0
+  start <= label.slot < end
+    and label.recording > 0
+    and label.recording == recording_in(slots, label.slot)
+    and label.recording == highest_in(slots, start, end)
 }
