@@ -9,8 +9,9 @@ import ./drive { Drive, Reservation, Specs, Speed }
 import ./format/block { Header, header_size }
 import ./format/bulk
 import ./format/label
-import ./format/layout { first_data_slot, max_gap }
+import ./format/layout { max_gap }
 import ./format/scan { End }
+import ./format/tape { Slots, contents, drive_holds, is_readable }
 import ./recording/buffer { Buffer }
 import ./recording/policy { Padding, Situation }
 
@@ -68,8 +69,7 @@ pub fn Recorder.start(options: Options = Options {}) -> Recorder
   reservation = Drive.reserve()
   var scratch = room_for_a_block()
   recording = label.write_next(reservation, edit scratch)
-  end = End { recording, readings: 0, last_good_slot: first_data_slot - 1 }
-  Recorder.after(end, reservation, options)
+  Recorder.after(End.of_empty(recording), reservation, options)
 }
 
 // Finds the end of the tape's recording, and carries on from there. `confirmed` then says how many
@@ -78,7 +78,7 @@ pub fn Recorder.resume(options: Options = Options {}) -> Recorder
     fails drive.DriveError | layout.TapeError uses drive.Drive {
   reservation = Drive.reserve()
   var scratch = room_for_a_block()
-  Recorder.after(scan.to_end(edit scratch, _ => {}), reservation, options)
+  Recorder.after(scan.to_end(edit scratch), reservation, options)
 }
 
 // Writing goes on after the last good slot, and not after the last block of data. A block that a
@@ -146,8 +146,31 @@ pub fn Recorder.each_unconfirmed<E>(self, visit: fn([u8]) fails E) fails E {
 // Calls visit with each reading of the tape's current recording, in order, and returns their count.
 pub fn read_back<E>(visit: fn([u8]) fails E) -> Size fails E | drive.DriveError | layout.TapeError
     uses drive.Drive {
+  // Each reading that's visited is the next one that the tape holds, and none is left out.
+  claim before block.hand_over(reading, _) {
+    every slots: Slots {
+      if drive_holds(slots) {
+        contents(slots).readings.get(block.hand_over.calls.size) == reading
+      }
+    }
+  }
+
+  claim if succeeds { block.hand_over.calls.size == result }
+  claim every slots: Slots {
+    if succeeds and drive_holds(slots) {
+      is_readable(slots) and result == contents(slots).readings.size
+    }
+  }
+
+  // The tape is only blamed if it has no label, or its recording is damaged.
+  claim every slots: Slots {
+    if fails TapeError and drive_holds(slots) { not is_readable(slots) }
+  }
+
+  claim never uses Drive.begin_write except [visit]
+
   var scratch = room_for_a_block()
-  scan.to_end(edit scratch, bytes => block.each_reading(bytes, visit)).readings
+  scan.each_reading(edit scratch, visit).readings
 }
 
 fn room_for_a_block() -> List<u8> { List.filled(Drive.specs().block_size, u8(0)) }

@@ -1,12 +1,23 @@
 // Reads the current recording from its start, sorts out the repeats, and finds the end of the data.
 
-import ../drive { Drive }
+import ../drive { Drive, DriveError }
 import ./block { Header }
 import ./label
 import ./layout { TapeError, first_data_slot, max_gap }
+import ./tape { Contents, Slots, contents, current_recording, drive_holds, is_readable }
 
 // Where a recording ends. No slot after `last_good_slot` has a block of it, even one to be skipped.
-pub data End { recording: u32, readings: Size, last_good_slot: Size }
+pub type End {
+  pub readonly recording: u32,
+  pub readonly readings: Size = 0,
+  pub readonly last_good_slot: Size = first_data_slot - 1,
+
+  // The readings themselves.
+  pub readonly found: ProofOnly<List<List<u8>>> = proof_only([]),
+}
+  claim @readings == @found.size and @last_good_slot >= first_data_slot - 1
+
+pub fn End.of_empty(recording: u32) -> End { End { recording } }
 
 type Verdict =
   | next          // It holds the readings that come next.
@@ -23,31 +34,123 @@ fn judge(header: Header, recording: u32, readings: Size) -> Verdict {
   if header.sequence == readings { :next } else { :skip }
 }
 
-// Calls visit with each block that holds the next readings. `scratch` has to be able to hold a
-// block.
-pub fn to_end<E>(edit scratch: [u8], visit: fn([u8]) fails E) -> End {
-  current = label.find(edit scratch) else fail TapeError.no_recording
-  var end = End { recording: current.recording, readings: 0, last_good_slot: first_data_slot - 1 }
-  for slot in first_data_slot..Drive.specs().slots {
-    if slot > end.last_good_slot + max_gap { break }
-    size = Drive.read(slot, edit scratch)
-    bytes = scratch[..size]
-    if end.take_in(slot, bytes) { visit(bytes) }
+// Finds the end of the data. Here and below, `scratch` has to be able to hold a block.
+pub fn to_end(edit scratch: [u8]) -> End {
+  claim every slots: Slots {
+    if drive_holds(slots) {
+      if succeeds { result.is_end_of(slots) } else { fails DriveError or not is_readable(slots) }
+    }
+  }
+
+  var end = beginning(edit scratch)
+  while end.read_on(edit scratch) is not none {
+    invariant every slots: Slots {
+      if drive_holds(slots) { end.is_part_of(slots) }
+    }
   }
 
   end
 }
 
+// Calls visit with each of the recording's readings, and returns where they end.
+pub fn each_reading<E>(edit scratch: [u8], visit: fn([u8]) fails E) -> End {
+  claim before block.hand_over(reading, _) {
+    every slots: Slots {
+      if drive_holds(slots) {
+        contents(slots).readings.get(block.hand_over.calls.size) == reading
+      }
+    }
+  }
+
+  claim if succeeds { block.hand_over.calls.size == result.readings }
+  claim every slots: Slots {
+    if drive_holds(slots) {
+      if succeeds { result.is_end_of(slots) } else { not fails TapeError or not is_readable(slots) }
+    }
+  }
+
+  var end = beginning(edit scratch)
+  while end.read_on(edit scratch) is some(size) {
+    invariant block.hand_over.calls.size == end.readings
+    invariant every slots: Slots {
+      if drive_holds(slots) { end.is_part_of(slots) }
+    }
+
+    block.each_reading(scratch[..size], visit)
+  }
+
+  end
+}
+
+fn beginning(edit scratch: [u8]) -> End {
+  current = label.find(edit scratch) else fail TapeError.no_recording
+  End.of_empty(current.recording)
+}
+
+// Reads as far as the next readings, and returns the size of their block, if there is one.
+fn End.read_on(edit self, edit scratch: [u8]) -> Size? {
+  claim if succeeds and result is some(size) {
+    size <= scratch.size
+      and size >= block.header_size
+      and @found == old @found + block.readings_of(scratch[..size])
+  } else {
+    @found == old @found
+  }
+
+  claim every slots: Slots {
+    if drive_holds(slots) and (old self).is_part_of(slots) {
+      if fails {
+        fails DriveError or not is_readable(slots)
+      } else if result is none {
+        @is_end_of(slots)
+      } else {
+        @is_part_of(slots) and @found.is_prefix_of(contents(slots).readings)
+      }
+    }
+  }
+
+  for slot in @last_good_slot + 1..Drive.specs().slots {
+    invariant @found == old @found and @recording == old @recording
+    invariant every slots: Slots {
+      if drive_holds(slots) and (old self).is_part_of(slots) {
+        @contents() == tape.contents_before(slots, @recording, slot)
+      }
+    }
+
+    prove every slots: Slots {
+      if slot < slots.size and tape.contents_before(slots, @recording, slot + 1).is_damaged {
+        tape.contents_before(slots, @recording, slots.size).is_damaged
+      }
+    }
+
+    if slot > @last_good_slot + max_gap { break }
+    size = Drive.read(slot, edit scratch)
+    if @take_in(slot, scratch[..size]) { return size }
+  }
+
+  none
+}
+
 // Moves the end on past what a slot holds, and returns whether that has the next readings.
 fn End.take_in(edit self, slot: Size, bytes: [u8]) -> Bool {
+  proved require slot >= first_data_slot
+
   // A block only counts if it's intact, is from this recording, and starts at the next reading.
   claim if succeeds and result {
     block.has_checksum(bytes)
       and bytes.load_le32(8) == @recording
       and bytes.load_le64(16) == old @readings
       and @readings == old @readings + bytes.load_le32(12)
+      and @found == old @found + block.readings_of(bytes)
+      and @last_good_slot == slot
   } else {
-    @readings == old @readings
+    @readings == old @readings and @found == old @found
+  }
+
+  // And every such block does count, unless it shows that the recording is damaged.
+  spec expected = (old self).contents().with_slot(old @recording, slot, bytes)
+  claim if @recording > 0 {
+    if fails { expected.is_damaged } else { @contents() == expected }
   }
 
   claim @recording == old @recording
@@ -56,6 +159,7 @@ fn End.take_in(edit self, slot: Size, bytes: [u8]) -> Bool {
   match judge(header, @recording, @readings) {
     :next => {
       @readings += header.count
+      @found = proof_only(@found + block.readings_of(bytes))
       @last_good_slot = slot
       return true
     }
@@ -66,4 +170,20 @@ fn End.take_in(edit self, slot: Size, bytes: [u8]) -> Bool {
   }
 
   false
+}
+
+// Whether this is where the tape's current recording ends.
+pub spec fn End.is_end_of(self, slots: [[u8]]) -> Bool {
+  @recording == current_recording(slots) and @recording > 0 and @contents() == contents(slots)
+}
+
+// Whether this is how the current recording stands after one of its blocks.
+spec fn End.is_part_of(self, slots: [[u8]]) -> Bool {
+  @recording == current_recording(slots)
+    and @recording > 0
+    and @contents() == tape.contents_before(slots, @recording, @last_good_slot + 1)
+}
+
+spec fn End.contents(self) -> Contents {
+  Contents { readings: @found, last_good_slot: @last_good_slot }
 }

@@ -23,8 +23,11 @@ fn plant_label() { plant(0, Header { recording: 5 }) }
 // Returns the letters that were read, and the last good slot.
 fn scan() -> (Text, Int) {
   var scratch = [u8(0); 64], letters = List<u8>()
-  end = to_end(edit scratch, bytes => block.each_reading(bytes, reading => letters.extend(reading)))
+  end = each_reading(edit scratch, reading => letters.extend(reading))
   expect end.recording == 5 and end.readings == letters.size
+
+  resumed = to_end(edit scratch)
+  expect resumed.readings == end.readings and resumed.last_good_slot == end.last_good_slot
   (letters.utf8_lossy(), end.last_good_slot)
 }
 

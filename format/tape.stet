@@ -5,7 +5,7 @@
 
 import ../drive { Drive }
 import ./block
-import ./layout { first_data_slot }
+import ./layout { first_data_slot, max_gap }
 
 pub type Slots = List<List<u8>>
 
@@ -34,4 +34,60 @@ pub spec fn highest_in(slots: [[u8]], start: Int, end: Int) -> Int {
 
   if end <= start { return 0 }
   max(highest_in(slots, start, end - 1), recording_in(slots, end - 1))
+}
+
+// What a reader should make of some slots. `is_damaged` means that it should fail.
+pub spec data Contents { readings: List<List<u8>>, last_good_slot: Int, is_damaged: Bool = false }
+
+// The current recording.
+pub spec fn contents(slots: [[u8]]) -> Contents {
+  contents_before(slots, current_recording(slots), slots.size)
+}
+
+pub spec fn is_readable(slots: [[u8]]) -> Bool {
+  current_recording(slots) > 0 and not contents(slots).is_damaged
+}
+
+// As much of a recording as there is before the slot `end`.
+pub spec fn contents_before(slots: [[u8]], recording: Int, end: Int) -> Contents {
+  decreases max(end, 0)
+  claim first_data_slot - 1 <= result.last_good_slot < max(end, first_data_slot)
+
+  if end <= first_data_slot {
+    return Contents { readings: [], last_good_slot: first_data_slot - 1 }
+  }
+
+  slot = end - 1
+  so_far = contents_before(slots, recording, slot)
+  if slot >= slots.size or so_far.is_over(slot) { return so_far }
+  so_far.with_slot(recording, slot, slots[slot])
+}
+
+// Whether a reader should stop before it gets to this slot.
+pub spec fn Contents.is_over(self, slot: Int) -> Bool {
+  @is_damaged or slot > @last_good_slot + max_gap
+}
+
+pub spec fn Contents.with_slot(self, recording: Int, slot: Int, bytes: [u8]) -> Contents {
+  if not block.is_intact(bytes) or bytes.load_le32(8) < recording { return self }
+  if bytes.load_le32(8) > recording or bytes.load_le64(24) > @readings.size {
+    return Contents { ..self, is_damaged: true }
+  }
+
+  if bytes.load_le64(16) != @readings.size { return Contents { ..self, last_good_slot: slot } }
+  Contents { readings: @readings + block.readings_of(bytes), last_good_slot: slot }
+}
+
+// Reading further only adds readings, and adds nothing once the recording is over.
+pub proof fn reading_on(slots: [[u8]], recording: Int, slot: Int, end: Int) {
+  decreases max(end - slot, 0)
+
+  about contents_before(slots, recording, slot), contents_before(slots, recording, end)
+
+  spec earlier = contents_before(slots, recording, slot)
+  spec later = contents_before(slots, recording, end)
+  claim if slot <= end { earlier.readings.is_prefix_of(later.readings) }
+  claim if slot <= end and earlier.is_over(slot) { later == earlier }
+
+  if slot < end { reading_on(slots, recording, slot, end - 1) }
 }

@@ -35,7 +35,7 @@ type PlainRecorder {
 fn PlainRecorder.resume(options: Options) -> PlainRecorder {
   reservation = Drive.reserve()
   var scratch = List.filled(Drive.specs().block_size, u8(0))
-  end = scan.to_end(edit scratch, _ => {})
+  end = scan.to_end(edit scratch)
   PlainRecorder {
     options,
     reservation,
