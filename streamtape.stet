@@ -62,6 +62,13 @@ pub unique type Recorder {
   has_failed: Bool = false,
   pub readonly failed_checks: Int = 0,
 }
+  // Only `append` changes which readings it has, and what's confirmed stays confirmed.
+  claim every pub method except [append] {
+    @readings() == (old self).readings() and @confirmed() >= (old self).confirmed()
+  }
+
+// Every reading of the recording so far: those that it was resumed with, and those accepted since.
+pub spec fn Recorder.readings(self) -> [[u8]] { @buffer.readings }
 
 // Starts a new recording, in place of any that the tape has.
 pub fn Recorder.start(options: Options = Options {}) -> Recorder
@@ -90,7 +97,7 @@ fn Recorder.after(end: End, reservation: Reservation, options: Options) -> Recor
     specs,
     reservation,
     recording: end.recording,
-    buffer: Buffer(specs.block_size, options.buffer_blocks, end.recording, first: end.readings),
+    buffer: Buffer(specs.block_size, options.buffer_blocks, end.recording, end.readings, end.found),
     echo: room_for_a_block(),
     now: Drive.now(),
     padding: Padding(specs.block_size, options.padding_slots),
@@ -112,6 +119,8 @@ pub fn Recorder.buffered_blocks(self) -> Size { @buffer.blocks }
 pub fn Recorder.append(edit self, reading: [u8]) fails Refusal | Stopped {
   claim @accepted() == (old self).accepted() + Int(succeeds)
   claim @confirmed() == (old self).confirmed()
+  claim @readings()
+    == if succeeds { (old self).readings() + [reading] } else { (old self).readings() }
 
   if @has_failed { fail Stopped {} }
   @buffer.append(reading, @now)
@@ -140,7 +149,17 @@ pub fn Recorder.flush(edit self) fails Stopped | drive.DriveError | layout.TapeE
 // Calls visit with each reading that's accepted but not confirmed, in order. This still works after
 // a failure, so that they can go on another tape.
 pub fn Recorder.each_unconfirmed<E>(self, visit: fn([u8]) fails E) fails E {
-  for index in 0..@buffer.blocks { block.each_reading(@buffer.block(index), visit) }
+  claim before block.hand_over(reading, _) {
+    @readings().get(@confirmed() + block.hand_over.calls.size) == reading
+  }
+
+  claim if succeeds { block.hand_over.calls.size == @accepted() - @confirmed() }
+
+  for index in 0..@buffer.blocks {
+    invariant @confirmed() + block.hand_over.calls.size == @buffer.sequence_at(index)
+
+    block.each_reading(@buffer.block(index), visit)
+  }
 }
 
 // Calls visit with each reading of the tape's current recording, in order, and returns their count.

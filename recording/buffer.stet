@@ -24,7 +24,7 @@ type Cell { start: Size = 0, end: Size = 0, sequence: Size = 0, opened: Duration
 // readings. The newest is closed once it has been written, so that its repeats hold the same ones.
 pub type Buffer {
   block_size: BlockSize,
-  recording: u32,
+  pub readonly recording: u32,
   memory: List<u8>,
   cells: List<Cell>,
 
@@ -44,13 +44,20 @@ pub type Buffer {
   // The readings in the buffer are those numbered from `released` up to `accepted`.
   pub readonly released: Size,
   pub readonly accepted: Size,
+
+  // Every reading of the recording so far, including those that have left the buffer.
+  pub readonly readings: ProofOnly<List<List<u8>>>,
 }
   claim 2 <= @cells.size <= 1 << 32 and @oldest < @cells.size
   claim @closed_blocks <= @blocks <= min(@closed_blocks + 1, @cells.size)
 
   // Its blocks hold the readings from `released` up to `accepted`, with no gap and no overlap.
-  claim @released == @sequence_at(0)
-  claim every index in 0..@blocks { @sequence_at(index) <= @sequence_at(index + 1) }
+  claim @released == @sequence_at(0) and @accepted == @readings.size
+  claim every later in 0..=@blocks, earlier in 0..later {
+    @sequence_at(earlier) <= @sequence_at(later)
+  }
+
+  claim every index in 0..@blocks { @sequence_at(index) <= @sequence_at(index + 1) <= @accepted }
 
   // Each block, and each vacancy, has a part of the memory to itself.
   claim @vacant.size == @cells.size
@@ -66,6 +73,9 @@ pub type Buffer {
   claim @limit
     == if @closed_blocks < @blocks { @start_of(@closed_blocks) + @block_size } else { @cursor }
 
+  // Each block's bytes are just its own readings, in order and unchanged.
+  claim every index in 0..@blocks { @holds_its_readings(index) }
+
   // A closed block is intact.
   claim every index in 0..@closed_blocks {
     block.has_checksum(@memory[@start_of(index)..@end_of(index)])
@@ -78,13 +88,23 @@ pub type Buffer {
       and @memory.size == old @memory.size
   }
 
-// Returns an empty buffer, whose first reading will have the given number.
+  // Blocks are never cut differently once they're closed, and they stay in the same recording.
+  claim every pub method {
+    @recording == old @recording
+      and every number: Size { not (old self).is_boundary(number) or @is_boundary(number) }
+  }
+
+// Returns an empty buffer, whose first reading will have the given number. `earlier` is the
+// readings before that one.
 pub fn Buffer.new(
   block_size: BlockSize,
   capacity: Capacity,
   recording: u32,
   first: Size,
+  take earlier: ProofOnly<List<List<u8>>> = no_readings(),
 ) -> Buffer {
+  proved require earlier.size == first
+
   Buffer {
     block_size,
     recording,
@@ -93,8 +113,11 @@ pub fn Buffer.new(
     vacant: List.filled_by(capacity, place => place * block_size),
     released: first,
     accepted: first,
+    readings: earlier,
   }
 }
+
+fn no_readings() -> ProofOnly<List<List<u8>>> { proof_only([]) }
 
 pub fn Buffer.capacity(self) -> Size { @cells.size }
 
@@ -109,6 +132,7 @@ pub fn Buffer.append(edit self, reading: [u8], now: Duration) fails Refusal {
   }
 
   // Otherwise it goes after all the others, and they stay as they were.
+  claim if succeeds { @readings == old @readings + [reading] }
   claim if succeeds {
     @accepted == old @accepted + 1
       and @released == old @released
@@ -126,11 +150,7 @@ pub fn Buffer.append(edit self, reading: [u8], now: Duration) fails Refusal {
   }
 
   if reading_overhead + reading.size > @limit - @cursor { @open_block(reading.size, now) }
-  start = @cursor
-  end = start + reading_overhead + reading.size
-  @cursor = end
-  @accepted += 1
-  block.put_reading(edit @memory[start..end], reading)
+  @extend_newest(reading)
 }
 
 // When the oldest reading came, if there is one.
@@ -146,6 +166,13 @@ pub fn Buffer.seal(edit self, index: Size) -> Header {
   claim result.sequence == @sequence_at(index)
   claim result.sequence + result.count == @sequence_at(index + 1)
   claim every each in 0..@blocks { @readings_in(each) == (old self).readings_in(each) }
+  claim @readings == old @readings and @is_boundary(result.sequence + result.count)
+
+  // The block now has this header, and the header counts the readings that are in it.
+  claim result.recording == @recording and result.confirmed == @released
+  claim block.is_intact(@bytes_of(index)) and block.has_header(@bytes_of(index), result)
+  claim block.readings_of(@bytes_of(index))
+    == @readings[result.sequence..result.sequence + result.count]
 
   header = @header_of(index, confirmed: @released)
   if index == @closed_blocks {
@@ -160,6 +187,8 @@ pub fn Buffer.seal(edit self, index: Size) -> Header {
 pub fn Buffer.block(self, index: Size) -> [u8] {
   require index < @blocks
 
+  claim result == @bytes_of(index)
+
   cell = @cells[@position(index)]
   @memory[cell.start..if index < @closed_blocks { cell.end } else { @cursor }]
 }
@@ -168,7 +197,8 @@ pub fn Buffer.block(self, index: Size) -> [u8] {
 pub fn Buffer.release_oldest(edit self) {
   require @closed_blocks > 0
 
-  claim @blocks == old @blocks - 1
+  claim @blocks == old @blocks - 1 and @readings == old @readings
+  claim @released == old @released + block.split((old self).readings_in(0)).size
   claim every index in 0..@blocks { @readings_in(index) == (old self).readings_in(index + 1) }
 
   second = @position(1)
@@ -192,6 +222,36 @@ fn Buffer.first_in(self, index: Size) -> Size {
 fn Buffer.header_of(self, index: Size, confirmed: Size) -> Header {
   sequence = @first_in(index)
   Header { recording: @recording, count: u32(@first_in(index + 1) - sequence), sequence, confirmed }
+}
+
+inline fn Buffer.extend_newest(edit self, reading: [u8]) {
+  proved require reading_overhead + reading.size <= @limit - @cursor
+
+  spec newest = old @blocks - 1
+  claim is_extended((old self).readings_in(newest), reading, @readings_in(newest))
+  claim every index in 0..newest { @readings_in(index) == (old self).readings_in(index) }
+  claim @readings == old @readings + [reading]
+
+  start = @cursor
+  end = start + reading_overhead + reading.size
+  @cursor = end
+  @accepted += 1
+  @readings = proof_only(@readings + [reading])
+  block.put_reading(edit @memory[start..end], reading)
+  proof {
+    was = old self
+    block.splits_back(was.readings_in(newest), reading, @readings_in(newest))
+    prove @holds_its_readings(newest)
+    prove every index in 0..newest { was.end_of(index) <= start or end <= was.start_of(index) }
+    prove every index in 0..newest {
+      @memory[was.start_of(index) + header_size..was.end_of(index)] == was.readings_in(index)
+    }
+
+    prove every index in 0..newest {
+      @readings[was.sequence_at(index)..was.sequence_at(index + 1)]
+        == was.readings[was.sequence_at(index)..was.sequence_at(index + 1)]
+    }
+  }
 }
 
 // Makes room for a reading that the open block, if there is one, can't take.
@@ -218,6 +278,7 @@ fn Buffer.reseal(edit self, index: Size, header: Header) {
   require index < @closed_blocks
 
   claim identical(self, Buffer { ..old self, memory: @memory })
+  claim block.has_header(@bytes_of(index), header)
   claim every each in 0..@blocks { @readings_in(each) == (old self).readings_in(each) }
 
   cell = @cells[@position(index)]
@@ -231,6 +292,7 @@ fn Buffer.reseal(edit self, index: Size, header: Header) {
 fn Buffer.close_newest(edit self, header: Header) {
   require @closed_blocks < @blocks
 
+  claim block.has_header(@bytes_of(old @closed_blocks), header)
   claim every each in 0..@blocks { @readings_in(each) == (old self).readings_in(each) }
 
   edit cell = @cells[@position(@closed_blocks)]
@@ -244,7 +306,7 @@ fn Buffer.close_newest(edit self, header: Header) {
 fn seal_within(edit memory: [u8], start: Size, end: Size, header: Header) {
   require start + header_size <= end <= memory.size
 
-  claim block.has_checksum(memory[start..end])
+  claim block.has_checksum(memory[start..end]) and block.has_header(memory[start..end], header)
   claim every from in 0..=memory.size, to in from..=memory.size {
     if to <= start or start + header_size <= from { memory[from..to] == (old memory)[from..to] }
   }
@@ -258,9 +320,21 @@ spec fn Buffer.place_of(self, index: Int) -> Int {
 
 // The number of a block's first reading, or of the next one to be accepted if there's no such
 // block.
-spec fn Buffer.sequence_at(self, index: Int) -> Int {
+pub spec fn Buffer.sequence_at(self, index: Int) -> Int {
   if index < @blocks { @cells[@place_of(index)].sequence } else { @accepted }
 }
+
+spec fn Buffer.holds_its_readings(self, index: Int) -> Bool {
+  block.is_whole(@readings_in(index))
+    and block.split(@readings_in(index)) == @readings[@sequence_at(index)..@sequence_at(index + 1)]
+}
+
+// Whether no block, now or later, has readings from both before and after this point.
+pub spec fn Buffer.is_boundary(self, number: Int) -> Bool {
+  number <= @released or any index in 0..=@closed_blocks { @sequence_at(index) == number }
+}
+
+pub spec fn Buffer.bytes_of(self, index: Int) -> [u8] { @memory[@start_of(index)..@end_of(index)] }
 
 // The bytes of a block that follow its header.
 pub spec fn Buffer.readings_in(self, index: Int) -> [u8] {
