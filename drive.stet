@@ -49,8 +49,9 @@ pub port Drive {
   // Copies a block and starts to write it. The write before it has to have been waited for.
   begin_write(reservation: Reservation, slot: Size, speed: Speed, block: [u8]) fails DriveError
 
-  // Waits for the write to end, or returns none if the deadline comes first. The echo is what the
-  // read head saw in the slot before the one that was written, and the result is its size.
+  // Waits for the write to end, or returns none if the deadline comes first or there's no write.
+  // The echo is what the read head saw in the slot before the one that was written, and the result
+  // is its size.
   wait(reservation: Reservation, deadline: Duration, edit echo: [u8]) -> Size? fails DriveError
     guarded claim if succeeds and result is some(size) { size <= echo.size }
 }

@@ -13,6 +13,7 @@ import ./format/layout { max_gap }
 import ./format/scan { End }
 import ./format/tape { Slots, contents, drive_holds, is_readable }
 import ./recording/buffer { Buffer }
+import ./recording/journal { Journal, Progress }
 import ./recording/policy { Padding, Situation }
 
 pub type Capacity = buffer.Capacity
@@ -61,10 +62,48 @@ pub unique type Recorder {
   is_retrying: Bool = false,
   has_failed: Bool = false,
   pub readonly failed_checks: Int = 0,
+  journal: Journal,
 }
-  // Only `append` changes which readings it has, and what's confirmed stays confirmed.
-  claim every pub method except [append] {
-    @readings() == (old self).readings() and @confirmed() >= (old self).confirmed()
+  // Each block that it has sent holds its readings, under their own numbers.
+  claim @journal.is_true_to(@buffer.readings)
+  claim every bytes in @journal.sent { @buffer.is_boundary(journal.end_of(bytes)) }
+
+  // It's where its journal says that it is.
+  claim @recording == @journal.recording and @recording == @buffer.recording
+  claim @next_slot == @journal.next_slot()
+  claim @journal.latest()
+    == Progress { confirmed: @buffer.released, last_good_slot: @last_good_slot }
+
+  // The headers that it will check against are those of the blocks that it sent last.
+  claim @journal.sent.size
+    == @journal.echoes.size + Int(@unchecked is not none) + Int(@writing is not none)
+
+  claim if @writing is some(header) {
+    block.has_header(@journal.sent[@journal.sent.size - 1], header)
+  }
+  claim if @unchecked is some(header) {
+    block.has_header(@journal.sent[@journal.echoes.size], header)
+  }
+
+  // Its journal has just the blocks that it gave the drive, and those went in consecutive slots.
+  claim every method except [take_slot] {
+    @next_slot == old @next_slot + Drive.begin_write.calls.size
+      and (every Drive.begin_write(_, slot, _, bytes) returned _ {
+        @journal.has_write(slot, bytes)
+      })
+      and every Drive.begin_write(_, slot, _, bytes) failed _ { @journal.has_write(slot, bytes) }
+  }
+
+  claim every method except [take_slot] {
+    before Drive.begin_write(_, slot, _, _) {
+      slot == old @next_slot + Drive.begin_write.calls.size
+    }
+  }
+
+  // Only `append` adds a reading, what's confirmed stays confirmed, and its past never changes.
+  claim every method except [append] { @readings() == (old self).readings() }
+  claim every method {
+    @confirmed() >= (old self).confirmed() and @journal.continues(old @journal)
   }
 
 // Every reading of the recording so far: those that it was resumed with, and those accepted since.
@@ -92,6 +131,7 @@ pub fn Recorder.resume(options: Options = Options {}) -> Recorder
 // reader would skip may lie between them, and if a write there were dropped, it could pass for new.
 fn Recorder.after(end: End, reservation: Reservation, options: Options) -> Recorder {
   specs = Drive.specs()
+  progress = Progress { confirmed: end.readings, last_good_slot: end.last_good_slot }
   Recorder {
     options,
     specs,
@@ -103,6 +143,7 @@ fn Recorder.after(end: End, reservation: Reservation, options: Options) -> Recor
     padding: Padding(specs.block_size, options.padding_slots),
     next_slot: end.last_good_slot + 1,
     last_good_slot: end.last_good_slot,
+    journal: Journal(end.recording, progress, end.found),
   }
 }
 
@@ -196,6 +237,14 @@ fn room_for_a_block() -> List<u8> { List.filled(Drive.specs().block_size, u8(0))
 
 // Gives the drive a block if it should have one, and waits for the next thing to happen.
 inline fn Recorder.step(edit self, deadline: Duration, is_flushing: Bool) {
+  // An echo is only noted if the drive has just given it, and then for the slot before the last.
+  claim @journal.echoes == old @journal.echoes or {
+    @journal.echoes.size == @journal.sent.size - 1
+      and any Drive.wait(_, _, echo) returned some(size) {
+        size <= echo.size and @journal.echoes == old @journal.echoes + [echo[..size]]
+      }
+  }
+
   if @has_failed { fail Stopped {} }
   @has_failed = true  // This stays set if anything below fails.
 
@@ -207,12 +256,21 @@ inline fn Recorder.step(edit self, deadline: Duration, is_flushing: Bool) {
 
 // Gives an idle drive a block if it should have one, and returns how long it can then be left.
 fn Recorder.begin_slot(edit self, deadline: Duration, is_flushing: Bool) -> Duration {
+  proved require @writing is none
+
   @now = Drive.now()
   @feed_drive(is_flushing)
   if @writing is none { min(deadline, @due_time()) } else { deadline }
 }
 
 fn Recorder.end_slot(edit self, echo_size: Size) {
+  proved require echo_size <= @echo.size
+
+  claim @journal.echoes.size == @journal.sent.size - 1
+  claim @journal.echoes
+    == old @journal.echoes + if old @unchecked is none { [] } else { [(old @echo)[..echo_size]] }
+
+  if @writing is none { panic("the drive ended a write that wasn't begun") }
   if @unchecked is some(written) { @check(written, echo_size) }
   @unchecked = @writing.take()
 }
@@ -223,6 +281,8 @@ fn Recorder.due_time(self) -> Duration {
 }
 
 fn Recorder.feed_drive(edit self, is_flushing: Bool) {
+  proved require @writing is none
+
   // It only writes the next slot, which is on the tape and near enough for a reader to find.
   claim before Drive.begin_write(_, slot, _, _) {
     slot == old @next_slot and slot < old @specs.slots and slot <= old @last_good_slot + max_gap
@@ -245,16 +305,32 @@ fn Recorder.feed_drive(edit self, is_flushing: Bool) {
   if @obstacle() is some(error) { fail error }
   @speed = policy.next_speed(@speed, @specs.top_speed, situation.blocks, situation.capacity)
   if next is :write(index) {
-    @writing = @buffer.seal(index)
-    Drive.begin_write(@reservation, @next_slot, @speed, @buffer.block(index))
+    header = @buffer.seal(index)
+    slot = @take_slot(header, proof_only(@buffer.bytes_of(index)))
+    Drive.begin_write(@reservation, slot, @speed, @buffer.block(index))
   } else {
     header = Header { recording: @recording, sequence: @confirmed(), confirmed: @confirmed() }
-    @writing = header
-    Drive.begin_write(@reservation, @next_slot, @speed, block.empty(header))
+    filler = block.empty(header)
+    slot = @take_slot(header, proof_only(filler))
+    Drive.begin_write(@reservation, slot, @speed, filler)
   }
+}
 
+// Gives the next slot to a block. This comes before the write, since one that fails may still land.
+fn Recorder.take_slot(edit self, header: Header, bytes: ProofOnly<List<u8>>) -> Size {
+  proved require @writing is none and block.has_header(bytes, header)
+  proved require journal.is_fit_to_send(bytes, @recording, @next_slot, @journal.latest())
+  proved require journal.is_stretch_of(bytes, @buffer.readings)
+  proved require @buffer.is_boundary(journal.end_of(bytes))
+
+  claim result == old @next_slot and @journal.sent == old @journal.sent + [bytes]
+
+  slot = @next_slot
   @next_slot += 1
+  @writing = header
   @padding.spend_slot()
+  @journal.note_write(bytes)
+  slot
 }
 
 // Why the next slot mustn't be written, if it mustn't.
@@ -271,6 +347,8 @@ fn Recorder.is_oldest(self, header: Header) -> Bool {
 // Compares the echo with what was written. A good block is only confirmed if it's the oldest, since
 // a reader skips one that follows a bad block. That one stays in the buffer, and is written again.
 fn Recorder.check(edit self, written: Header, echo_size: Size) {
+  proved require @unchecked == written and @writing is not none
+
   // A block only leaves the buffer if the echo is intact, and has its readings byte for byte.
   claim @buffer.blocks == old @buffer.blocks or {
     seen = @echo[..echo_size]
@@ -281,16 +359,21 @@ fn Recorder.check(edit self, written: Header, echo_size: Size) {
   }
 
   claim @buffer.blocks < old @buffer.blocks or @confirmed() == (old self).confirmed()
+  claim @journal.echoes == old @journal.echoes + [@echo[..echo_size]] and @unchecked is none
 
   echo = @echo[..echo_size]
   is_oldest = @is_oldest(written)
   is_good = if is_oldest { @is_oldest_block(echo, written) } else { block.open(echo) == written }
+  @unchecked = none
   if is_good { @last_good_slot = @next_slot - 2 } else { @failed_checks += 1 }
   if is_oldest { @is_retrying = not is_good }
   if is_oldest and is_good {
     @padding.earn(echo_size - header_size)
     @buffer.release_oldest()
   }
+
+  progress = Progress { confirmed: @buffer.released, last_good_slot: @last_good_slot }
+  @journal.note_check(proof_only(echo), progress)
 }
 
 // Whether the echo is of the buffer's oldest block, as it was written with this header.

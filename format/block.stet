@@ -40,6 +40,9 @@ pub fn seal(edit block: [u8], header: Header) {
 
 // Returns a block with no readings, for a label or a filler.
 pub fn empty(header: Header) -> [u8; header_size] {
+  claim has_header(result, header) and readings_of(result).is_empty()
+  claim if header.count == 0 { is_intact(result) }
+
   var block = [u8(0); header_size]
   seal(edit block, header)
   block

@@ -8,7 +8,7 @@ import ./block { Header }
 import ./layout { TapeError, first_data_slot, label_zone_size, max_gap }
 import ./tape { Slots, current_recording, drive_holds, highest_in, recording_in }
 
-pub data Label { recording: u32, slot: Size }
+pub data Label { recording: u32, slot: Size } where recording > 0
 
 // Returns the label with the highest number. `scratch` has to be able to hold a block.
 pub fn find(edit scratch: [u8]) -> Label? {
@@ -83,7 +83,6 @@ fn fill_zone(reservation: Reservation, start: Size, recording: u32, edit scratch
 pub spec fn is_newest(found: Label?, slots: [[u8]], start: Int, end: Int) -> Bool {
   label = found else return highest_in(slots, start, end) == 0
   start <= label.slot < end
-    and label.recording > 0
     and label.recording == recording_in(slots, label.slot)
     and label.recording == highest_in(slots, start, end)
 }

@@ -15,9 +15,13 @@ pub type End {
   // The readings themselves.
   pub readonly found: ProofOnly<List<List<u8>>> = proof_only([]),
 }
-  claim @readings == @found.size and @last_good_slot >= first_data_slot - 1
+  claim @recording > 0 and @readings == @found.size and @last_good_slot >= first_data_slot - 1
 
-pub fn End.of_empty(recording: u32) -> End { End { recording } }
+pub fn End.of_empty(recording: u32) -> End {
+  proved require recording > 0
+
+  End { recording }
+}
 
 type Verdict =
   | next          // It holds the readings that come next.
@@ -149,9 +153,7 @@ fn End.take_in(edit self, slot: Size, bytes: [u8]) -> Bool {
 
   // And every such block does count, unless it shows that the recording is damaged.
   spec expected = (old self).contents().with_slot(old @recording, slot, bytes)
-  claim if @recording > 0 {
-    if fails { expected.is_damaged } else { @contents() == expected }
-  }
+  claim if fails { expected.is_damaged } else { @contents() == expected }
 
   claim @recording == old @recording
 
@@ -174,13 +176,12 @@ fn End.take_in(edit self, slot: Size, bytes: [u8]) -> Bool {
 
 // Whether this is where the tape's current recording ends.
 pub spec fn End.is_end_of(self, slots: [[u8]]) -> Bool {
-  @recording == current_recording(slots) and @recording > 0 and @contents() == contents(slots)
+  @recording == current_recording(slots) and @contents() == contents(slots)
 }
 
 // Whether this is how the current recording stands after one of its blocks.
 spec fn End.is_part_of(self, slots: [[u8]]) -> Bool {
   @recording == current_recording(slots)
-    and @recording > 0
     and @contents() == tape.contents_before(slots, @recording, @last_good_slot + 1)
 }
 

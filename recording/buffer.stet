@@ -76,10 +76,8 @@ pub type Buffer {
   // Each block's bytes are just its own readings, in order and unchanged.
   claim every index in 0..@blocks { @holds_its_readings(index) }
 
-  // A closed block is intact.
-  claim every index in 0..@closed_blocks {
-    block.has_checksum(@memory[@start_of(index)..@end_of(index)])
-  }
+  // A closed block is intact, so its checksum and its count of readings are right.
+  claim every index in 0..@closed_blocks { block.is_intact(@bytes_of(index)) }
 
   // Its memory is fixed.
   claim every pub method {
@@ -199,6 +197,7 @@ pub fn Buffer.release_oldest(edit self) {
 
   claim @blocks == old @blocks - 1 and @readings == old @readings
   claim @released == old @released + block.split((old self).readings_in(0)).size
+  claim every number in old @released + 1..@released { not (old self).is_boundary(number) }
   claim every index in 0..@blocks { @readings_in(index) == (old self).readings_in(index + 1) }
 
   second = @position(1)
@@ -276,6 +275,7 @@ fn Buffer.open_block(edit self, reading_size: Size, now: Duration) {
 
 fn Buffer.reseal(edit self, index: Size, header: Header) {
   require index < @closed_blocks
+  proved require header.count == @sequence_at(index + 1) - @sequence_at(index)
 
   claim identical(self, Buffer { ..old self, memory: @memory })
   claim block.has_header(@bytes_of(index), header)
@@ -291,6 +291,7 @@ fn Buffer.reseal(edit self, index: Size, header: Header) {
 
 fn Buffer.close_newest(edit self, header: Header) {
   require @closed_blocks < @blocks
+  proved require header.count == @accepted - @sequence_at(@closed_blocks)
 
   claim block.has_header(@bytes_of(old @closed_blocks), header)
   claim every each in 0..@blocks { @readings_in(each) == (old self).readings_in(each) }
