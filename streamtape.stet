@@ -11,7 +11,7 @@ import ./format/bulk
 import ./format/label
 import ./format/layout { max_gap }
 import ./format/scan { End }
-import ./format/tape { Slots, contents, drive_holds, is_readable }
+import ./format/tape { Slots, contents, drive_holds, is_readable, is_sound }
 import ./recording/buffer { Buffer }
 import ./recording/journal { Journal, Progress }
 import ./recording/policy { Padding, Situation }
@@ -109,6 +109,27 @@ pub unique type Recorder {
 // Every reading of the recording so far: those that it was resumed with, and those accepted since.
 pub spec fn Recorder.readings(self) -> [[u8]] { @buffer.readings }
 
+// Whether it was started or resumed on this tape, and the tape was sound.
+pub spec fn Recorder.began_on(self, slots: [[u8]]) -> Bool { @journal.starts_on(slots) }
+
+// Whether its writes so far could have turned one tape into the other.
+pub spec fn Recorder.could_leave(self, before: [[u8]], after: [[u8]]) -> Bool {
+  @journal.could_leave(before, after)
+}
+
+// At every moment, the tape holds the first of its readings, up to at least the last confirmed one.
+pub proof fn Recorder.keeps_its_promise(self, before: [[u8]], after: [[u8]]) {
+  require @began_on(before), @could_leave(before, after)
+
+  about @could_leave(before, after)
+
+  claim is_sound(after) and is_readable(after)
+  claim contents(after).readings.is_prefix_of(@readings())
+  claim contents(after).readings.size >= @confirmed()
+
+  @journal.reads_back(@readings(), before, after)
+}
+
 // Starts a new recording, in place of any that the tape has.
 pub fn Recorder.start(options: Options = Options {}) -> Recorder
     fails drive.DriveError | layout.TapeError uses drive.Drive {
@@ -122,6 +143,20 @@ pub fn Recorder.start(options: Options = Options {}) -> Recorder
 // readings the tape holds, which may be more than were confirmed before a power cut.
 pub fn Recorder.resume(options: Options = Options {}) -> Recorder
     fails drive.DriveError | layout.TapeError uses drive.Drive {
+  claim every slots: Slots {
+    if succeeds and drive_holds(slots) {
+      result.readings() == contents(slots).readings
+        and result.confirmed() == result.readings().size
+        and (result.began_on(slots) or not is_sound(slots))
+    }
+  }
+
+  claim every slots: Slots {
+    if fails TapeError and drive_holds(slots) { not is_readable(slots) }
+  }
+
+  claim never uses Drive.begin_write
+
   reservation = Drive.reserve()
   var scratch = room_for_a_block()
   Recorder.after(scan.to_end(edit scratch), reservation, options)

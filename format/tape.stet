@@ -48,6 +48,28 @@ pub spec fn is_readable(slots: [[u8]]) -> Bool {
   current_recording(slots) > 0 and not contents(slots).is_damaged
 }
 
+// Whether it's safe to record on this tape: no block is newer than its label, and the current
+// recording is undamaged and has no block past its end.
+pub spec fn is_sound(slots: [[u8]]) -> Bool {
+  current = current_recording(slots)
+  (every slot in 0..slots.size { recording_in(slots, slot) <= current })
+    and (current == 0 or {
+      not contents(slots).is_damaged
+        and every slot in contents(slots).last_good_slot + 1..slots.size {
+          recording_in(slots, slot) < current
+        }
+    })
+}
+
+// What's assumed of a write, whatever its flaws and wherever the power fails. If it changes its
+// slot at all, it leaves the whole block, or else nothing that passes for one of so new a
+// recording.
+pub spec fn could_have_written(before: [[u8]], after: [[u8]], slot: Int, bytes: [u8]) -> Bool {
+  after.get(slot) == before.get(slot)
+    or after.get(slot) == bytes
+    or (bytes.size >= block.header_size and recording_in(after, slot) < bytes.load_le32(8))
+}
+
 // As much of a recording as there is before the slot `end`.
 pub spec fn contents_before(slots: [[u8]], recording: Int, end: Int) -> Contents {
   decreases max(end, 0)
@@ -90,4 +112,35 @@ pub proof fn reading_on(slots: [[u8]], recording: Int, slot: Int, end: Int) {
   claim if slot <= end and earlier.is_over(slot) { later == earlier }
 
   if slot < end { reading_on(slots, recording, slot, end - 1) }
+}
+
+// What's read before a slot doesn't depend on that slot or any after it.
+pub proof fn same_start(before: [[u8]], after: [[u8]], recording: Int, end: Int) {
+  require before.size == after.size
+  require every slot in first_data_slot..min(end, before.size) { after[slot] == before[slot] }
+  decreases max(end, 0)
+
+  claim contents_before(after, recording, end) == contents_before(before, recording, end)
+
+  if end > first_data_slot { same_start(before, after, recording, end - 1) }
+}
+
+// Nothing is read after the last good slot.
+pub proof fn ends_at_last_good(slots: [[u8]], recording: Int, end: Int) {
+  decreases max(end, 0)
+
+  spec all = contents_before(slots, recording, end)
+  claim all.is_damaged or contents_before(slots, recording, all.last_good_slot + 1) == all
+
+  if end > first_data_slot { ends_at_last_good(slots, recording, end - 1) }
+}
+
+// Or past the end of the tape.
+pub proof fn ends_with_the_tape(slots: [[u8]], recording: Int, end: Int) {
+  require end >= slots.size
+  decreases end
+
+  claim contents_before(slots, recording, end) == contents_before(slots, recording, slots.size)
+
+  if end > slots.size { ends_with_the_tape(slots, recording, end - 1) }
 }

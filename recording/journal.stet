@@ -3,6 +3,11 @@
 
 import ../format/block
 import ../format/layout { first_data_slot, max_gap }
+import ../format/tape {
+  Contents, contents, contents_before, current_recording, is_sound, recording_in,
+}
+
+part proofs/journal
 
 // How far a recorder has got.
 pub data Progress { confirmed: Size, last_good_slot: Size }
@@ -96,6 +101,29 @@ pub spec fn Journal.continues(self, earlier: Journal) -> Bool {
     and @first_slot == earlier.first_slot
     and @found == earlier.found
     and earlier.sent.is_prefix_of(@sent)
+}
+
+// Whether the journal begins where this tape's recording ends.
+pub spec fn Journal.starts_on(self, slots: [[u8]]) -> Bool {
+  is_sound(slots)
+    and current_recording(slots) == @recording
+    and contents(slots) == Contents { readings: @found, last_good_slot: @first_slot - 1 }
+}
+
+// What's assumed of the drive, for a tape that was `before` and is now `after`. Only the slots that
+// were written have changed, and if an echo was an intact block, its slot still has that block.
+pub spec fn Journal.could_leave(self, before: [[u8]], after: [[u8]]) -> Bool {
+  after.size == before.size
+    and (every slot in 0..after.size {
+      if @first_slot <= slot < @next_slot() {
+        tape.could_have_written(before, after, slot, @sent[slot - @first_slot])
+      } else {
+        after[slot] == before[slot]
+      }
+    })
+    and every index, echo in @echoes {
+      not block.is_intact(echo) or after.get(@first_slot + index) == echo
+    }
 }
 
 // Whether all that was found or sent is these readings, each under its own number.
