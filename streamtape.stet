@@ -11,7 +11,7 @@ import ./format/bulk
 import ./format/label
 import ./format/layout { max_gap }
 import ./format/scan { End }
-import ./format/tape { Slots, contents, drive_holds, is_readable, is_sound }
+import ./format/tape { Slots, contents, drive_could_leave, drive_holds, is_readable, is_sound }
 import ./recording/buffer { Buffer }
 import ./recording/journal { Journal, Progress }
 import ./recording/policy { Padding, Situation }
@@ -133,6 +133,20 @@ pub proof fn Recorder.keeps_its_promise(self, before: [[u8]], after: [[u8]]) {
 // Starts a new recording, in place of any that the tape has.
 pub fn Recorder.start(options: Options = Options {}) -> Recorder
     fails drive.DriveError | layout.TapeError uses drive.Drive {
+  claim if succeeds { result.readings().is_empty() }
+
+  // It begins on the tape that it leaves. If it fails, that has the old recording whole, or the new
+  // one empty.
+  claim every before: Slots, after: Slots {
+    if drive_holds(before) and drive_could_leave(before, after) {
+      if succeeds {
+        not tape.has_newest_label(before) or result.began_on(after)
+      } else {
+        not is_sound(before) or tape.is_as_it_was(before, after) or tape.is_fresh(after)
+      }
+    }
+  }
+
   reservation = Drive.reserve()
   var scratch = room_for_a_block()
   recording = label.write_next(reservation, edit scratch)

@@ -142,6 +142,10 @@ pub spec fn is_intact(block: [u8]) -> Bool {
     and readings_of(block).size == block.load_le32(12)
 }
 
+pub spec fn is_block_of(block: [u8], recording: Int) -> Bool {
+  is_intact(block) and block.load_le32(8) == recording
+}
+
 pub spec fn readings_of(block: [u8]) -> [[u8]] {
   if block.size < header_size { [] } else { split(block[header_size..]) }
 }

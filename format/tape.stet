@@ -52,13 +52,31 @@ pub spec fn is_readable(slots: [[u8]]) -> Bool {
 // recording is undamaged and has no block past its end.
 pub spec fn is_sound(slots: [[u8]]) -> Bool {
   current = current_recording(slots)
-  (every slot in 0..slots.size { recording_in(slots, slot) <= current })
+  has_newest_label(slots)
     and (current == 0 or {
       not contents(slots).is_damaged
         and every slot in contents(slots).last_good_slot + 1..slots.size {
           recording_in(slots, slot) < current
         }
     })
+}
+
+pub spec fn has_newest_label(slots: [[u8]]) -> Bool {
+  every slot in 0..slots.size { recording_in(slots, slot) <= current_recording(slots) }
+}
+
+// Whether it has a recording with no readings, which is ready for the first.
+pub spec fn is_fresh(slots: [[u8]]) -> Bool {
+  is_sound(slots)
+    and current_recording(slots) > 0
+    and contents(slots) == Contents { readings: [], last_good_slot: first_data_slot - 1 }
+}
+
+// Whether it's still sound, and has the same recording as it had.
+pub spec fn is_as_it_was(before: [[u8]], after: [[u8]]) -> Bool {
+  is_sound(after)
+    and current_recording(after) == current_recording(before)
+    and contents(after) == contents(before)
 }
 
 // What's assumed of a write, whatever its flaws and wherever the power fails. If it changes its
@@ -68,6 +86,25 @@ pub spec fn could_have_written(before: [[u8]], after: [[u8]], slot: Int, bytes: 
   after.get(slot) == before.get(slot)
     or after.get(slot) == bytes
     or (bytes.size >= block.header_size and recording_in(after, slot) < bytes.load_le32(8))
+}
+
+// What's assumed of the drive, for a call that never goes back over a slot. Only the slots that it
+// wrote have changed, and any echo that was an intact block is on the tape.
+pub spec fn drive_could_leave(before: [[u8]], after: [[u8]]) -> Bool {
+  after.size == before.size
+    and (every slot in 0..after.size {
+      after[slot] == before[slot]
+        or (any Drive.begin_write(_, written, _, bytes) returned _ {
+          written == slot and could_have_written(before, after, slot, bytes)
+        })
+        or any Drive.begin_write(_, written, _, bytes) failed _ {
+          written == slot and could_have_written(before, after, slot, bytes)
+        }
+    })
+    and every Drive.wait(_, _, echo) returned ended {
+      size = min(ended else 0, echo.size)
+      not block.is_intact(echo[..size]) or any bytes in after { bytes == echo[..size] }
+    }
 }
 
 // As much of a recording as there is before the slot `end`.
@@ -143,4 +180,40 @@ pub proof fn ends_with_the_tape(slots: [[u8]], recording: Int, end: Int) {
   claim contents_before(slots, recording, end) == contents_before(slots, recording, slots.size)
 
   if end > slots.size { ends_with_the_tape(slots, recording, end - 1) }
+}
+
+// A recording has no readings if all the blocks after the labels are older.
+pub proof fn only_leftovers(slots: [[u8]], recording: Int, end: Int) {
+  require recording > 0
+  require every slot in first_data_slot..slots.size { recording_in(slots, slot) < recording }
+  decreases max(end, 0)
+
+  claim contents_before(slots, recording, end)
+    == Contents { readings: [], last_good_slot: first_data_slot - 1 }
+
+  if end > first_data_slot { only_leftovers(slots, recording, end - 1) }
+}
+
+pub proof fn blank_is_sound(slots: [[u8]]) {
+  require every bytes in slots { bytes.is_empty() }
+
+  claim is_sound(slots)
+}
+
+// What's left of a tape whose only changes are to its labels, and that kept its current one.
+pub proof fn relabeled(before: [[u8]], after: [[u8]]) {
+  require after.size == before.size and has_newest_label(before)
+  require every slot in first_data_slot..after.size { after[slot] == before[slot] }
+
+  about has_newest_label(before), is_fresh(after)
+
+  claim if current_recording(after) > current_recording(before) { is_fresh(after) }
+  claim if current_recording(after) == current_recording(before) and is_sound(before) {
+    is_as_it_was(before, after)
+  }
+
+  same_start(before, after, current_recording(before), after.size)
+  if current_recording(after) > current_recording(before) {
+    only_leftovers(after, current_recording(after), after.size)
+  }
 }

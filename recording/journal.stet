@@ -1,7 +1,7 @@
 // What a recorder has given the drive, what it heard back, and what it made of that. The lists are
 // only kept in proofs, so a journal costs nothing.
 
-import ../format/block
+import ../format/block { is_block_of }
 import ../format/layout { first_data_slot, max_gap }
 import ../format/tape {
   Contents, contents, contents_before, current_recording, is_sound, recording_in,
@@ -151,10 +151,6 @@ spec fn is_fair_step(from: Progress, to: Progress, bytes: [u8], slot: Int) -> Bo
 
 spec fn is_outside(number: Int, from: Progress, to: Progress) -> Bool {
   number <= from.confirmed or number >= to.confirmed
-}
-
-pub spec fn is_block_of(bytes: [u8], recording: Int) -> Bool {
-  block.is_intact(bytes) and bytes.load_le32(8) == recording
 }
 
 // The number of a block's first reading, and of the one after its last.
