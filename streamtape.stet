@@ -68,6 +68,9 @@ pub unique type Recorder {
   claim @journal.is_true_to(@buffer.readings)
   claim every bytes in @journal.sent { @buffer.is_boundary(journal.end_of(bytes)) }
 
+  // Its buffer is the one that was asked for.
+  claim @buffer.capacity() == @options.buffer_blocks and @buffer.block_size == @specs.block_size
+
   // It's where its journal says that it is.
   claim @recording == @journal.recording and @recording == @buffer.recording
   claim @next_slot == @journal.next_slot()
@@ -197,7 +200,11 @@ fn Recorder.after(end: End, reservation: Reservation, options: Options) -> Recor
 }
 
 // How many readings have been accepted, which is also the number that the next one will get.
-pub fn Recorder.accepted(self) -> Size { @buffer.accepted }
+pub fn Recorder.accepted(self) -> Size {
+  claim result == @readings().size
+
+  @buffer.accepted
+}
 
 // How many readings are safely on the tape. They're always the earliest ones.
 pub fn Recorder.confirmed(self) -> Size { @buffer.released }
@@ -211,6 +218,12 @@ pub fn Recorder.append(edit self, reading: [u8]) fails Refusal | Stopped {
   claim @confirmed() == (old self).confirmed()
   claim @readings()
     == if succeeds { (old self).readings() + [reading] } else { (old self).readings() }
+
+  // It takes any reading that fits in a block, unless it has stopped or all its blocks are in use.
+  claim succeeds
+    or old @has_failed
+    or @buffered_blocks() == @options.buffer_blocks
+    or header_size + block.reading_overhead + reading.size > @specs.block_size
 
   if @has_failed { fail Stopped {} }
   @buffer.append(reading, @now)

@@ -23,7 +23,7 @@ type Cell { start: Size = 0, end: Size = 0, sequence: Size = 0, opened: Duration
 // Blocks are numbered from the oldest, which is 0. All but the newest are closed, and take no more
 // readings. The newest is closed once it has been written, so that its repeats hold the same ones.
 pub type Buffer {
-  block_size: BlockSize,
+  pub readonly block_size: BlockSize,
   pub readonly recording: u32,
   memory: List<u8>,
   cells: List<Cell>,
