@@ -162,7 +162,8 @@ pub fn Recorder.resume(options: Options = Options {}) -> Recorder
     fails drive.DriveError | layout.TapeError uses drive.Drive {
   claim every slots: Slots {
     if succeeds and drive_holds(slots) {
-      result.readings() == contents(slots).readings
+      is_readable(slots)
+        and result.readings() == contents(slots).readings
         and result.confirmed() == result.readings().size
         and (result.began_on(slots) or not is_sound(slots))
     }
