@@ -76,6 +76,7 @@ fn newest_in(start: Size, end: Size, edit scratch: [u8]) -> Label? {
 
   var newest: Label? = none
   for slot in start..min(end, Drive.specs().slots) {
+    // It's the newest of the slots that have been read so far.
     invariant every slots: Slots {
       if drive_holds(slots) { is_newest(newest, slots, start, slot) }
     }

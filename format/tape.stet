@@ -212,6 +212,7 @@ pub proof fn relabeled(before: [[u8]], after: [[u8]]) {
     is_as_it_was(before, after)
   }
 
+  // The data slots read as they did under the old label, and are all leftovers under a new one.
   same_start(before, after, current_recording(before), after.size)
   if current_recording(after) > current_recording(before) {
     only_leftovers(after, current_recording(after), after.size)

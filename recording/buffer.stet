@@ -240,15 +240,9 @@ inline fn Buffer.extend_newest(edit self, reading: [u8]) {
   proof {
     was = old self
     block.splits_back(was.readings_in(newest), reading, @readings_in(newest))
-    prove @holds_its_readings(newest)
     prove every index in 0..newest { was.end_of(index) <= start or end <= was.start_of(index) }
     prove every index in 0..newest {
       @memory[was.start_of(index) + header_size..was.end_of(index)] == was.readings_in(index)
-    }
-
-    prove every index in 0..newest {
-      @readings[was.sequence_at(index)..was.sequence_at(index + 1)]
-        == was.readings[was.sequence_at(index)..was.sequence_at(index + 1)]
     }
   }
 }
