@@ -23,6 +23,7 @@
   lasting scratch of that length ends the tape.
 - The first 64 slots hold labels. The last slot can't be checked, so what it holds is never confirmed.
 - After a failure of the drive or the tape, a recorder fails with `Stopped`. Resume with a new one.
+- A drive that ends a write which wasn't begun has a bug, and the recorder panics at it.
 - Starting or resuming takes the drive from any earlier recorder, which fails with `reservation_lost`.
 - Reading back during a recording is allowed, and costs the tape its place.
 - A `start` that fails leaves either the old recording whole, or the new one empty.

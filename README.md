@@ -104,27 +104,71 @@ buffer is allocated in full at the start, but only as much of it is touched as i
   end of the data. Two label zones take turns, so a power cut can't lose the recording's number.
 
 ## What's proved
-- A block is only read as data if its checksum matches, it has the label's recording number, and it
-  starts at the next reading. No bytes can crash the code that checks a block. That a torn block fails
-  its checksum rests on the CRC, which misses about one in 2^64.
-- The buffer only refuses a reading that's too large, or when all its blocks are in use, and then
-  nothing changes. Otherwise it stores the reading after the others, and leaves those as they were.
-- The buffer never grows, and adding a reading to it never allocates. No two of its blocks share
-  memory, and each has a correct checksum once it's closed.
-- The check of a block only confirms it if what the read head saw is intact, and has its readings
-  byte for byte. When `flush` returns, every accepted reading is confirmed.
-- Each block of data or padding goes in the recorder's next slot, which then moves on by one, and is
-  at most 32 slots past the one that it has noted as good.
-- A new label is never written over the one that was found, and has a higher number.
-- The policy always asks for a write if the buffer is full, or if the tape is moving and a finished
-  block is waiting. A fuller buffer never gets a slower speed, and one that's half full gets the top.
+**Every confirmed reading reads back once, in order and unchanged, whenever the power failed.** Take
+a recorder that has started or resumed, at any later moment, and any tape that its writes could have
+left. `read_back` then visits the recorder's readings from the first, with none repeated, skipped or
+changed, and nothing else: no torn block, and no leftover. It doesn't blame the tape, and if it
+returns, it has got at least as far as the last confirmed reading. `resume` finds the same readings,
+and the same then holds of the new recorder, through any number of power cuts. proved.stet has these
+claims, and format/tape.stet says what a tape means.
+
+- **Starting.** If `start` returns, the tape has a new, empty recording, which that promise covers. If
+  it fails, the old recording is whole, or the new one is empty. A new label is never written over
+  the one that was found, and has a higher number.
+- **Reading any tape,** even a damaged one. The label that's found is the newest. A block is read as
+  data just when it's intact, has that label's number and starts at the next reading, up to the first
+  32 slots with no block of the recording. If there's no label, or a block shows that a confirmed
+  reading or the newest label is missing, neither `read_back` nor `resume` succeeds. They blame the
+  tape for nothing else, and write nothing. No bytes can crash the code that checks a block.
+- **Appending.** A reading is only refused if it's too large, all the buffer's blocks are in use, or
+  the recorder has stopped, and then the readings stay as they were. Otherwise it goes after the
+  others. No other call adds, drops or changes one.
+- **The buffer's** blocks hold just the unconfirmed readings, with no gap and no overlap. A closed one
+  has the right checksum and count, splits into the readings that were stored in it, and raises the
+  confirmed count by that many when it's released. `each_unconfirmed` visits just those readings, in
+  order. The buffer never grows, and adding a reading to it never allocates.
+- **Writing.** Each block of data or padding that's given to the drive is intact, and has the header
+  that it's later checked against. It goes in the next slot, so a recorder never goes back, and
+  at most 32 past the last one that it knows to be good.
+- **Confirming.** A block is only confirmed if the drive's echo of its slot is intact, and has its
+  readings byte for byte. The confirmed count never falls. When `flush` returns, every accepted
+  reading is confirmed.
+- **The policy** always asks for a write if the buffer is full, or if the tape is moving and a
+  finished block is waiting. A fuller buffer never gets a slower speed, and one that's half full gets
+  the top.
+- **The simulated tape** copies blocks in and out exactly. Putting a whole block with no flaw in a
+  slot leaves just that block there, and no other slot changes.
+
+### Where the proofs stop
+- **They assume this of the drive.** A slot only changes when it's written, and reads the same until
+  then. A write leaves the old contents, or the whole block, or nothing that passes for a block of
+  that recording or a later one. An echo that's an intact block is what its slot holds. That a torn
+  or garbled block doesn't pass rests on the CRC, which misses about one in 2^64.
+- **The tape has to be sound** when a recorder begins: no block is newer than its label, and its
+  recording is undamaged and has no block past its end. A blank tape is sound, and so is any that
+  `start` or a recorder leaves of a sound one. `start` also makes a sound one of a damaged recording,
+  if its label is still good.
+- **Nothing else may write** between a recorder's calls, or while the tape is being read. The drive's
+  reservations see to the first, and they're only tested.
+- **A reading counts as visited** when it gets to `block.hand_over`, whose one line calls your
+  function. That nothing else calls it is only tested.
+- **They don't say that a call returns.** It may still fail with the drive, wait forever or panic.
+
+## What's checked at run time
+- A recorder panics if the drive ends a write that wasn't begun. The proofs rely on that check.
+- Some indexes and sums are checked as the code runs, and would panic. `stet check -v` lists them.
 
 ## What's only tested
-- **That every confirmed reading reads back once, in order and unchanged, whenever the power failed.**
-  The proofs cover parts of that, but not how they fit together, finding the newest label or the end
-  of the data, or splitting a block into readings. The tests try every mix of flaws in five slots with
-  a cut in and after each, and generated runs of flaws, cuts and new recordings against a plain list.
-- That good blocks do get confirmed, and that up to 30 bad slots in a row are passed.
-- How seldom the tape repositions, how much of it padding takes, and the simulator itself.
+- That the simulated drive does only what the proofs assume (tests/fault_model.tests), and the rest
+  of the simulator: its timing, its flaws and its reservations.
+- That good blocks do get confirmed, that up to 30 bad slots in a row are passed, and that `start`
+  succeeds on a good tape.
+- That the recorder gives the policy the true state of its buffer and drive, and follows its answer.
+  So too how seldom the tape repositions, and how much of it padding takes.
+- That a recorder stays stopped after a failure, and that one which has been taken over can't write.
 - That tuning changed nothing but speed and memory. The tests keep a plain recorder and a plain drive,
   and compare each with the real one, call by call, in generated runs.
+
+The main promise is tested as well, from end to end on the simulated drive. The tests try every mix of
+flaws in five slots with a cut in and after each, and generated runs of flaws, cuts and new recordings
+against a plain list.
