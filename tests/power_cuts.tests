@@ -1,5 +1,6 @@
 // Checks the driver's main promise against a plain list of the readings that were accepted.
 
+import crc
 import streamtape { Options, Recorder }
 import ../drive { Drive, DriveError, Reservation, Speed }
 import ../simulator { Faults, Flaw, Mechanics, SimulatedDrive }
@@ -49,6 +50,36 @@ test "every mix of flaws in five slots, with a power cut in and after each slot"
         expect on_tape() == readings(kept, batch: 2) + readings(kept + 6, batch: 3)[kept..]
       }
     }
+  }
+}
+
+// A reading that ends with its own CRC-64, as an instrument's frame might.
+fn frame(number: Int, batch: Int) -> List<u8> {
+  var bytes = reading(number, batch)
+  bytes.put_le64(crc.crc64(0, bytes))
+  bytes
+}
+
+test "a block that's torn over an older one isn't read, though each reading has its own CRC" {
+  // A block holds four frames, and a byte of it passes the head each millisecond.
+  var used = SimulatedDrive(Mechanics { ..steady, block_size: 128, speeds: [1000] })
+  with Drive = edit used {
+    var older = Recorder.start(options)
+    for number in 0..4 { older.append(frame(number, batch: 1)) }
+    older.flush()
+  }
+
+  frames = List.filled_by(4, number => frame(number, batch: 2))
+  for bytes_written in 0..=128 {
+    var tape = copy used
+    var recorder = with Drive = edit tape { Recorder.start(options) }
+    for each in frames { recorder.append(each) }
+    tape.cut_power_after(bytes_written * 1ms)
+    with Drive = edit tape { expect recorder.flush() fails :power_lost }
+
+    tape.restart()
+    found = with Drive = edit tape { on_tape() }
+    expect found == if bytes_written == 128 { frames } else { [] }
   }
 }
 
