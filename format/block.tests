@@ -1,3 +1,7 @@
+import crc
+import random
+import xxh
+
 fn sealed(header: Header, readings: [List<u8>]) -> List<u8> {
   var block = List.filled(header_size, u8(0))
   for reading in readings {
@@ -45,6 +49,75 @@ test "a block that's torn anywhere is refused, whether the slot was blank or not
     expect open(block[..size]) is none
     expect open(block[..size] + before[size..]) is none
   }
+}
+
+// What a reading may carry to check itself. Its own check mustn't hide it from the block's.
+type Framing = bare | byte_sum | crc32 | crc32c | crc64 | crc64_nvme | xxh64 | whole_block
+
+const nvme = crc.Crc64.of(0x9a6c_9329_ac4b_c9b5)
+
+fn framed(bytes: [u8], framing: Framing) -> List<u8> {
+  match framing {
+    :bare => copy bytes
+    :byte_sum => bytes + [u8.wrap(-bytes.sum(byte => Int(byte)))]
+    :crc32 => bytes + crc.crc32(0, bytes).le_bytes()
+    :crc32c => bytes + crc.crc32c(0, bytes).le_bytes()
+    :crc64 => bytes + crc.crc64(0, bytes).le_bytes()
+    :crc64_nvme => bytes + (~nvme.update_raw(~u64(0), bytes)).le_bytes()
+    :xxh64 => bytes + xxh.xxh64(bytes).le_bytes()
+    :whole_block => sealed(Header { recording: 1, count: 1 }, [copy bytes])
+  }
+}
+
+// Writes some readings over older ones, and returns whether a tear at any byte goes unnoticed.
+fn has_unnoticed_tear(older: [List<u8>], newer: [List<u8>]) -> Bool {
+  before = sealed(Header { recording: 6, count: u32(older.size) }, older)
+  block = sealed(Header { recording: 7, count: u32(newer.size) }, newer)
+  for size in 0..block.size {
+    torn = block[..size] + before[size..]
+    if torn != block and torn != before and open(torn) is not none { return true }
+  }
+
+  false
+}
+
+test "a torn block is refused, whatever check its readings carry of their own" (seed: Int) {
+  var rng = random.new(seed)
+  for framing in Framing.all {
+    (count, size) = (rng.between(1, 4), rng.between(1, 80))
+    older = List.filled_by(count, _ => framed(rng.bytes(size), framing))
+    newer = List.filled_by(count, _ => framed(rng.bytes(size), framing))
+    expect not has_unnoticed_tear(older, newer)
+  }
+}
+
+// Flips some of a reading's bits, which are chosen so that their separate effects on the checksum
+// cancel. Nine bytes have more bits than a checksum, so there always are some. Any CRC misses them.
+fn with_cancelling_flips(reading: [u8; 9]) -> List<u8> {
+  var pivots = List<(u64, List<u8>)>()
+  for bit in 0..reading.size * 8 {
+    var changed = copy reading[..]
+    changed[bit / 8] ^= u8(1) << (bit % 8)
+    var effect = checksum_with(changed) ^ checksum_with(reading)
+    for (pivot_effect, pivot) in pivots {
+      if effect ^ pivot_effect >= effect { continue }
+      effect ^= pivot_effect
+      for at in 0..reading.size { changed[at] ^= pivot[at] ^ reading[at] }
+    }
+
+    if effect == 0 { return changed }
+    pivots.push((effect, changed))
+  }
+
+  panic("72 effects of 64 bits can't be independent")
+}
+
+fn checksum_with(reading: [u8]) -> u64 {
+  sealed(Header { recording: 7, count: 1 }, [copy reading]).load_le64(0)
+}
+
+test "a torn block is refused, even over a reading that's made to cancel out" (reading: [u8; 9]) {
+  expect not has_unnoticed_tear([with_cancelling_flips(reading)], [copy reading[..]])
 }
 
 test "blank and erased slots are refused" {
