@@ -81,15 +81,16 @@ repositions 19 times. The simulated tape is kept in memory, so the demo needs as
 That's a day of captures on one tape: five recordings of 800 MB, each resumed after two power cuts and
 then read back and compared. Two have readings of 16 to 128 bytes, and three of 128 to 2,048.
 
-| On one core of a shared 2.1 GHz Xeon | Before tuning | Now |
+| On one core of a shared Xeon | Time | Memory |
 |-|-|-|
-| The day | 4.5 s, 935 MB | 2.9 s, 899 MB |
-| With 1 MB blocks, and a flaw in one write of five | 6.0 s, 2,049 MB | 3.9 s, 1,129 MB |
-| With recordings of 1 KB | 110 ms | 2 ms |
+| The day | 3.0 s | 899 MB |
+| With 1 MB blocks, and a flaw in one write of five | 4.1 s | 1,117 MB |
+| With recordings of 1 KB | 2 ms | |
 
-Nearly half of the day's time goes to moving blocks to and from the simulated tape, at the speed of
-main memory, since resuming reads the whole recording too. Nearly all of its memory is that tape. The
-buffer is allocated in full at the start, but only as much of it is touched as is ever in use at once.
+A third of the day's time goes to moving blocks to and from the simulated tape, at the speed of main
+memory, since resuming reads the whole recording too. A quarter goes to checksums. Nearly all of its
+memory is that tape. The buffer is allocated in full at the start, but only as much of it is touched
+as is ever in use at once.
 
 ## How it works
 - **The drive** has 32,768 slots of 64 KiB, and six speeds from 2 to 16 MB/s. If a block is late, it
@@ -98,8 +99,9 @@ buffer is allocated in full at the start, but only as much of it is touched as i
   from the read head, and power cuts that tear a block. A slot reads the same until it's written again.
 - **Speed.** A stopped tape starts when the buffer is a quarter full, and is at top speed from half
   full. When the buffer runs dry, part-filled and empty blocks keep it moving for a while.
-- **Blocks** carry a recording number, a sequence number and a CRC-64. A reader takes the next one in
-  sequence and skips the rest, so a bad block is written again along with the one that followed it.
+- **Blocks** carry a recording number, a sequence number and an XXH64 checksum. A reader takes the
+  next one in sequence and skips the rest, so a bad block is written again along with the one that
+  followed it.
 - **Recovery.** The recorder never writes more than 32 slots past a good block, so a longer gap is the
   end of the data. Two label zones take turns, so a power cut can't lose the recording's number.
 
@@ -143,7 +145,8 @@ claims, and format/tape.stet says what a tape means.
 - **They assume this of the drive.** A slot only changes when it's written, and reads the same until
   then. A write leaves the old contents, or the whole block, or nothing that passes for a block of
   that recording or a later one. An echo that's an intact block is what its slot holds. That a torn
-  or garbled block doesn't pass rests on the CRC, which misses about one in 2^64.
+  or garbled block doesn't pass rests on the checksum, which misses about one in 2^64. It's no
+  defense against readings that an attacker has built to fool it.
 - **The tape has to be sound** when a recorder begins: no block is newer than its label, and its
   recording is undamaged and has no block past its end. A blank tape is sound, and so is any that
   `start` or a recorder leaves of a sound one. `start` also makes a sound one of a damaged recording,
@@ -161,6 +164,7 @@ claims, and format/tape.stet says what a tape means.
 ## What's only tested
 - That the simulated drive does only what the proofs assume (tests/fault_model.tests), and the rest
   of the simulator: its timing, its flaws and its reservations.
+- That a torn block fails its checksum, even if its readings carry checksums of their own.
 - That good blocks do get confirmed, that up to 30 bad slots in a row are passed, and that `start`
   succeeds on a good tape.
 - That the recorder gives the policy the true state of its buffer and drive, and follows its answer.

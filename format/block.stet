@@ -1,6 +1,6 @@
 // The layout of a block. Numbers are little-endian.
 //
-//   8 bytes   a CRC-64 of the rest of the block
+//   8 bytes   an XXH64 checksum of the rest of the block
 //   4 bytes   the number of the recording that it belongs to
 //   4 bytes   how many readings it holds
 //   8 bytes   its sequence number, which is the number of its first reading
@@ -8,8 +8,10 @@
 //   the rest  the readings, each as a 4-byte size and then its bytes
 //
 // The checksum comes first so that even the start of a torn write spoils what the slot held before.
+// It mustn't be a CRC. A reading that ends with its own CRC has the same effect on the block's
+// whatever it says, so a torn block could pass with an older recording's readings in it.
 
-import crc
+import xxh
 import ./bulk
 
 pub const header_size = 32
@@ -19,8 +21,8 @@ pub const reading_overhead = 4
 
 const checksum_size = 8
 
-// Starting the CRC from this keeps blank tape and other formats from passing. It spells "STRTAPE1".
-const format_mark: u64 = 0x5354_5254_4150_4531
+// As the seed, this keeps blank tape and other formats from passing. It spells "STRTAPE2".
+const format_mark: u64 = 0x5354_5254_4150_4532
 
 pub data Header { recording: u32, count: u32 = 0, sequence: Size = 0, confirmed: Size = 0 }
 
@@ -35,7 +37,7 @@ pub fn seal(edit block: [u8], header: Header) {
   block.store_le32(12, header.count)
   block.store_le64(16, u64(header.sequence))
   block.store_le64(24, u64(header.confirmed))
-  block.store_le64(0, crc.crc64(format_mark, block[checksum_size..]))
+  block.store_le64(0, xxh.xxh64(block[checksum_size..], format_mark))
 }
 
 // Returns a block with no readings, for a label or a filler.
@@ -55,7 +57,7 @@ pub fn open(block: [u8]) -> Header? {
   claim (result is not none) == is_intact(block)
 
   header = try peek(block)
-  if block.load_le64(0) != crc.crc64(format_mark, block[checksum_size..]) { return none }
+  if block.load_le64(0) != xxh.xxh64(block[checksum_size..], format_mark) { return none }
   if holds_exactly(block[header_size..], header.count) { header } else { none }
 }
 
@@ -191,7 +193,7 @@ spec fn has_a_header(block: [u8]) -> Bool {
 }
 
 pub spec fn has_checksum(block: [u8]) -> Bool {
-  block.size >= header_size and block.load_le64(0) == crc.crc64_of(format_mark, block[8..])
+  block.size >= header_size and block.load_le64(0) == xxh.xxh64_spec(block[8..], format_mark)
 }
 
 pub spec fn has_header(block: [u8], header: Header) -> Bool {

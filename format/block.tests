@@ -19,6 +19,7 @@ fn sample() -> List<u8> {
 }
 
 test "the layout, worked by hand" {
+  expect sample().load_le64(0) == 0xa103_32dc_c032_9a25
   expect sample()[8..16] == [7, 0, 0, 0, 2, 0, 0, 0]
   expect sample()[16..32] == [2, 1, 0, 0, 0, 0, 0, 0, 0, 1, 0, 0, 0, 0, 0, 0]
   expect sample()[32..] == [2, 0, 0, 0, 0xaa, 0xbb, 0, 0, 0, 0]
@@ -131,7 +132,7 @@ test "a good checksum doesn't excuse a wrong count of readings" {
 test "a good checksum doesn't excuse a number that's out of range" {
   var block = sample()
   block.store_le64(each(16, 24), 1 << 60)
-  block.store_le64(0, crc.crc64(format_mark, block[8..]))
+  block.store_le64(0, xxh.xxh64(block[8..], format_mark))
   expect open(block) is none
 }
 
