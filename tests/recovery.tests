@@ -1,5 +1,7 @@
+import sim
 import streamtape { Options, Recorder, Stopped }
-import ../drive { Drive }
+import tasks
+import ../drive { Drive, Reservation }
 import ../simulator { Mechanics, SimulatedDrive }
 import ./helpers { append_some, on_tape, reading, readings, run_for, small }
 
@@ -81,4 +83,41 @@ test "what a full tape had no room for can still be had"
   var resumed = Recorder.resume(options)
   append_some(edit resumed, 1)
   expect resumed.flush() fails :tape_full
+}
+
+test "a stopped recorder can only be flushed if all its readings are confirmed already" {
+  count = each(0, 1)
+  var recorder = Recorder.start(options)
+  append_some(edit recorder, count)
+  Drive.cut_power_after(0s)
+  expect run_for(edit recorder, 1s) fails :power_lost
+  if count == 0 {
+    expect recorder.flush() succeeds
+  } else {
+    expect recorder.flush() fails Stopped {}
+  }
+}
+
+// Wraps the drive, and says that a write has ended whenever it's asked.
+type Hasty {}
+
+Hasty is Drive {
+  forward specs, now, is_streaming_at, reserve, read, begin_write
+
+  fn wait(self, reservation: Reservation, deadline: Duration, edit echo: [u8]) -> Size? {
+    Drive.wait(reservation, deadline, edit echo) else 0
+  }
+}
+
+fn idle_on_a_hasty_drive() {
+  var tape = SimulatedDrive(small)
+  with Drive = edit tape, Drive = (Hasty {}) {
+    var recorder = Recorder.start(options)
+    run_for(edit recorder, 1s)
+  }
+}
+
+test "a recorder panics if the drive ends a write that wasn't begun" {
+  sim.allow_panics(1)
+  expect tasks.isolated(() => idle_on_a_hasty_drive()) fails tasks.StopReport { reason: :panic, .. }
 }
