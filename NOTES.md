@@ -3,10 +3,24 @@
 ## Open questions about the spec
 - **Can a block go bad after it has passed its check?** The spec promises that confirmed data reads
   back, so the fault model says no: a slot reads the same until it's written again. If one does go
-  bad, and a later block shows that it was confirmed, reading fails and doesn't end early in silence.
+  bad, reading only fails if a later block shows that it was confirmed. If the last blocks go bad, or
+  32 slots in a row, reading ends early in silence, and `resume` carries on from there, over whatever
+  follows. Noticing a long gap would mean reading to the end of the tape every time.
+- **Can the labels go bad?** The fault model says no to that too. If an empty recording's label is
+  lost, the recording before it reads back. If a label is lost along with the first 32 slots of data,
+  `start` may use a number again, and old readings can then read back as new. To prevent that, `start`
+  would have to read the whole tape, or recordings would need random numbers.
 - **May a reading that was never confirmed read back?** Yes, if it reached the tape whole, along
   with all the readings before it. Recovery says how many there are, so the caller can carry on
-  from there with no repeat and no gap.
+  from there with no repeat and no gap. So after `tape_full`, the first few readings that
+  `each_unconfirmed` gives are usually on the full tape too, and a second tape would repeat them.
+- **Should a recorder notice that it's been given another drive?** It doesn't. Each simulated drive
+  numbers its reservations from 1, so a recorder that's run on the wrong one may write over confirmed
+  readings. To refuse that, each drive would need an identity.
+- **Does a very small buffer have to keep the tape moving?** With under about 16 blocks it may not,
+  since the two blocks that are being written and checked are enough to raise the speed. With 8, a
+  steady 2.1 MB/s stops the default drive about once a second, and most readings are refused. The
+  policy could leave those two blocks out of its count.
 
 ## Rules that must always hold
 1. Every reading that I was told is safe reads back once, in order and unchanged, whenever the power
@@ -23,10 +37,11 @@
   lasting scratch of that length ends the tape.
 - The first 64 slots hold labels. The last slot can't be checked, so what it holds is never confirmed.
 - After a failure of the drive or the tape, a recorder fails with `Stopped`. Resume with a new one.
+  `flush` still succeeds if every reading was confirmed already.
 - A drive that ends a write which wasn't begun has a bug, and the recorder panics at it.
 - Starting or resuming takes the drive from any earlier recorder, which fails with `reservation_lost`.
 - Reading back during a recording is allowed, and costs the tape its place.
 - A `start` that fails leaves either the old recording whole, or the new one empty.
-- A recording with a confirmed block that has gone bad reads up to that block, fails with `missing`,
-  and can't be resumed. A new recording can still be started.
+- If a later block shows that a confirmed one has gone bad, the recording reads up to the bad one,
+  fails with `missing`, and can't be resumed. A new recording can still be started.
 - An empty reading is a reading like any other.

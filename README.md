@@ -56,12 +56,13 @@ fn main() {
 | `run_until(time)` | Feeds the drive until its clock reaches that time. The drive only gets blocks during this and `flush`. |
 | `flush()` | Feeds the drive until every accepted reading is confirmed. Call it before you drop a recorder. |
 | `accepted()`, `confirmed()` | How many readings were taken, and how many of those are safely on the tape. |
-| `each_unconfirmed(visit)` | Visits the rest, as you might after `tape_full`. |
+| `each_unconfirmed(visit)` | Visits the rest, as you might after `tape_full`. The first few may be on the tape as well, so if you move them to another, keep only the first `confirmed()` readings of this one. |
 | `read_back(visit)` | Visits each reading on the tape, once and in order. |
 
 A reading has to fit in one block, which leaves 65,500 bytes on the default drive. `Options` sets the
 buffer's size (512 blocks, or 32 MiB), how long a reading may wait for a stopped tape (10 s), and how
 long a lull may be padded (32 slots). To drive something else, provide the port in drive.stet.
+Always run a recorder on the drive that it began on, since nothing checks that you do.
 
 ## The demo
     stet build demo/main.stet -o tmp/demo
@@ -150,9 +151,10 @@ claims, and format/tape.stet says what a tape means.
 - **The tape has to be sound** when a recorder begins: no block is newer than its label, and its
   recording is undamaged and has no block past its end. A blank tape is sound, and so is any that
   `start` or a recorder leaves of a sound one. `start` also makes a sound one of a damaged recording,
-  if its label is still good.
+  if its label is still good. Damage that comes after a block was checked isn't always noticed, and
+  NOTES.md says when.
 - **Nothing else may write** between a recorder's calls, or while the tape is being read. The drive's
-  reservations see to the first, and they're only tested.
+  reservations keep out its earlier recorders, and they're only tested.
 - **A reading counts as visited** when it gets to `block.hand_over`, whose one line calls your
   function. That nothing else calls it is only tested.
 - **They don't say that a call returns.** It may still fail with the drive, wait forever or panic.

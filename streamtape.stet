@@ -251,7 +251,7 @@ pub fn Recorder.flush(edit self) fails Stopped | drive.DriveError | layout.TapeE
 }
 
 // Calls visit with each reading that's accepted but not confirmed, in order. This still works after
-// a failure, so that they can go on another tape.
+// a failure, so that they can go on another tape. The first few may read back from this one too.
 pub fn Recorder.each_unconfirmed<E>(self, visit: fn([u8]) fails E) fails E {
   claim before block.hand_over(reading, _) {
     @readings().get(@confirmed() + block.hand_over.calls.size) == reading
