@@ -193,6 +193,8 @@ spec fn has_a_header(block: [u8]) -> Bool {
 }
 
 pub spec fn has_checksum(block: [u8]) -> Bool {
+  opaque  // Few proofs need to look inside, and the hash slows their search.
+
   block.size >= header_size and block.load_le64(0) == xxh.xxh64_spec(block[8..], format_mark)
 }
 
