@@ -7,3 +7,10 @@ test "a short day reads back" {
   expect code == 0
   expect stdout.out.utf8_lossy().count("read back and 0 refused") == 5
 }
+
+test "a block size that no drive has is refused" {
+  var env = FakeEnv.new()
+  env.arguments = ["--block-size", each("6", "2000000000")]
+  code = with Env = env, Stdout, Console = FakeStdout.new(), Log = FakeLog.new() { main() }
+  expect code == 2
+}
