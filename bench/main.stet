@@ -5,14 +5,14 @@ import cli
 import random
 import streamtape { Recorder, Refusal }
 import ../demo/tunnel { Tunnel }
-import ../drive { Drive, DriveError }
+import ../drive { BlockSize, Drive, DriveError }
 import ../simulator { Faults, Mechanics, SimulatedDrive }
 
 // Makes five recordings, each through two power cuts, and reads each one back.
 data Settings is cli.Cli {
-  kilobytes: u32 = 800_000,  // the size of each recording
-  block_size: u32 = 65_536,  // the size of the drive's blocks, which is at least 2,084
-  flaws_per_mille: u8 = 10,  // how many writes in a thousand have a flaw
+  kilobytes: u32 = 800_000,        // the size of each recording
+  block_size: BlockSize = 65_536,  // the size of the drive's blocks, which is at least 2,084
+  flaws_per_mille: u8 = 10,        // how many writes in a thousand have a flaw
 }
 
 data Sizes { least: u16, most: u16 }
