@@ -26,3 +26,9 @@ pub fn on_tape() -> List<List<u8>> {
   if count != found.size { panic("read_back miscounted") }
   found
 }
+
+pub fn unconfirmed(recorder: Recorder) -> List<List<u8>> {
+  var found = List<List<u8>>()
+  recorder.each_unconfirmed(each => found.push(copy each))
+  found
+}

@@ -3,17 +3,11 @@ import streamtape { Options, Recorder, Stopped }
 import tasks
 import ../drive { Drive, Reservation }
 import ../simulator { Mechanics, SimulatedDrive }
-import ./helpers { append_some, on_tape, reading, readings, run_for, small }
+import ./helpers { append_some, on_tape, reading, readings, run_for, small, unconfirmed }
 
 with Drive = SimulatedDrive(small)
 
 const options = Options { buffer_blocks: 16 }
-
-fn unconfirmed(recorder: Recorder) -> List<List<u8>> {
-  var found = List<List<u8>>()
-  recorder.each_unconfirmed(each => found.push(copy each))
-  found
-}
 
 test "there's nothing to resume on a blank tape" {
   expect Recorder.resume(options) fails :no_recording
