@@ -103,6 +103,13 @@ pub unique type Recorder {
     }
   }
 
+  // It gives a drive no reservation but its own, and confirms nothing unless the drive has accepted
+  // that in the same call.
+  claim every method { @reservation == old @reservation }
+  claim every method { before Drive.begin_write(given, _, _, _) { given == old @reservation } }
+  claim every method { before Drive.wait(given, _, _) { given == old @reservation } }
+  claim every pub method { Drive.wait returned _ or @confirmed() == (old self).confirmed() }
+
   // Only `append` adds a reading, what's confirmed stays confirmed, and its past never changes.
   claim every method except [append] { @readings() == (old self).readings() }
   claim every method {
@@ -233,6 +240,9 @@ pub fn Recorder.append(edit self, reading: [u8]) fails Refusal | Stopped {
 // Feeds the drive until its clock reaches the deadline. Call it whenever there's nothing to append.
 pub fn Recorder.run_until(edit self, deadline: Duration)
     fails Stopped | drive.DriveError | layout.TapeError uses drive.Drive {
+  // It only succeeds, or blames the tape, on a drive that has accepted its reservation.
+  claim Drive.wait returned _ or (fails and never fails TapeError)
+
   // A caller may come here after every reading, and then one step is nearly always enough.
   @step(deadline, is_flushing: false)
   if @now < deadline { @run_on(deadline) }
@@ -246,6 +256,7 @@ fn Recorder.run_on(edit self, deadline: Duration) {
 pub fn Recorder.flush(edit self) fails Stopped | drive.DriveError | layout.TapeError
     uses drive.Drive {
   claim if succeeds { @confirmed() == (old self).accepted() }
+  claim Drive.wait returned _ or never fails TapeError
 
   while @buffer.blocks > 0 { @step(drive.no_deadline, is_flushing: true) }
 }
