@@ -14,9 +14,6 @@
   with all the readings before it. Recovery says how many there are, so the caller can carry on
   from there with no repeat and no gap. So after `tape_full`, the first few readings that
   `each_unconfirmed` gives are usually on the full tape too, and a second tape would repeat them.
-- **Should a recorder notice that it's been given another drive?** It doesn't. Each simulated drive
-  numbers its reservations from 1, so a recorder that's run on the wrong one may write over confirmed
-  readings. To refuse that, each drive would need an identity.
 - **Does a very small buffer have to keep the tape moving?** With under about 16 blocks it may not,
   since the two blocks that are being written and checked are enough to raise the speed. With 8, a
   steady 2.1 MB/s stops the default drive about once a second, and most readings are refused. The
@@ -31,6 +28,8 @@
 5. A bad block is written again further along. The recorder never goes back over what it wrote.
 6. The buffer's memory is fixed when the recording starts.
 7. The tape keeps moving for as long as there's data to feed it, and a filling buffer never slows it.
+8. A recorder never writes to any tape but its own, and never confirms a reading by another drive's
+   word.
 
 ## Other rules
 - More than 30 bad slots in a row fail with `bad_stretch`. Resuming tries the same slots again, so a
@@ -40,6 +39,8 @@
   `flush` still succeeds if every reading was confirmed already.
 - A drive that ends a write which wasn't begun has a bug, and the recorder panics at it.
 - Starting or resuming takes the drive from any earlier recorder, which fails with `reservation_lost`.
+- `reservation_lost` comes ahead of any other failure of the drive or the tape, such as `power_lost` or
+  `tape_full`. A `flush` with nothing left to confirm doesn't ask the drive, so it succeeds on any.
 - Reading back during a recording is allowed, and costs the tape its place.
 - A `start` that fails leaves either the old recording whole, or the new one empty.
 - If a later block shows that a confirmed one has gone bad, the recording reads up to the bad one,

@@ -5,7 +5,8 @@ each block just after writing it, and writes a bad one again further along. Afte
 finds the end of the data, and carries on from there.
 
 ## Using it
-Add the package with `stet add PATH lab/streamtape`, where PATH is this folder.
+Add the package with `stet add PATH lab/streamtape`, where PATH is this folder. If you use the
+simulated drive or `Reservation.new`, put `may use Random.bytes` below its entry in package.stet.
 
 ```stet
 import lab/streamtape { Recorder, Refusal }
@@ -61,8 +62,25 @@ fn main() {
 
 A reading has to fit in one block, which leaves 65,500 bytes on the default drive. `Options` sets the
 buffer's size (512 blocks, or 32 MiB), how long a reading may wait for a stopped tape (10 s), and how
-long a lull may be padded (32 slots). To drive something else, provide the port in drive.stet.
-Always run a recorder on the drive that it began on, since nothing checks that you do.
+long a lull may be padded (32 slots).
+
+### More than one drive
+A recorder belongs to the drive that it started or resumed on. On any other, `run_until` and `flush`
+fail with `reservation_lost` before anything is written or confirmed, and that drive's own recorder
+carries on. The stray one is then stopped. Resume on its drive, and append what `each_unconfirmed`
+gives, apart from any that the new recorder's `confirmed()` shows to be on the tape already.
+
+**A copy of a simulated drive** counts as the same drive for a recorder that began before the copy was
+made, until the copy is restarted or reserved. So run that recorder on just one of the two, or its
+readings will be split between them. To a recorder that begins afterward, they're different drives.
+
+**To drive something else,** provide the port in drive.stet. It's the drive that turns a stray recorder
+away, so yours has to do these:
+- Return a new `Reservation.new()` from each `reserve`. That's a random number. A counter won't do,
+  since another drive's would give the same ones.
+- Begin `begin_write` and `wait` by checking the reservation, even if there's no power or no write to
+  wait for. Unless it's the current one, fail with `reservation_lost` and change nothing.
+- Let `is_streaming_at` be asked about any slot, since a stray recorder may come from a longer tape.
 
 ## The demo
     stet build demo/main.stet -o tmp/demo
@@ -136,6 +154,9 @@ claims, and format/tape.stet says what a tape means.
 - **Confirming.** A block is only confirmed if the drive's echo of its slot is intact, and has its
   readings byte for byte. The confirmed count never falls. When `flush` returns, every accepted
   reading is confirmed.
+- **Reservations.** A recorder gives a drive no reservation but its own. Unless the drive has accepted
+  that in the same call, nothing is confirmed, the tape isn't blamed, and `run_until` doesn't succeed.
+  The simulated drive refuses a write or a wait with any but its current one, and is left unchanged.
 - **The policy** always asks for a write if the buffer is full, or if the tape is moving and a
   finished block is waiting. A fuller buffer never gets a slower speed, and one that's half full gets
   the top.
@@ -154,7 +175,8 @@ claims, and format/tape.stet says what a tape means.
   if its label is still good. Damage that comes after a block was checked isn't always noticed, and
   NOTES.md says when.
 - **Nothing else may write** between a recorder's calls, or while the tape is being read. The drive's
-  reservations keep out its earlier recorders, and they're only tested.
+  reservations keep out its earlier recorders and those of other drives. That no two reservations are
+  equal rests on their random numbers, which match about one time in 2^63.
 - **A reading counts as visited** when it gets to `block.hand_over`, whose one line calls your
   function. That nothing else calls it is only tested.
 - **They don't say that a call returns.** It may still fail with the drive, wait forever or panic.
@@ -165,13 +187,14 @@ claims, and format/tape.stet says what a tape means.
 
 ## What's only tested
 - That the simulated drive does only what the proofs assume (tests/fault_model.tests), and the rest
-  of the simulator: its timing, its flaws and its reservations.
+  of the simulator: its timing, its flaws, and when it gives or ends a reservation.
 - That a torn block fails its checksum, even if its readings carry checksums of their own.
 - That good blocks do get confirmed, that up to 30 bad slots in a row are passed, and that `start`
   succeeds on a good tape.
 - That the recorder gives the policy the true state of its buffer and drive, and follows its answer.
   So too how seldom the tape repositions, and how much of it padding takes.
-- That a recorder stays stopped after a failure, and that one which has been taken over can't write.
+- That a recorder stays stopped after a failure, and that one which has been taken over, or is on
+  the wrong drive, can't write. Generated runs try that on drives that are alike, copied or different.
 - That tuning changed nothing but speed and memory. The tests keep a plain recorder and a plain drive,
   and compare each with the real one, call by call, in generated runs.
 

@@ -5,6 +5,8 @@
 
 pub module
 
+import clock
+
 pub type BlockSize = Int where 64 <= it <= 1 << 30
 
 // One of a drive's speeds. The slowest is 0.
@@ -14,8 +16,14 @@ pub const no_deadline: Duration = Duration.from_seconds(Int.max_value())
 
 pub data Specs { block_size: BlockSize, slots: Size, top_speed: Speed }
 
-// The right to write. It lasts until the drive is reserved again or loses power.
+// The right to write on one drive. It lasts until that drive is reserved again or restarted.
 pub data Reservation { number: Int }
+
+// Returns a reservation that no drive has given before, but for a chance of one in 2^63 for each.
+// It's random because two drives may be alike in every way, so neither has anything to go by.
+pub fn Reservation.new() -> Reservation uses Random.bytes {
+  Reservation { number: clock.random_id(Int.max_value()) }
+}
 
 pub type DriveError = power_lost | reservation_lost
 
@@ -23,13 +31,18 @@ DriveError is Shown {
   fn text(self) -> Text {
     match self {
       :power_lost => "the drive lost power"
-      :reservation_lost => "the drive has been restarted, or taken over by another recorder"
+      :reservation_lost =>
+        "this is the wrong drive, or it has been restarted or taken over by another recorder"
     }
   }
 }
 
 // A slot or a speed that's beyond the specs, or a block that doesn't fit, is a bug in the caller,
 // and the simulated drive panics at it.
+//
+// `begin_write` and `wait` check the reservation before anything else, even the power. Unless it's
+// the drive's current one, they fail with `reservation_lost` and change nothing. A recorder that's
+// on the wrong drive only finds out from that, so `is_streaming_at` has to allow any slot.
 pub port Drive {
   specs() readonly -> Specs
 
@@ -39,7 +52,8 @@ pub port Drive {
   // Whether a write to this slot, begun now, would find the tape already moving there.
   is_streaming_at(slot: Size) readonly -> Bool
 
-  // Lets any write finish, and takes the drive from whoever had it.
+  // Lets any write finish, and takes the drive from whoever had it. The result has to differ from
+  // every other reservation, of this drive or any other, as `Reservation.new()` does.
   reserve() -> Reservation fails DriveError
 
   // Lets any write finish, reads a slot, and returns the size of what it holds.

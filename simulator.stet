@@ -51,6 +51,7 @@ data Motion { direction: Direction, next_slot: Int, speed: Speed, begins: Durati
 // A write is on its way to the tape, or else it's there and its echo hasn't been collected.
 type Write = idle | under_way(slot: Size, Motion) | finished(slot: Size)
 
+// A copy has the same reservation, so it counts as the same drive until it's reserved or restarted.
 pub type SimulatedDrive {
   mechanics: Mechanics,
   pub readonly stats: Stats = Stats {},
@@ -62,7 +63,7 @@ pub type SimulatedDrive {
 
   // The memory that the next block will be latched in. It's warmed while this one is written.
   spare: Cell = Cell(),
-  reservation: Int = 0,
+  reservation: Reservation? = none,
   flaw_chance: Chance,
   rng: random.Rng,
   flawed_slots: Map<Int, Flaw> = Map(),
@@ -96,6 +97,7 @@ pub fn SimulatedDrive.cut_power_after(edit self, delay: Delay) { @power_cut_time
 // Turns the power off, if it's still on, and then on again. The tape is left where it stopped.
 pub fn SimulatedDrive.restart(edit self) {
   @lose_power()
+  @reservation = none
   @has_power = true
 }
 
@@ -114,11 +116,12 @@ pub SimulatedDrive is Drive {
 
   fn is_streaming_at(self, slot: Size) -> Bool { @can_go_straight_on(:writing, slot) }
 
-  fn reserve(edit self) -> Reservation {
+  fn reserve(edit self) -> Reservation uses Random.bytes {
     @let_write_finish()
     @write = :idle
-    @reservation += 1
-    Reservation { number: @reservation }
+    reservation = Reservation.new()
+    @reservation = reservation
+    reservation
   }
 
   fn read(edit self, slot: Size, edit block: [u8]) -> Size {
@@ -128,6 +131,10 @@ pub SimulatedDrive is Drive {
   }
 
   fn begin_write(edit self, reservation: Reservation, slot: Size, speed: Speed, block: [u8]) {
+    claim if old @reservation != reservation {
+      fails :reservation_lost and identical(self, old self)
+    }
+
     @check(reservation)
     if @write is not :idle { panic("the write before this one hasn't been waited for") }
     if block.size > @mechanics.block_size { panic("the block doesn't fit in a slot") }
@@ -140,6 +147,10 @@ pub SimulatedDrive is Drive {
   }
 
   fn wait(edit self, reservation: Reservation, deadline: Duration, edit echo: [u8]) -> Size? {
+    claim if old @reservation != reservation {
+      fails :reservation_lost and identical(self, old self)
+    }
+
     @check(reservation)
 
     // Most waits are much shorter than a write, and nothing happens in them.
@@ -174,8 +185,8 @@ fn SimulatedDrive.wait_for_echo(edit self, deadline: Duration, edit echo: [u8]) 
 fn SimulatedDrive.top_speed(self) -> Speed { Speed(@mechanics.speeds.size - 1) }
 
 fn SimulatedDrive.check(self, reservation: Reservation) {
+  if @reservation != reservation { fail DriveError.reservation_lost }
   if not @has_power { fail DriveError.power_lost }
-  if reservation.number != @reservation { fail DriveError.reservation_lost }
 }
 
 fn SimulatedDrive.can_go_straight_on(self, direction: Direction, slot: Size) -> Bool {
@@ -232,7 +243,6 @@ fn SimulatedDrive.lose_power(edit self) {
 
   @write = :idle
   @motion = none
-  @reservation += 1
   @has_power = false
   @power_cut_time = none
 }

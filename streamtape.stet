@@ -106,9 +106,15 @@ pub unique type Recorder {
   // It gives a drive no reservation but its own, and confirms nothing unless the drive has accepted
   // that in the same call.
   claim every method { @reservation == old @reservation }
-  claim every method { before Drive.begin_write(given, _, _, _) { given == old @reservation } }
-  claim every method { before Drive.wait(given, _, _) { given == old @reservation } }
-  claim every pub method { Drive.wait returned _ or @confirmed() == (old self).confirmed() }
+  claim every method {
+    before Drive.begin_write(given, _, _, _) { given == old @reservation }
+  }
+  claim every method {
+    before Drive.wait(given, _, _) { given == old @reservation }
+  }
+  claim every pub method {
+    Drive.wait returned _ or @confirmed() == (old self).confirmed()
+  }
 
   // Only `append` adds a reading, what's confirmed stays confirmed, and its past never changes.
   claim every method except [append] { @readings() == (old self).readings() }
@@ -241,7 +247,7 @@ pub fn Recorder.append(edit self, reading: [u8]) fails Refusal | Stopped {
 pub fn Recorder.run_until(edit self, deadline: Duration)
     fails Stopped | drive.DriveError | layout.TapeError uses drive.Drive {
   // It only succeeds, or blames the tape, on a drive that has accepted its reservation.
-  claim Drive.wait returned _ or (fails and never fails TapeError)
+  claim Drive.wait returned _ or (fails and not fails TapeError)
 
   // A caller may come here after every reading, and then one step is nearly always enough.
   @step(deadline, is_flushing: false)
@@ -256,7 +262,7 @@ fn Recorder.run_on(edit self, deadline: Duration) {
 pub fn Recorder.flush(edit self) fails Stopped | drive.DriveError | layout.TapeError
     uses drive.Drive {
   claim if succeeds { @confirmed() == (old self).accepted() }
-  claim Drive.wait returned _ or never fails TapeError
+  claim Drive.wait returned _ or not fails TapeError
 
   while @buffer.blocks > 0 { @step(drive.no_deadline, is_flushing: true) }
 }
@@ -376,7 +382,12 @@ fn Recorder.feed_drive(edit self, is_flushing: Bool) {
 
   next = policy.next_step(situation)
   if next is :rest { return }
-  if @obstacle() is some(error) { fail error }
+  if @obstacle() is some(error) {
+    // If this is the wrong drive, that's the failure to report. A wait of no length finds out.
+    _ = Drive.wait(@reservation, @now, edit @echo)
+    fail error
+  }
+
   @speed = policy.next_speed(@speed, @specs.top_speed, situation.blocks, situation.capacity)
   if next is :write(index) {
     header = @buffer.seal(index)

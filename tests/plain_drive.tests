@@ -18,7 +18,7 @@ type PlainDrive {
   motion: Motion? = none,
   write: Write = :idle,
   latched: List<u8> = [],
-  reservation: Int = 0,
+  reservation: Reservation? = none,
   latest_flaw: Flaw? = none,
   false_alarm_slot: Int? = none,
   has_power: Bool = true,
@@ -37,8 +37,9 @@ PlainDrive is Drive {
   fn reserve(edit self) -> Reservation {
     @let_write_finish()
     @write = :idle
-    @reservation += 1
-    Reservation { number: @reservation }
+    reservation = Reservation.new()
+    @reservation = reservation
+    reservation
   }
 
   fn read(edit self, slot: Size, edit block: [u8]) -> Size {
@@ -78,8 +79,8 @@ fn PlainDrive.block_at(self, slot: Size) -> [u8] { @tape.get(slot) else [] }
 fn PlainDrive.top_speed(self) -> Speed { Speed(@mechanics.speeds.size - 1) }
 
 fn PlainDrive.check(self, reservation: Reservation) {
+  if @reservation != reservation { fail DriveError.reservation_lost }
   if not @has_power { fail DriveError.power_lost }
-  if reservation.number != @reservation { fail DriveError.reservation_lost }
 }
 
 fn PlainDrive.can_go_straight_on(self, direction: Direction, slot: Size) -> Bool {
@@ -132,7 +133,6 @@ fn PlainDrive.lose_power(edit self) {
 
   @write = :idle
   @motion = none
-  @reservation += 1
   @has_power = false
   @power_cut_time = none
 }
@@ -174,10 +174,14 @@ const mechanics = Mechanics {
 
 type Caller {
   dice: random.Rng,
-  reservation: Reservation = Reservation { number: 0 },
+  reservation: Reservation,
 
   // The drive would panic at a write that began before the last one had been waited for.
   is_writing: Bool = false,
+}
+
+fn Caller.new(seed: Int) -> Caller {
+  Caller { dice: random.stream(seed, 2), reservation: Drive.reserve() }
 }
 
 // Makes one call that the dice choose, and returns the block that it gave, if any.
@@ -224,12 +228,14 @@ test "the simulated drive does just what the plain one does" (seed: Int) {
   var tuned = SimulatedDrive(mechanics, Faults { chance: 0.3, seed })
   var plain = PlainDrive { mechanics, flaw_chance: 0.3, rng: random.new(seed) }
   var dice = random.stream(seed, 1)
-  var first = Caller { dice: random.stream(seed, 2) }, second = copy first
+  var first = with Drive = edit tuned { Caller(seed) }
+  var second = with Drive = edit plain { Caller(seed) }
   for _ in 0..100 {
     match dice.below(if plain.has_power { 40 } else { 4 }) {
       0 => {
         tuned.restart()
         plain.lose_power()
+        plain.reservation = none
         plain.has_power = true
       }
       1 | 2 => {

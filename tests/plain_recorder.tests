@@ -113,7 +113,12 @@ fn PlainRecorder.feed_drive(edit self, is_flushing: Bool) {
 
   next = policy.next_step(situation)
   if next is :rest { return }
-  if @obstacle() is some(error) { fail error }
+  if @obstacle() is some(error) {
+    var echo = List.filled(Drive.specs().block_size, u8(0))
+    _ = Drive.wait(@reservation, @now, edit echo)
+    fail error
+  }
+
   @speed = policy.next_speed(@speed, Drive.specs().top_speed, @blocks.size, situation.capacity)
   var header = Header { recording: @recording, sequence: @confirmed, confirmed: @confirmed }
   var bytes = List.filled(header_size, u8(0))

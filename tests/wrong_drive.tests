@@ -201,3 +201,24 @@ test "no other drive takes a recorder, whatever state either is in" (seed: Int) 
 
   for edit station in stations { station.recover() }
 }
+
+test "a copy of a drive is the same drive, until it's reserved or restarted" {
+  var original = SimulatedDrive(small)
+  var recorder = with Drive = edit original { Recorder.start() }
+  var twin = copy original
+  append_some(edit recorder, 3)
+  with Drive = edit twin {
+    recorder.flush()
+    expect on_tape() == readings(3)
+  }
+
+  if each(true, false) {
+    twin.restart()
+  } else {
+    _ = with Drive = edit twin { Drive.reserve() }
+  }
+
+  with Drive = edit twin { expect run_for(edit recorder, 1s) fails :reservation_lost }
+}
+
+expect "{DriveError.reservation_lost}".contains("wrong drive")
