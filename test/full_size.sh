@@ -10,6 +10,10 @@ stet build demo/main.stet -o "$work/demo"
 figure() { sed -n "s/^$1: //p" "$work/$2"; }
 
 # The demo fails unless what reads back is just what was confirmed.
+timeout 30 "$work/demo" > "$work/defaults"
+[ "$(figure 'readings refused' defaults)" -eq 0 ]
+[ "$(figure repositionings defaults)" -le 4 ]
+
 timeout 30 "$work/demo" --megabytes 500 > "$work/matched"
 cat "$work/matched"
 [ "$(figure 'readings refused' matched)" -eq 0 ]
