@@ -1,5 +1,6 @@
 // Steady flows through small buffers, on the default drive with no flaws.
 
+import random
 import streamtape { Options, Recorder, Refusal }
 import ../drive { Drive }
 import ../simulator { SimulatedDrive }
@@ -41,4 +42,38 @@ test "a small buffer keeps up with a slow flow, once the tape is going" {
   })
 
   expect count == recorder.accepted()
+}
+
+// The interval is rounded down, so the flow is never slower than was asked for.
+fn Flow.at(bytes_per_second: Int, size: Size) -> Flow {
+  Flow { size, interval: size * 1_000_000 / bytes_per_second * 1us }
+}
+
+// The one repositioning is what gets the tape going.
+fn never_stops(flow: Flow, options: Options) -> Bool {
+  var recorder = Recorder.start(options)
+  feed(edit recorder, flow, 4s).repositionings == 1
+}
+
+test "with 8 blocks or more, no steady flow that the speeds cover stops the tape" (seed: Int) {
+  set_time_limit(120s)
+
+  // Slow flows and small buffers are the hardest, so they're drawn most often.
+  var dice = random.new(seed)
+  rate = dice.between(2_000_000, [3_000_000, 5_000_000, 16_000_000][dice.below(3)])
+  size = dice.between(100, [2000, 65_500][dice.below(2)])
+  options = Options {
+    buffer_blocks: dice.between(8, [10, 20, 64][dice.below(3)]),
+    max_wait: [0s, 20ms, 10s, 10s][dice.below(4)],
+    padding_slots: u32([dice.below(4), 32][dice.below(2)]),
+  }
+
+  expect never_stops(Flow.at(rate, size), options)
+}
+
+// These sizes fill a block exactly, or leave as much of it empty as they can.
+test "nor does the slowest flow, however badly its readings fit a block" {
+  size = each(21_831, 32_748, 32_749, 65_500)
+  options = Options { buffer_blocks: each(8, 16), padding_slots: u32(each(0, 1, 2, 3, 32)) }
+  expect never_stops(Flow.at(2_000_000, size), options)
 }
