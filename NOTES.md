@@ -14,10 +14,6 @@
   with all the readings before it. Recovery says how many there are, so the caller can carry on
   from there with no repeat and no gap. So after `tape_full`, the first few readings that
   `each_unconfirmed` gives are usually on the full tape too, and a second tape would repeat them.
-- **Does a very small buffer have to keep the tape moving?** With under about 16 blocks it may not,
-  since the two blocks that are being written and checked are enough to raise the speed. With 8, a
-  steady 2.1 MB/s stops the default drive about once a second, and most readings are refused. The
-  policy could leave those two blocks out of its count.
 
 ## Rules that must always hold
 1. Every reading that I was told is safe reads back once, in order and unchanged, whenever the power
@@ -28,8 +24,11 @@
 5. A bad block is written again further along. The recorder never goes back over what it wrote.
 6. The buffer's memory is fixed when the recording starts.
 7. The tape keeps moving for as long as there's data to feed it, and a filling buffer never slows it.
+   A buffer of under 8 blocks may let it stop.
 8. A recorder never writes to any tape but its own, and never confirms a reading by another drive's
    word.
+9. With 8 blocks or more, a steady flow that the default drive's speeds cover never stops a tape that
+   has no flaws.
 
 ## Other rules
 - More than 30 bad slots in a row fail with `bad_stretch`. Resuming tries the same slots again, so a

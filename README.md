@@ -64,6 +64,23 @@ A reading has to fit in one block, which leaves 65,500 bytes on the default driv
 buffer's size (512 blocks, or 32 MiB), how long a reading may wait for a stopped tape (10 s), and how
 long a lull may be padded (32 slots).
 
+### Choosing the buffer's size
+Use at least 8 blocks. No steady flow from 2 to 16 MB/s then stops the default drive once it's going,
+if its tape has no flaws. You can have as few as 2, but they may let it stop.
+
+A buffer also has to hold what comes while the drive isn't writing, or readings are refused. Getting
+going takes a second, and begins when the buffer is a quarter full. A change of speed takes 20 ms. So
+for a steady flow of up to 15 MB/s on the default drive:
+
+| To have no reading refused | Blocks for each MB/s | At 2.1 MB/s | At 15 MB/s |
+|-|-|-|-|
+| Once the tape is going | 2, and at least 8 in all | 8 | 30 |
+| From the first | 24 | 51 | 360 |
+
+That's for readings of 100 bytes to 2 KB. Others fill a block less well, so allow for the 4 bytes that
+each one adds, and for what's left empty when the next doesn't fit. Surges and flaws need more. A small
+buffer also uses more tape, since about half of it may go to padding.
+
 ### More than one drive
 A recorder belongs to the drive that it started or resumed on. On any other, `run_until` and `flush`
 fail with `reservation_lost` before anything is written or confirmed, and that drive's own recorder
@@ -117,7 +134,9 @@ as is ever in use at once.
 - **The faults** are garbled blocks, dropped writes that leave the old block in place, false alarms
   from the read head, and power cuts that tear a block. A slot reads the same until it's written again.
 - **Speed.** A stopped tape starts when the buffer is a quarter full, and is at top speed from half
-  full. When the buffer runs dry, part-filled and empty blocks keep it moving for a while.
+  full. When the buffer runs dry, part-filled and empty blocks keep it moving for a while. If
+  that padding is running out too, even a small buffer gets the slowest speed, so the next block can
+  fill.
 - **Blocks** carry a recording number, a sequence number and an XXH64 checksum. A reader takes the
   next one in sequence and skips the rest, so a bad block is written again along with the one that
   followed it.
@@ -159,7 +178,8 @@ claims, and format/tape.stet says what a tape means.
   The simulated drive refuses a write or a wait with any but its current one, and is left unchanged.
 - **The policy** always asks for a write if the buffer is full, or if the tape is moving and a
   finished block is waiting. A fuller buffer never gets a slower speed, and one that's half full gets
-  the top.
+  the top. With 8 blocks or more, a repeat for want of a new block, or an empty block, is given the
+  slowest speed unless there's padding left for the slot after it.
 - **The simulated tape** copies blocks in and out exactly. Putting a whole block with no flaw in a
   slot leaves just that block there, and no other slot changes.
 
@@ -193,6 +213,8 @@ claims, and format/tape.stet says what a tape means.
   succeeds on a good tape.
 - That the recorder gives the policy the true state of its buffer and drive, and follows its answer.
   So too how seldom the tape repositions, and how much of it padding takes.
+- That a steady flow never stops the tape with 8 blocks or more, at generated rates, sizes and options,
+  and that the buffer sizes above refuse nothing.
 - That a recorder stays stopped after a failure, and that one which has been taken over, or is on
   the wrong drive, can't write. Generated runs try that on drives that are alike, copied or different.
 - That tuning changed nothing but speed and memory. The tests keep a plain recorder and a plain drive,

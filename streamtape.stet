@@ -388,7 +388,13 @@ fn Recorder.feed_drive(edit self, is_flushing: Bool) {
     fail error
   }
 
-  @speed = policy.next_speed(@speed, @specs.top_speed, situation.blocks, situation.capacity)
+  @speed = policy.next_speed(
+    @speed,
+    @specs.top_speed,
+    situation.blocks,
+    situation.capacity,
+    @padding.is_running_out(),
+  )
   if next is :write(index) {
     header = @buffer.seal(index)
     slot = @take_slot(header, proof_only(@buffer.bytes_of(index)))

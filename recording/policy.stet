@@ -60,6 +60,9 @@ pub fn Padding.new(block_size: BlockSize, most_slots: u32) -> Padding {
 
 pub fn Padding.is_allowed(self) -> Bool { @allowance >= @block_size }
 
+// Whether it couldn't pay for another slot after this one.
+pub fn Padding.is_running_out(self) -> Bool { @allowance < 2 * @block_size }
+
 pub fn Padding.earn(edit self, bytes: Size) { @allowance = min(@allowance + 2 * bytes, @limit) }
 
 // Data is written whether or not there's an allowance, and leaves no debt.
@@ -68,12 +71,24 @@ pub fn Padding.spend_slot(edit self) { @allowance = max(@allowance - @block_size
 // The speeds share the first half of the buffer in equal bands. The tape speeds up as soon as the
 // buffer reaches a higher band, but only slows once it's half a band below, so that it doesn't
 // hunt.
-pub fn next_speed(current: Speed, top: Speed, blocks: Size, capacity: Capacity) -> Speed {
+pub fn next_speed(
+  current: Speed,
+  top: Speed,
+  blocks: Size,
+  capacity: Capacity,
+  is_padding_running_out: Bool = false,
+) -> Speed {
   require blocks <= capacity
 
   claim result <= top
   claim if blocks * 2 >= capacity { result == top }
   claim if blocks == 0 { result == 0 }
+
+  // One block that's being checked and one that's being filled are no backlog, though in a small
+  // buffer they reach a fast band. Once padding can't make up for that, the next block has to fill
+  // during this slot, which the slowest speed allows at any rate that the speeds cover. Slowing
+  // any sooner would make a fast flow overrun the buffer.
+  if is_padding_running_out and blocks <= 2 and blocks * 2 < capacity { return 0 }
 
   half_bands = blocks * 4 * top / capacity
   Speed(min(Int(current).clamp(half_bands / 2, (half_bands + 1) / 2), top))
@@ -86,8 +101,22 @@ pub proof fn fuller_is_never_slower(
   less: Size,
   more: Size,
   capacity: Capacity,
+  is_padding_running_out: Bool,
 ) {
   require less <= more <= capacity
 
-  claim next_speed(current, top, less, capacity) <= next_speed(current, top, more, capacity)
+  claim next_speed(current, top, less, capacity, is_padding_running_out)
+    <= next_speed(current, top, more, capacity, is_padding_running_out)
+}
+
+// A repeat or a filler may leave nothing to write next. With 8 blocks or more, such a slot is
+// either written at the slowest speed, or else leaves enough padding for another.
+pub proof fn never_hurries_to_a_stop(now: Situation, padding: Padding, current: Speed, top: Speed) {
+  require now.capacity >= 8
+
+  spec step = next_step(now)
+  claim if step is :write_filler or (now.oldest_is_pending and step is :write(0)) {
+    next_speed(current, top, now.blocks, now.capacity, padding.is_running_out()) == 0
+      or padding.allowance - padding.block_size >= padding.block_size
+  }
 }

@@ -43,3 +43,11 @@ test next_speed {
   1, 5, 4, 100   => 0
   0, 0, 100, 100 => 0
 }
+
+test "a small buffer with no backlog only gets the slowest speed when padding is running out" {
+  expect List.filled_by(5, blocks => next_speed(3, 5, blocks, 8, false)) == [0, 1, 3, 3, 5]
+  expect List.filled_by(5, blocks => next_speed(3, 5, blocks, 8, true)) == [0, 0, 0, 3, 5]
+
+  // Two blocks are half of this one.
+  expect next_speed(3, 5, 2, 4, true) == 5
+}

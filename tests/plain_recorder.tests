@@ -119,7 +119,13 @@ fn PlainRecorder.feed_drive(edit self, is_flushing: Bool) {
     fail error
   }
 
-  @speed = policy.next_speed(@speed, Drive.specs().top_speed, @blocks.size, situation.capacity)
+  @speed = policy.next_speed(
+    @speed,
+    Drive.specs().top_speed,
+    @blocks.size,
+    situation.capacity,
+    @padding.is_running_out(),
+  )
   var header = Header { recording: @recording, sequence: @confirmed, confirmed: @confirmed }
   var bytes = List.filled(header_size, u8(0))
   if next is :write(index) {

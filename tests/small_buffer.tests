@@ -77,3 +77,15 @@ test "nor does the slowest flow, however badly its readings fit a block" {
   options = Options { buffer_blocks: each(8, 16), padding_slots: u32(each(0, 1, 2, 3, 32)) }
   expect never_stops(Flow.at(2_000_000, size), options)
 }
+
+// These are the sizes that README.md recommends.
+test "2 blocks for each MB/s refuse nothing once the tape is going, and 24 nothing at all" {
+  megabytes = each(2, 3, 4, 5, 7, 9, 11, 13, 15)
+  flow = Flow.at(megabytes * 1_000_000, size: 1000)
+  var recorder = Recorder.start(Options { buffer_blocks: max(8, 2 * megabytes) })
+  _ = feed(edit recorder, flow, 2s)
+  expect feed(edit recorder, flow, 3s) == Setbacks {}
+
+  recorder = Recorder.start(Options { buffer_blocks: 24 * megabytes })
+  expect feed(edit recorder, flow, 3s) == Setbacks { repositionings: 1 }
+}
