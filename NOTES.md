@@ -1,19 +1,7 @@
 # Notes
 
 ## Open questions about the spec
-- **Can a block go bad after it has passed its check?** The spec promises that confirmed data reads
-  back, so the fault model says no: a slot reads the same until it's written again. If one does go
-  bad, reading only fails if a later block shows that it was confirmed. If the last blocks go bad, or
-  32 slots in a row, reading ends early in silence, and `resume` carries on from there, over whatever
-  follows. Noticing a long gap would mean reading to the end of the tape every time.
-- **Can the labels go bad?** The fault model says no to that too. If an empty recording's label is
-  lost, the recording before it reads back. If a label is lost along with the first 32 slots of data,
-  `start` may use a number again, and old readings can then read back as new. To prevent that, `start`
-  would have to read the whole tape, or recordings would need random numbers.
-- **May a reading that was never confirmed read back?** Yes, if it reached the tape whole, along
-  with all the readings before it. Recovery says how many there are, so the caller can carry on
-  from there with no repeat and no gap. So after `tape_full`, the first few readings that
-  `each_unconfirmed` gives are usually on the full tape too, and a second tape would repeat them.
+None.
 
 ## Rules that must always hold
 1. Every reading that I was told is safe reads back once, in order and unchanged, whenever the power
@@ -45,3 +33,13 @@
 - If a later block shows that a confirmed one has gone bad, the recording reads up to the bad one,
   fails with `missing`, and can't be resumed. A new recording can still be started.
 - An empty reading is a reading like any other.
+- A reading that was never confirmed may read back, if it reached the tape whole, along with all the
+  readings before it. Recovery says how many there are, so the caller can carry on from there with no
+  repeat and no gap. After `tape_full`, the first few readings that `each_unconfirmed` gives are
+  usually on the full tape too, and a second tape would repeat them.
+- A block that goes bad after its check is outside the fault model. Reading only fails if a later block
+  shows that it was confirmed. If the last blocks go bad, or 32 slots in a row, reading ends early in
+  silence, and `resume` carries on from there, over whatever follows.
+- A label that goes bad is outside the fault model too. If an empty recording's label is lost, the
+  recording before it reads back. If a label is lost along with the first 32 slots of data, `start` may
+  use a number again, and old readings can then read back as new.
