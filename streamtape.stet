@@ -388,13 +388,7 @@ fn Recorder.feed_drive(edit self, is_flushing: Bool) {
     fail error
   }
 
-  @speed = policy.next_speed(
-    @speed,
-    @specs.top_speed,
-    situation.blocks,
-    situation.capacity,
-    @padding.is_running_out(),
-  )
+  @choose_speed()
   if next is :write(index) {
     header = @buffer.seal(index)
     slot = @take_slot(header, proof_only(@buffer.bytes_of(index)))
@@ -405,6 +399,14 @@ fn Recorder.feed_drive(edit self, is_flushing: Bool) {
     slot = @take_slot(header, proof_only(filler))
     Drive.begin_write(@reservation, slot, @speed, filler)
   }
+}
+
+fn Recorder.choose_speed(edit self) {
+  claim identical(self, Recorder { ..old self, speed: @speed })
+
+  is_running_out = @padding.is_running_out()
+  @speed =
+    policy.next_speed(@speed, @specs.top_speed, @buffer.blocks, @buffer.capacity(), is_running_out)
 }
 
 // Gives the next slot to a block. This comes before the write, since one that fails may still land.
