@@ -10,20 +10,31 @@ None.
 3. No reading vanishes silently. It's either taken, or I'm told that it wasn't.
 4. A reading is only called safe once it has been read back from the tape and found good.
 5. A bad block is written again further along. The recorder never goes back over what it wrote.
-6. The buffer's memory is fixed when the recording starts.
+6. The recorder's memory is fixed when the recording starts, however many runs it begins.
 7. The tape keeps moving for as long as there's data to feed it, and a filling buffer never slows it.
    A buffer of under 8 blocks may let it stop.
 8. A recorder never writes to any tape but its own, and never confirms a reading by another drive's
    word.
 9. With 8 blocks or more, a steady flow that the default drive's speeds cover never stops a tape that
    has no flaws.
+10. Whenever the power failed, every safe run is listed under its name, and the listed runs, read in
+    turn, give exactly what a whole read back gives.
+11. A reading only ever reads back in the run that it was accepted in, and no reading's bytes can pass
+    for a run's start.
+12. A run is safe by the time that any reading after its start is confirmed, or a flush returns.
+13. Beginning a run never waits and never stops a moving tape. A refusal says why, and changes nothing.
+14. Listing and reading a run never write. Reading a run never skips over a block that has gone bad.
+15. On the default drive, with 1,900 MB in 200 equal runs, listing or reading one takes at most 65 s,
+    and runs cost at most 2% more tape. On any undamaged tape there, neither call takes over 15 s longer
+    than a whole read back.
+16. A tape from before there were runs still reads back and resumes, and can be listed and take runs.
 
 ## Other rules
 - More than 30 bad slots in a row fail with `bad_stretch`. Resuming tries the same slots again, so a
   lasting scratch of that length ends the tape.
 - The first 64 slots hold labels. The last slot can't be checked, so what it holds is never confirmed.
 - After a failure of the drive or the tape, a recorder fails with `Stopped`. Resume with a new one.
-  `flush` still succeeds if every reading was confirmed already.
+  `flush` still succeeds if every reading was confirmed and every run was safe already.
 - A drive that ends a write which wasn't begun has a bug, and the recorder panics at it.
 - Starting or resuming takes the drive from any earlier recorder, which fails with `reservation_lost`.
 - `reservation_lost` comes ahead of any other failure of the drive or the tape, such as `power_lost` or
@@ -37,6 +48,8 @@ None.
   readings before it. Recovery says how many there are, so the caller can carry on from there with no
   repeat and no gap. After `tape_full`, the first few readings that `each_unconfirmed` gives are
   usually on the full tape too, and a second tape would repeat them.
+- A run that wasn't safe may be listed too, if all before it survived. If it's lost, the next run
+  gets its number.
 - A block that goes bad after its check is outside the fault model. Reading only fails if a later block
   shows that it was confirmed. If the last blocks go bad, or 32 slots in a row, reading ends early in
   silence, and `resume` carries on from there, over whatever follows.
