@@ -65,7 +65,7 @@ pub unique type Recorder {
   journal: Journal,
 }
   // Each block that it has sent holds its readings, under their own numbers.
-  claim @journal.is_true_to(@buffer.readings)
+  claim @journal.is_true_to(@buffer.entries)
   claim every bytes in @journal.sent { @buffer.is_boundary(journal.end_of(bytes)) }
 
   // Its buffer is the one that was asked for.
@@ -123,7 +123,7 @@ pub unique type Recorder {
   }
 
 // Every reading of the recording so far: those that it was resumed with, and those accepted since.
-pub spec fn Recorder.readings(self) -> [[u8]] { @buffer.readings }
+pub spec fn Recorder.readings(self) -> [[u8]] { @buffer.entries }
 
 // Whether it was started or resumed on this tape, and the tape was sound.
 pub spec fn Recorder.began_on(self, slots: [[u8]]) -> Bool { @journal.starts_on(slots) }
@@ -140,8 +140,8 @@ pub proof fn Recorder.keeps_its_promise(self, before: [[u8]], after: [[u8]]) {
   about @could_leave(before, after)
 
   claim is_sound(after) and is_readable(after)
-  claim contents(after).readings.is_prefix_of(@readings())
-  claim contents(after).readings.size >= @confirmed()
+  claim contents(after).entries.is_prefix_of(@readings())
+  claim contents(after).entries.size >= @confirmed()
 
   @journal.reads_back(@readings(), before, after)
 }
@@ -176,7 +176,7 @@ pub fn Recorder.resume(options: Options = Options {}) -> Recorder
   claim every slots: Slots {
     if succeeds and drive_holds(slots) {
       is_readable(slots)
-        and result.readings() == contents(slots).readings
+        and result.readings() == contents(slots).entries
         and result.confirmed() == result.readings().size
         and (result.began_on(slots) or not is_sound(slots))
     }
@@ -197,13 +197,13 @@ pub fn Recorder.resume(options: Options = Options {}) -> Recorder
 // reader would skip may lie between them, and if a write there were dropped, it could pass for new.
 fn Recorder.after(end: End, reservation: Reservation, options: Options) -> Recorder {
   specs = Drive.specs()
-  progress = Progress { confirmed: end.readings, last_good_slot: end.last_good_slot }
+  progress = Progress { confirmed: end.entries, last_good_slot: end.last_good_slot }
   Recorder {
     options,
     specs,
     reservation,
     recording: end.recording,
-    buffer: Buffer(specs.block_size, options.buffer_blocks, end.recording, end.readings, end.found),
+    buffer: Buffer(specs.block_size, options.buffer_blocks, end.recording, end.entries, end.found),
     echo: room_for_a_block(),
     now: Drive.now(),
     padding: Padding(specs.block_size, options.padding_slots),
@@ -237,7 +237,7 @@ pub fn Recorder.append(edit self, reading: [u8]) fails Refusal | Stopped {
   claim succeeds
     or old @has_failed
     or @buffered_blocks() == @options.buffer_blocks
-    or header_size + block.reading_overhead + reading.size > @specs.block_size
+    or header_size + block.entry_overhead + reading.size > @specs.block_size
 
   if @has_failed { fail Stopped {} }
   @buffer.append(reading, @now)
@@ -290,7 +290,7 @@ pub fn read_back<E>(visit: fn([u8]) fails E) -> Size fails E | drive.DriveError 
   claim before block.hand_over(reading, _) {
     every slots: Slots {
       if drive_holds(slots) {
-        contents(slots).readings.get(block.hand_over.calls.size) == reading
+        contents(slots).entries.get(block.hand_over.calls.size) == reading
       }
     }
   }
@@ -298,7 +298,7 @@ pub fn read_back<E>(visit: fn([u8]) fails E) -> Size fails E | drive.DriveError 
   claim if succeeds { block.hand_over.calls.size == result }
   claim every slots: Slots {
     if succeeds and drive_holds(slots) {
-      is_readable(slots) and result == contents(slots).readings.size
+      is_readable(slots) and result == contents(slots).entries.size
     }
   }
 
@@ -310,7 +310,7 @@ pub fn read_back<E>(visit: fn([u8]) fails E) -> Size fails E | drive.DriveError 
   claim never uses Drive.begin_write except [visit]
 
   var scratch = room_for_a_block()
-  scan.each_reading(edit scratch, visit).readings
+  scan.each_reading(edit scratch, visit).entries
 }
 
 fn room_for_a_block() -> List<u8> { List.filled(Drive.specs().block_size, u8(0)) }
@@ -413,7 +413,7 @@ fn Recorder.choose_speed(edit self) {
 fn Recorder.take_slot(edit self, header: Header, bytes: ProofOnly<List<u8>>) -> Size {
   proved require @writing is none and block.has_header(bytes, header)
   proved require journal.is_fit_to_send(bytes, @recording, @next_slot, @journal.latest())
-  proved require journal.is_stretch_of(bytes, @buffer.readings)
+  proved require journal.is_stretch_of(bytes, @buffer.entries)
   proved require @buffer.is_boundary(journal.end_of(bytes))
 
   claim result == old @next_slot and @journal.sent == old @journal.sent + [bytes]
@@ -448,7 +448,7 @@ fn Recorder.check(edit self, written: Header, echo_size: Size) {
     block.has_checksum(seen)
       and block.has_header(seen, written)
       and written.sequence == old @buffer.released
-      and seen[header_size..] == (old @buffer).readings_in(0)
+      and seen[header_size..] == (old @buffer).entries_in(0)
   }
 
   claim @buffer.blocks < old @buffer.blocks or @confirmed() == (old self).confirmed()

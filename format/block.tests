@@ -6,8 +6,8 @@ fn sealed(header: Header, readings: [List<u8>]) -> List<u8> {
   var block = List.filled(header_size, u8(0))
   for reading in readings {
     at = block.size
-    block.grow_by(reading_overhead + reading.size, 0)
-    put_reading(edit block[at..], reading)
+    block.grow_by(entry_overhead + reading.size, 0)
+    put_entry(edit block[at..], reading)
   }
 
   seal(edit block, header)
@@ -146,9 +146,9 @@ test "a good checksum doesn't excuse a reading that runs past the end" {
 test "a reading of any size is stored exactly" {
   for size in 0..600 {
     reading = List.filled_by(size, at => u8(1 + at % 255))
-    var space = List.filled(reading_overhead + size, u8(0))
-    put_reading(edit space, reading)
-    expect space.load_le32(0) == size and space[reading_overhead..] == reading
+    var space = List.filled(entry_overhead + size, u8(0))
+    put_entry(edit space, reading)
+    expect space.load_le32(0) == size and space[entry_overhead..] == reading
   }
 }
 
@@ -156,7 +156,7 @@ test "a reading of any size is stored exactly" {
 fn plainly_holds_exactly(readings: [u8], count: u32) -> Bool {
   var rest = readings
   for _ in 0..count {
-    (_, after) = split_reading(rest) else return false
+    (_, after) = split_entry(rest) else return false
     rest = after
   }
 

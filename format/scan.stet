@@ -9,13 +9,13 @@ import ./tape { Contents, Slots, contents, current_recording, drive_holds, is_re
 // Where a recording ends. No slot after `last_good_slot` has a block of it, even one to be skipped.
 pub type End {
   pub readonly recording: u32,
-  pub readonly readings: Size = 0,
+  pub readonly entries: Size = 0,
   pub readonly last_good_slot: Size = first_data_slot - 1,
 
-  // The readings themselves.
+  // The entries themselves.
   pub readonly found: ProofOnly<List<List<u8>>> = proof_only([]),
 }
-  claim @recording > 0 and @readings == @found.size and @last_good_slot >= first_data_slot - 1
+  claim @recording > 0 and @entries == @found.size and @last_good_slot >= first_data_slot - 1
 
 pub fn End.of_empty(recording: u32) -> End {
   proved require recording > 0
@@ -24,18 +24,18 @@ pub fn End.of_empty(recording: u32) -> End {
 }
 
 type Verdict =
-  | next          // It holds the readings that come next.
+  | next          // It holds the entries that come next.
   | skip          // It's a repeat, or it followed a bad block and so is written again later.
   | leftover      // It's from an older recording.
-  | after_a_hole  // It shows that confirmed readings have been passed over.
+  | after_a_hole  // It shows that confirmed entries have been passed over.
   | too_new       // It's from a recording whose label wasn't found.
 
-// Says what to make of an intact block, once this many of the recording's readings have been read.
-fn judge(header: Header, recording: u32, readings: Size) -> Verdict {
+// Says what to make of an intact block, once this many of the recording's entries have been read.
+fn judge(header: Header, recording: u32, entries: Size) -> Verdict {
   if header.recording < recording { return :leftover }
   if header.recording > recording { return :too_new }
-  if header.confirmed > readings { return :after_a_hole }
-  if header.sequence == readings { :next } else { :skip }
+  if header.confirmed > entries { return :after_a_hole }
+  if header.sequence == entries { :next } else { :skip }
 }
 
 // Finds the end of the data. Here and below, `scratch` has to be able to hold a block.
@@ -61,12 +61,12 @@ pub fn each_reading<E>(edit scratch: [u8], visit: fn([u8]) fails E) -> End {
   claim before block.hand_over(reading, _) {
     every slots: Slots {
       if drive_holds(slots) {
-        contents(slots).readings.get(block.hand_over.calls.size) == reading
+        contents(slots).entries.get(block.hand_over.calls.size) == reading
       }
     }
   }
 
-  claim if succeeds { block.hand_over.calls.size == result.readings }
+  claim if succeeds { block.hand_over.calls.size == result.entries }
   claim every slots: Slots {
     if drive_holds(slots) {
       if succeeds { result.is_end_of(slots) } else { not fails TapeError or not is_readable(slots) }
@@ -75,7 +75,7 @@ pub fn each_reading<E>(edit scratch: [u8], visit: fn([u8]) fails E) -> End {
 
   var end = beginning(edit scratch)
   while end.read_on(edit scratch) is some(size) {
-    invariant block.hand_over.calls.size == end.readings
+    invariant block.hand_over.calls.size == end.entries
     invariant every slots: Slots {
       if drive_holds(slots) { end.is_part_of(slots) }
     }
@@ -91,12 +91,12 @@ fn beginning(edit scratch: [u8]) -> End {
   End.of_empty(current.recording)
 }
 
-// Reads as far as the next readings, and returns the size of their block, if there is one.
+// Reads as far as the next entries, and returns the size of their block, if there is one.
 fn End.read_on(edit self, edit scratch: [u8]) -> Size? {
   claim if succeeds and result is some(size) {
     size <= scratch.size
       and size >= block.header_size
-      and @found == old @found + block.readings_of(scratch[..size])
+      and @found == old @found + block.entries_of(scratch[..size])
   } else {
     @found == old @found
   }
@@ -108,7 +108,7 @@ fn End.read_on(edit self, edit scratch: [u8]) -> Size? {
       } else if result is none {
         @is_end_of(slots)
       } else {
-        @is_part_of(slots) and @found.is_prefix_of(contents(slots).readings)
+        @is_part_of(slots) and @found.is_prefix_of(contents(slots).entries)
       }
     }
   }
@@ -135,20 +135,20 @@ fn End.read_on(edit self, edit scratch: [u8]) -> Size? {
   none
 }
 
-// Moves the end on past what a slot holds, and returns whether that has the next readings.
+// Moves the end on past what a slot holds, and returns whether that has the next entries.
 fn End.take_in(edit self, slot: Size, bytes: [u8]) -> Bool {
   proved require slot >= first_data_slot
 
-  // A block only counts if it's intact, is from this recording, and starts at the next reading.
+  // A block only counts if it's intact, is from this recording, and starts at the next entry.
   claim if succeeds and result {
     block.has_checksum(bytes)
       and bytes.load_le32(8) == @recording
-      and bytes.load_le64(16) == old @readings
-      and @readings == old @readings + bytes.load_le32(12)
-      and @found == old @found + block.readings_of(bytes)
+      and bytes.load_le64(16) == old @entries
+      and @entries == old @entries + bytes.load_le32(12)
+      and @found == old @found + block.entries_of(bytes)
       and @last_good_slot == slot
   } else {
-    @readings == old @readings and @found == old @found
+    @entries == old @entries and @found == old @found
   }
 
   // And every such block does count, unless it shows that the recording is damaged.
@@ -158,16 +158,16 @@ fn End.take_in(edit self, slot: Size, bytes: [u8]) -> Bool {
   claim @recording == old @recording
 
   header = block.open(bytes) else return false
-  match judge(header, @recording, @readings) {
+  match judge(header, @recording, @entries) {
     :next => {
-      @readings += header.count
-      @found = proof_only(@found + block.readings_of(bytes))
+      @entries += header.count
+      @found = proof_only(@found + block.entries_of(bytes))
       @last_good_slot = slot
       return true
     }
     :skip => @last_good_slot = slot
     :leftover => {}
-    :after_a_hole => fail TapeError.missing(@readings)
+    :after_a_hole => fail TapeError.missing(@entries)
     :too_new => fail TapeError.label_missing
   }
 
@@ -186,5 +186,5 @@ spec fn End.is_part_of(self, slots: [[u8]]) -> Bool {
 }
 
 spec fn End.contents(self) -> Contents {
-  Contents { readings: @found, last_good_slot: @last_good_slot }
+  Contents { entries: @found, last_good_slot: @last_good_slot }
 }

@@ -24,10 +24,10 @@ fn plant_label() { plant(0, Header { recording: 5 }) }
 fn scan() -> (Text, Int) {
   var scratch = [u8(0); 64], letters = List<u8>()
   end = each_reading(edit scratch, reading => letters.extend(reading))
-  expect end.recording == 5 and end.readings == letters.size
+  expect end.recording == 5 and end.entries == letters.size
 
   resumed = to_end(edit scratch)
-  expect resumed.readings == end.readings and resumed.last_good_slot == end.last_good_slot
+  expect resumed.entries == end.entries and resumed.last_good_slot == end.last_good_slot
   (letters.utf8_lossy(), end.last_good_slot)
 }
 

@@ -37,7 +37,7 @@ pub spec fn highest_in(slots: [[u8]], start: Int, end: Int) -> Int {
 }
 
 // What a reader should make of some slots. `is_damaged` means that it should fail.
-pub spec data Contents { readings: List<List<u8>>, last_good_slot: Int, is_damaged: Bool = false }
+pub spec data Contents { entries: List<List<u8>>, last_good_slot: Int, is_damaged: Bool = false }
 
 // The current recording.
 pub spec fn contents(slots: [[u8]]) -> Contents {
@@ -65,11 +65,11 @@ pub spec fn has_newest_label(slots: [[u8]]) -> Bool {
   every slot in 0..slots.size { recording_in(slots, slot) <= current_recording(slots) }
 }
 
-// Whether it has a recording with no readings, which is ready for the first.
+// Whether it has a recording with no entries, which is ready for the first.
 pub spec fn is_fresh(slots: [[u8]]) -> Bool {
   is_sound(slots)
     and current_recording(slots) > 0
-    and contents(slots) == Contents { readings: [], last_good_slot: first_data_slot - 1 }
+    and contents(slots) == Contents { entries: [], last_good_slot: first_data_slot - 1 }
 }
 
 // Whether it's still sound, and has the same recording as it had.
@@ -113,7 +113,7 @@ pub spec fn contents_before(slots: [[u8]], recording: Int, end: Int) -> Contents
   claim first_data_slot - 1 <= result.last_good_slot < max(end, first_data_slot)
 
   if end <= first_data_slot {
-    return Contents { readings: [], last_good_slot: first_data_slot - 1 }
+    return Contents { entries: [], last_good_slot: first_data_slot - 1 }
   }
 
   slot = end - 1
@@ -129,15 +129,15 @@ pub spec fn Contents.is_over(self, slot: Int) -> Bool {
 
 pub spec fn Contents.with_slot(self, recording: Int, slot: Int, bytes: [u8]) -> Contents {
   if not block.is_intact(bytes) or bytes.load_le32(8) < recording { return self }
-  if bytes.load_le32(8) > recording or bytes.load_le64(24) > @readings.size {
+  if bytes.load_le32(8) > recording or bytes.load_le64(24) > @entries.size {
     return Contents { ..self, is_damaged: true }
   }
 
-  if bytes.load_le64(16) != @readings.size { return Contents { ..self, last_good_slot: slot } }
-  Contents { readings: @readings + block.readings_of(bytes), last_good_slot: slot }
+  if bytes.load_le64(16) != @entries.size { return Contents { ..self, last_good_slot: slot } }
+  Contents { entries: @entries + block.entries_of(bytes), last_good_slot: slot }
 }
 
-// Reading further only adds readings, and adds nothing once the recording is over.
+// Reading further only adds entries, and adds nothing once the recording is over.
 pub proof fn reading_on(slots: [[u8]], recording: Int, slot: Int, end: Int) {
   decreases max(end - slot, 0)
 
@@ -145,7 +145,7 @@ pub proof fn reading_on(slots: [[u8]], recording: Int, slot: Int, end: Int) {
 
   spec earlier = contents_before(slots, recording, slot)
   spec later = contents_before(slots, recording, end)
-  claim if slot <= end { earlier.readings.is_prefix_of(later.readings) }
+  claim if slot <= end { earlier.entries.is_prefix_of(later.entries) }
   claim if slot <= end and earlier.is_over(slot) { later == earlier }
 
   if slot < end { reading_on(slots, recording, slot, end - 1) }
@@ -182,14 +182,14 @@ pub proof fn ends_with_the_tape(slots: [[u8]], recording: Int, end: Int) {
   if end > slots.size { ends_with_the_tape(slots, recording, end - 1) }
 }
 
-// A recording has no readings if all the blocks after the labels are older.
+// A recording has no entries if all the blocks after the labels are older.
 pub proof fn only_leftovers(slots: [[u8]], recording: Int, end: Int) {
   require recording > 0
   require every slot in first_data_slot..slots.size { recording_in(slots, slot) < recording }
   decreases max(end, 0)
 
   claim contents_before(slots, recording, end)
-    == Contents { readings: [], last_good_slot: first_data_slot - 1 }
+    == Contents { entries: [], last_good_slot: first_data_slot - 1 }
 
   if end > first_data_slot { only_leftovers(slots, recording, end - 1) }
 }

@@ -1,8 +1,8 @@
-// A fixed ring of blocks, which holds each reading from when it's accepted until it's confirmed.
-// Readings are copied straight into the block that will go to the drive.
+// A fixed ring of blocks, which holds each entry from when it's accepted until it's confirmed.
+// Entries are copied straight into the block that will go to the drive.
 
 import ../drive { BlockSize }
-import ../format/block { Header, header_size, is_extended, reading_overhead }
+import ../format/block { Header, header_size, is_extended, entry_overhead }
 
 pub type Capacity = Int where 2 <= it <= 1 << 32
 
@@ -17,11 +17,11 @@ Refusal is Shown {
   }
 }
 
-// A block is the buffer's memory from `start` to `end`. `opened` is when its first reading came.
+// A block is the buffer's memory from `start` to `end`. `opened` is when its first entry came.
 type Cell { start: Size = 0, end: Size = 0, sequence: Size = 0, opened: Duration = 0s }
 
 // Blocks are numbered from the oldest, which is 0. All but the newest are closed, and take no more
-// readings. The newest is closed once it has been written, so that its repeats hold the same ones.
+// entries. The newest is closed once it has been written, so that its repeats hold the same ones.
 pub type Buffer {
   pub readonly block_size: BlockSize,
   pub readonly recording: u32,
@@ -41,18 +41,18 @@ pub type Buffer {
   pub readonly blocks: Size = 0,
   pub readonly closed_blocks: Size = 0,
 
-  // The readings in the buffer are those numbered from `released` up to `accepted`.
+  // The entries in the buffer are those numbered from `released` up to `accepted`.
   pub readonly released: Size,
   pub readonly accepted: Size,
 
-  // Every reading of the recording so far, including those that have left the buffer.
-  pub readonly readings: ProofOnly<List<List<u8>>>,
+  // Every entry of the recording so far, including those that have left the buffer.
+  pub readonly entries: ProofOnly<List<List<u8>>>,
 }
   claim 2 <= @cells.size <= 1 << 32 and @oldest < @cells.size
   claim @closed_blocks <= @blocks <= min(@closed_blocks + 1, @cells.size)
 
-  // Its blocks hold the readings from `released` up to `accepted`, with no gap and no overlap.
-  claim @released == @sequence_at(0) and @accepted == @readings.size
+  // Its blocks hold the entries from `released` up to `accepted`, with no gap and no overlap.
+  claim @released == @sequence_at(0) and @accepted == @entries.size
   claim every later in 0..=@blocks, earlier in 0..later {
     @sequence_at(earlier) <= @sequence_at(later)
   }
@@ -73,10 +73,10 @@ pub type Buffer {
   claim @limit
     == if @closed_blocks < @blocks { @start_of(@closed_blocks) + @block_size } else { @cursor }
 
-  // Each block's bytes are just its own readings, in order and unchanged.
-  claim every index in 0..@blocks { @holds_its_readings(index) }
+  // Each block's bytes are just its own entries, in order and unchanged.
+  claim every index in 0..@blocks { @holds_its_entries(index) }
 
-  // A closed block is intact, so its checksum and its count of readings are right.
+  // A closed block is intact, so its checksum and its count of entries are right.
   claim every index in 0..@closed_blocks { block.is_intact(@bytes_of(index)) }
 
   // Its memory is fixed.
@@ -92,14 +92,14 @@ pub type Buffer {
       and every number: Size { not (old self).is_boundary(number) or @is_boundary(number) }
   }
 
-// Returns an empty buffer, whose first reading will have the given number. `earlier` is the
-// readings before that one.
+// Returns an empty buffer, whose first entry will have the given number. `earlier` is the
+// entries before that one.
 pub fn Buffer.new(
   block_size: BlockSize,
   capacity: Capacity,
   recording: u32,
   first: Size,
-  take earlier: ProofOnly<List<List<u8>>> = no_readings(),
+  take earlier: ProofOnly<List<List<u8>>> = no_entries(),
 ) -> Buffer {
   proved require earlier.size == first
 
@@ -111,47 +111,45 @@ pub fn Buffer.new(
     vacant: List.filled_by(capacity, place => place * block_size),
     released: first,
     accepted: first,
-    readings: earlier,
+    entries: earlier,
   }
 }
 
-fn no_readings() -> ProofOnly<List<List<u8>>> { proof_only([]) }
+fn no_entries() -> ProofOnly<List<List<u8>>> { proof_only([]) }
 
 pub fn Buffer.capacity(self) -> Size { @cells.size }
 
-pub fn Buffer.largest_reading(self) -> Size { @block_size - header_size - reading_overhead }
+pub fn Buffer.largest_reading(self) -> Size { @block_size - header_size - entry_overhead }
 
-pub fn Buffer.append(edit self, reading: [u8], now: Duration) fails Refusal {
+pub fn Buffer.append(edit self, entry: [u8], now: Duration) fails Refusal {
   claim never allocates
 
-  // A reading is only refused if it's too large or every block is in use, and then nothing changes.
+  // An entry is only refused if it's too large or every block is in use, and then nothing changes.
   claim if fails {
-    identical(self, old self) and (reading.size > @block_size - 36 or @blocks == @cells.size)
+    identical(self, old self) and (entry.size > @block_size - 36 or @blocks == @cells.size)
   }
 
   // Otherwise it goes after all the others, and they stay as they were.
-  claim if succeeds { @readings == old @readings + [reading] }
+  claim if succeeds { @entries == old @entries + [entry] }
   claim if succeeds {
     @accepted == old @accepted + 1
       and @released == old @released
       and if @blocks == old @blocks {
-        is_extended((old self).readings_in(@blocks - 1), reading, @readings_in(@blocks - 1))
+        is_extended((old self).entries_in(@blocks - 1), entry, @entries_in(@blocks - 1))
       } else {
-        @blocks == old @blocks + 1 and is_extended([], reading, @readings_in(@blocks - 1))
+        @blocks == old @blocks + 1 and is_extended([], entry, @entries_in(@blocks - 1))
       }
   }
 
-  claim every index in 0..@blocks - 1 { @readings_in(index) == (old self).readings_in(index) }
+  claim every index in 0..@blocks - 1 { @entries_in(index) == (old self).entries_in(index) }
 
-  claim every index in 0..old @closed_blocks {
-    @readings_in(index) == (old self).readings_in(index)
-  }
+  claim every index in 0..old @closed_blocks { @entries_in(index) == (old self).entries_in(index) }
 
-  if reading_overhead + reading.size > @limit - @cursor { @open_block(reading.size, now) }
-  @extend_newest(reading)
+  if entry_overhead + entry.size > @limit - @cursor { @open_block(entry.size, now) }
+  @extend_newest(entry)
 }
 
-// When the oldest reading came, if there is one.
+// When the oldest entry came, if there is one.
 pub fn Buffer.waiting_since(self) -> Duration? {
   if @blocks > 0 { @cells[@oldest].opened } else { none }
 }
@@ -163,14 +161,14 @@ pub fn Buffer.seal(edit self, index: Size) -> Header {
   claim @blocks == old @blocks and @released == old @released and index < @closed_blocks
   claim result.sequence == @sequence_at(index)
   claim result.sequence + result.count == @sequence_at(index + 1)
-  claim every each in 0..@blocks { @readings_in(each) == (old self).readings_in(each) }
-  claim @readings == old @readings and @is_boundary(result.sequence + result.count)
+  claim every each in 0..@blocks { @entries_in(each) == (old self).entries_in(each) }
+  claim @entries == old @entries and @is_boundary(result.sequence + result.count)
 
-  // The block now has this header, and the header counts the readings that are in it.
+  // The block now has this header, and the header counts the entries that are in it.
   claim result.recording == @recording and result.confirmed == @released
   claim block.is_intact(@bytes_of(index)) and block.has_header(@bytes_of(index), result)
-  claim block.readings_of(@bytes_of(index))
-    == @readings[result.sequence..result.sequence + result.count]
+  claim block.entries_of(@bytes_of(index))
+    == @entries[result.sequence..result.sequence + result.count]
 
   header = @header_of(index, confirmed: @released)
   if index == @closed_blocks {
@@ -195,10 +193,10 @@ pub fn Buffer.block(self, index: Size) -> [u8] {
 pub fn Buffer.release_oldest(edit self) {
   require @closed_blocks > 0
 
-  claim @blocks == old @blocks - 1 and @readings == old @readings
-  claim @released == old @released + block.split((old self).readings_in(0)).size
+  claim @blocks == old @blocks - 1 and @entries == old @entries
+  claim @released == old @released + block.split((old self).entries_in(0)).size
   claim every number in old @released + 1..@released { not (old self).is_boundary(number) }
-  claim every index in 0..@blocks { @readings_in(index) == (old self).readings_in(index + 1) }
+  claim every index in 0..@blocks { @entries_in(index) == (old self).entries_in(index + 1) }
 
   second = @position(1)
   @released = @first_in(1)
@@ -213,7 +211,7 @@ fn Buffer.position(self, index: Size) -> Size {
   if at < @cells.size { at } else { at - @cells.size }
 }
 
-// The number of a block's first reading, or of the next to be accepted if there's no such block.
+// The number of a block's first entry, or of the next to be accepted if there's no such block.
 fn Buffer.first_in(self, index: Size) -> Size {
   if index < @blocks { @cells[@position(index)].sequence } else { @accepted }
 }
@@ -223,31 +221,31 @@ fn Buffer.header_of(self, index: Size, confirmed: Size) -> Header {
   Header { recording: @recording, count: u32(@first_in(index + 1) - sequence), sequence, confirmed }
 }
 
-inline fn Buffer.extend_newest(edit self, reading: [u8]) {
-  proved require reading_overhead + reading.size <= @limit - @cursor
+inline fn Buffer.extend_newest(edit self, entry: [u8]) {
+  proved require entry_overhead + entry.size <= @limit - @cursor
 
   spec newest = old @blocks - 1
-  claim is_extended((old self).readings_in(newest), reading, @readings_in(newest))
-  claim every index in 0..newest { @readings_in(index) == (old self).readings_in(index) }
-  claim @readings == old @readings + [reading]
+  claim is_extended((old self).entries_in(newest), entry, @entries_in(newest))
+  claim every index in 0..newest { @entries_in(index) == (old self).entries_in(index) }
+  claim @entries == old @entries + [entry]
 
   start = @cursor
-  end = start + reading_overhead + reading.size
+  end = start + entry_overhead + entry.size
   @cursor = end
   @accepted += 1
-  @readings = proof_only(@readings + [reading])
-  block.put_reading(edit @memory[start..end], reading)
+  @entries = proof_only(@entries + [entry])
+  block.put_entry(edit @memory[start..end], entry)
   proof {
     was = old self
-    block.splits_back(was.readings_in(newest), reading, @readings_in(newest))
+    block.splits_back(was.entries_in(newest), entry, @entries_in(newest))
     prove every index in 0..newest { was.end_of(index) <= start or end <= was.start_of(index) }
     prove every index in 0..newest {
-      @memory[was.start_of(index) + header_size..was.end_of(index)] == was.readings_in(index)
+      @memory[was.start_of(index) + header_size..was.end_of(index)] == was.entries_in(index)
     }
   }
 }
 
-// Makes room for a reading that the open block, if there is one, can't take.
+// Makes room for an entry that the open block, if there is one, can't take.
 fn Buffer.open_block(edit self, reading_size: Size, now: Duration) {
   if reading_size > @largest_reading() { fail Refusal.too_large(@largest_reading()) }
   if @blocks == @cells.size { fail Refusal.buffer_full }
@@ -273,7 +271,7 @@ fn Buffer.reseal(edit self, index: Size, header: Header) {
 
   claim identical(self, Buffer { ..old self, memory: @memory })
   claim block.has_header(@bytes_of(index), header)
-  claim every each in 0..@blocks { @readings_in(each) == (old self).readings_in(each) }
+  claim every each in 0..@blocks { @entries_in(each) == (old self).entries_in(each) }
 
   cell = @cells[@position(index)]
   prove every each in 0..@blocks {
@@ -288,7 +286,7 @@ fn Buffer.close_newest(edit self, header: Header) {
   proved require header.count == @accepted - @sequence_at(@closed_blocks)
 
   claim block.has_header(@bytes_of(old @closed_blocks), header)
-  claim every each in 0..@blocks { @readings_in(each) == (old self).readings_in(each) }
+  claim every each in 0..@blocks { @entries_in(each) == (old self).entries_in(each) }
 
   edit cell = @cells[@position(@closed_blocks)]
   cell.end = @cursor
@@ -313,18 +311,18 @@ spec fn Buffer.place_of(self, index: Int) -> Int {
   if @oldest + index < @cells.size { @oldest + index } else { @oldest + index - @cells.size }
 }
 
-// The number of a block's first reading, or of the next one to be accepted if there's no such
+// The number of a block's first entry, or of the next one to be accepted if there's no such
 // block.
 pub spec fn Buffer.sequence_at(self, index: Int) -> Int {
   if index < @blocks { @cells[@place_of(index)].sequence } else { @accepted }
 }
 
-spec fn Buffer.holds_its_readings(self, index: Int) -> Bool {
-  block.is_whole(@readings_in(index))
-    and block.split(@readings_in(index)) == @readings[@sequence_at(index)..@sequence_at(index + 1)]
+spec fn Buffer.holds_its_entries(self, index: Int) -> Bool {
+  block.is_whole(@entries_in(index))
+    and block.split(@entries_in(index)) == @entries[@sequence_at(index)..@sequence_at(index + 1)]
 }
 
-// Whether no block, now or later, has readings from both before and after this point.
+// Whether no block, now or later, has entries from both before and after this point.
 pub spec fn Buffer.is_boundary(self, number: Int) -> Bool {
   number <= @released or any index in 0..=@closed_blocks { @sequence_at(index) == number }
 }
@@ -332,7 +330,7 @@ pub spec fn Buffer.is_boundary(self, number: Int) -> Bool {
 pub spec fn Buffer.bytes_of(self, index: Int) -> [u8] { @memory[@start_of(index)..@end_of(index)] }
 
 // The bytes of a block that follow its header.
-pub spec fn Buffer.readings_in(self, index: Int) -> [u8] {
+pub spec fn Buffer.entries_in(self, index: Int) -> [u8] {
   @memory[@start_of(index) + header_size..@end_of(index)]
 }
 

@@ -16,7 +16,7 @@ pub type Journal {
   pub readonly recording: u32,
   pub readonly first_slot: Size,
 
-  // The readings that were on the tape already.
+  // The entries that were on the tape already.
   pub readonly found: ProofOnly<List<List<u8>>>,
 
   // The block that was given for each slot from the first on, and the echo of each that's checked.
@@ -47,7 +47,7 @@ pub type Journal {
       and (@progress[index + 1] == @progress[index] or is_block_of(@echoes[index], @recording))
   }
 
-  // No block ends among the readings that a later one confirms. If one did, a reader that had taken
+  // No block ends among the entries that a later one confirms. If one did, a reader that had taken
   // it would skip the later one.
   claim every index in 0..@echoes.size, earlier in 0..index {
     is_outside(end_of(@sent[earlier]), @progress[index], @progress[index + 1])
@@ -107,7 +107,7 @@ pub spec fn Journal.continues(self, earlier: Journal) -> Bool {
 pub spec fn Journal.starts_on(self, slots: [[u8]]) -> Bool {
   is_sound(slots)
     and current_recording(slots) == @recording
-    and contents(slots) == Contents { readings: @found, last_good_slot: @first_slot - 1 }
+    and contents(slots) == Contents { entries: @found, last_good_slot: @first_slot - 1 }
 }
 
 // What's assumed of the drive, for a tape that was `before` and is now `after`. Only the slots that
@@ -126,14 +126,14 @@ pub spec fn Journal.could_leave(self, before: [[u8]], after: [[u8]]) -> Bool {
     }
 }
 
-// Whether all that was found or sent is these readings, each under its own number.
-pub spec fn Journal.is_true_to(self, readings: [[u8]]) -> Bool {
-  @found.is_prefix_of(readings) and every bytes in @sent { is_stretch_of(bytes, readings) }
+// Whether all that was found or sent is these entries, each under its own number.
+pub spec fn Journal.is_true_to(self, entries: [[u8]]) -> Bool {
+  @found.is_prefix_of(entries) and every bytes in @sent { is_stretch_of(bytes, entries) }
 }
 
-pub spec fn is_stretch_of(bytes: [u8], readings: [[u8]]) -> Bool {
-  end_of(bytes) <= readings.size
-    and block.readings_of(bytes) == readings[start_of(bytes)..end_of(bytes)]
+pub spec fn is_stretch_of(bytes: [u8], entries: [[u8]]) -> Bool {
+  end_of(bytes) <= entries.size
+    and block.entries_of(bytes) == entries[start_of(bytes)..end_of(bytes)]
 }
 
 pub spec fn is_fit_to_send(bytes: [u8], recording: Int, slot: Int, progress: Progress) -> Bool {
@@ -142,7 +142,7 @@ pub spec fn is_fit_to_send(bytes: [u8], recording: Int, slot: Int, progress: Pro
     and slot <= progress.last_good_slot + max_gap
 }
 
-// A check may call its own slot good, and may confirm its own block if that has the next readings.
+// A check may call its own slot good, and may confirm its own block if that has the next entries.
 spec fn is_fair_step(from: Progress, to: Progress, bytes: [u8], slot: Int) -> Bool {
   (to.last_good_slot == from.last_good_slot or to.last_good_slot == slot)
     and (to.confirmed == from.confirmed
@@ -153,7 +153,7 @@ spec fn is_outside(number: Int, from: Progress, to: Progress) -> Bool {
   number <= from.confirmed or number >= to.confirmed
 }
 
-// The number of a block's first reading, and of the one after its last.
+// The number of a block's first entry, and of the one after its last.
 pub spec fn start_of(bytes: [u8]) -> Int {
   if bytes.size < 32 { 0 } else { bytes.load_le64(16) }
 }

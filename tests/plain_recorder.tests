@@ -40,8 +40,8 @@ fn PlainRecorder.resume(options: Options) -> PlainRecorder {
     options,
     reservation,
     recording: end.recording,
-    accepted: end.readings,
-    confirmed: end.readings,
+    accepted: end.entries,
+    confirmed: end.entries,
     now: Drive.now(),
     padding: Padding(Drive.specs().block_size, options.padding_slots),
     next_slot: end.last_good_slot + 1,
