@@ -8,6 +8,7 @@ pub module
 import ./drive { Drive, Reservation, Specs, Speed }
 import ./format/block { Header, header_size }
 import ./format/bulk
+import ./format/entry { Entry, readings_among }
 import ./format/label
 import ./format/layout { max_gap }
 import ./format/scan { End }
@@ -123,7 +124,7 @@ pub unique type Recorder {
   }
 
 // Every reading of the recording so far: those that it was resumed with, and those accepted since.
-pub spec fn Recorder.readings(self) -> [[u8]] { @buffer.entries }
+pub spec fn Recorder.readings(self) -> [[u8]] { readings_among(@buffer.entries) }
 
 // Whether it was started or resumed on this tape, and the tape was sound.
 pub spec fn Recorder.began_on(self, slots: [[u8]]) -> Bool { @journal.starts_on(slots) }
@@ -140,10 +141,10 @@ pub proof fn Recorder.keeps_its_promise(self, before: [[u8]], after: [[u8]]) {
   about @could_leave(before, after)
 
   claim is_sound(after) and is_readable(after)
-  claim contents(after).entries.is_prefix_of(@readings())
-  claim contents(after).entries.size >= @confirmed()
+  claim contents(after).readings().is_prefix_of(@readings())
+  claim contents(after).readings().size >= @confirmed()
 
-  @journal.reads_back(@readings(), before, after)
+  @journal.reads_back(@buffer.entries, before, after)
 }
 
 // Starts a new recording, in place of any that the tape has.
@@ -176,7 +177,7 @@ pub fn Recorder.resume(options: Options = Options {}) -> Recorder
   claim every slots: Slots {
     if succeeds and drive_holds(slots) {
       is_readable(slots)
-        and result.readings() == contents(slots).entries
+        and result.readings() == contents(slots).readings()
         and result.confirmed() == result.readings().size
         and (result.began_on(slots) or not is_sound(slots))
     }
@@ -290,7 +291,7 @@ pub fn read_back<E>(visit: fn([u8]) fails E) -> Size fails E | drive.DriveError 
   claim before block.hand_over(reading, _) {
     every slots: Slots {
       if drive_holds(slots) {
-        contents(slots).entries.get(block.hand_over.calls.size) == reading
+        contents(slots).readings().get(block.hand_over.calls.size) == reading
       }
     }
   }
@@ -298,7 +299,7 @@ pub fn read_back<E>(visit: fn([u8]) fails E) -> Size fails E | drive.DriveError 
   claim if succeeds { block.hand_over.calls.size == result }
   claim every slots: Slots {
     if succeeds and drive_holds(slots) {
-      is_readable(slots) and result == contents(slots).entries.size
+      is_readable(slots) and result == contents(slots).readings().size
     }
   }
 
@@ -310,7 +311,7 @@ pub fn read_back<E>(visit: fn([u8]) fails E) -> Size fails E | drive.DriveError 
   claim never uses Drive.begin_write except [visit]
 
   var scratch = room_for_a_block()
-  scan.each_reading(edit scratch, visit).entries
+  scan.each_reading(edit scratch, visit).readings()
 }
 
 fn room_for_a_block() -> List<u8> { List.filled(Drive.specs().block_size, u8(0)) }

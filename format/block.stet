@@ -7,12 +7,16 @@
 //   8 bytes   how many entries had been confirmed when it was written
 //   the rest  the entries, each as a 4-byte size and then its bytes
 //
+// If an entry is a run's start, the top bit of its size is set, which no reading is large enough to
+// do.
+//
 // The checksum comes first so that even the start of a torn write spoils what the slot held before.
 // It mustn't be a CRC. A reading that ends with its own CRC has the same effect on the block's
 // whatever it says, so a torn block could pass with an older recording's readings in it.
 
 import xxh
 import ./bulk
+import ./entry { Entry, Kind, max_name_size, readings_among, run_count }
 
 pub const header_size = 32
 
@@ -20,6 +24,7 @@ pub const header_size = 32
 pub const entry_overhead = 4
 
 const checksum_size = 8
+const run_start_flag = 1 << 31
 
 // As the seed, this keeps blank tape and other formats from passing. It spells "STRTAPE2".
 const format_mark: u64 = 0x5354_5254_4150_4532
@@ -50,15 +55,31 @@ pub fn empty(header: Header) -> [u8; header_size] {
   block
 }
 
+// What an intact block says of itself, and how many of its entries start a run.
+pub data Summary { header: Header, run_starts: Size }
+
 // Returns a block's header, or none if the block is blank, torn, garbled or in another format.
 pub fn open(block: [u8]) -> Header? {
   claim never panics  // Anything at all may be on a tape.
   claim if result is some(found) { has_checksum(block) and has_header(block, found) }
   claim (result is not none) == is_intact(block)
 
+  summarize(block)?.header
+}
+
+// Checks a block as `open` does, and counts its runs' starts in the same pass.
+pub fn summarize(block: [u8]) -> Summary? {
+  claim never panics
+  claim (result is not none) == is_intact(block)
+  claim if result is some(found) {
+    has_checksum(block)
+      and has_header(block, found.header)
+      and found.run_starts == run_count(entries_of(block))
+  }
+
   header = try peek(block)
   if block.load_le64(0) != xxh.xxh64(block[checksum_size..], format_mark) { return none }
-  if holds_exactly(block[header_size..], header.count) { header } else { none }
+  Summary { header, run_starts: try count_run_starts(block[header_size..], header.count) }
 }
 
 // Returns what a block's header says, without checking that the block is intact.
@@ -76,30 +97,54 @@ pub fn peek(block: [u8]) -> Header? {
 }
 
 // Stores an entry in a space that's just the size for it.
-pub inline fn put_entry(edit space: [u8], entry: [u8]) {
-  require entry.size <= 0xffff_ffff, space.size == entry_overhead + entry.size
+pub inline fn put_entry(edit space: [u8], kind: Kind, bytes: [u8]) {
+  require bytes.size < run_start_flag, space.size == entry_overhead + bytes.size
 
-  claim space.load_le32(0) == entry.size and space[entry_overhead..] == entry
+  claim space.load_le32(0) == word_for(kind, bytes.size) and space[entry_overhead..] == bytes
 
-  space.store_le32(0, u32(entry.size))
-  bulk.copy_reading(edit space[entry_overhead..], entry)
+  space.store_le32(0, u32(if kind is :reading { bytes.size } else { run_start_flag + bytes.size }))
+  bulk.copy_reading(edit space[entry_overhead..], bytes)
 }
+
+// These two read the word that an entry begins with. A flag with a size that no name has isn't a
+// run's start, so it's taken for a reading that runs past the end of its block.
+fn starts_a_run(word: u32) -> Bool { run_start_flag < word <= run_start_flag + max_name_size }
+
+fn size_in(word: u32) -> Size {
+  if starts_a_run(word) { word - run_start_flag } else { word }
+}
+
+// An entry's kind and bytes, and the entries after it.
+pub data Split { kind: Kind, bytes: [u8], rest: [u8] }
 
 // Splits the first entry from those after it. Returns none if there isn't a whole one.
-fn split_entry(entries: [u8]) -> ([u8], [u8])? {
-  end = entry_overhead + Int(try entries.le32(0))
+pub fn split_entry(entries: [u8]) -> Split? {
+  claim if result is some(first) {
+    split(entries) == [Entry { kind: first.kind, bytes: first.bytes }] + split(first.rest)
+      and (first.kind is :reading or first.bytes.size <= max_name_size)
+  } else {
+    split(entries).is_empty()
+  }
+
+  word = try entries.le32(0)
+  end = entry_overhead + size_in(word)
   if end > entries.size { return none }
-  (entries[entry_overhead..end], entries[end..])
+  kind: Kind = if starts_a_run(word) { :run_start } else { :reading }
+  Split { kind, bytes: entries[entry_overhead..end], rest: entries[end..] }
 }
 
-fn holds_exactly(entries: [u8], count: u32) -> Bool {
-  claim result == (is_whole(entries) and split(entries).size == count)
+// Returns how many of the entries start a run, or none unless there are exactly `count` entries.
+fn count_run_starts(entries: [u8], count: u32) -> Size? {
+  claim (result is not none) == (is_whole(entries) and split(entries).size == count)
+  claim if result is some(run_starts) { run_starts == run_count(split(entries)) }
 
-  var at = 0, found = 0
+  var at = 0, found = 0, run_starts = 0
   while at <= entries.size - entry_overhead {
+    invariant 0 <= run_starts <= found <= at
     invariant if at <= entries.size {
       is_whole(entries) == is_whole(entries[at..])
         and split(entries).size == found + split(entries[at..]).size
+        and run_count(split(entries)) == run_starts + run_count(split(entries[at..]))
     } else {
       not is_whole(entries)
     }
@@ -107,27 +152,31 @@ fn holds_exactly(entries: [u8], count: u32) -> Bool {
     // Each step waits for the one before, so it matters that the size is in the nearest cache.
     entries.prefetch(at + 512)
     entries.prefetch(at + 576)
-    at += entry_overhead + Int(entries.load_le32(at))
+    word = entries.load_le32(at)
+    at += entry_overhead + size_in(word)
+    run_starts += Int(starts_a_run(word))
     found += 1
   }
 
-  at == entries.size and found == count
+  if at == entries.size and found == count { Size(run_starts) } else { none }
 }
 
 // Calls visit with each of a block's readings, in order.
 pub fn each_reading<E>(block: [u8], visit: fn([u8]) fails E) fails E {
   require block.size >= header_size
 
-  claim before hand_over(reading, _) { entries_of(block).get(hand_over.calls.size) == reading }
-  claim if succeeds { hand_over.calls.size == entries_of(block).size }
+  spec readings = readings_among(entries_of(block))
+  claim before hand_over(reading, _) { readings.get(hand_over.calls.size) == reading }
+  claim if succeeds { hand_over.calls.size == readings.size }
 
   var rest = block[header_size..]
-  while split_entry(rest) is some((reading, after)) {
-    invariant hand_over.calls.size <= entries_of(block).size
-    invariant entries_of(block)[hand_over.calls.size..] == split(rest)
+  while split_entry(rest) is some(first) {
+    invariant hand_over.calls.size <= readings.size
+    invariant readings[hand_over.calls.size..] == readings_among(split(rest))
 
-    hand_over(reading, visit)
-    rest = after
+    proof entry.joined([Entry { kind: first.kind, bytes: first.bytes }], split(first.rest))
+    if first.kind is :reading { hand_over(first.bytes, visit) }
+    rest = first.rest
   }
 }
 
@@ -148,43 +197,62 @@ pub spec fn is_block_of(block: [u8], recording: Int) -> Bool {
   is_intact(block) and block.load_le32(8) == recording
 }
 
-pub spec fn entries_of(block: [u8]) -> [[u8]] {
+pub spec fn entries_of(block: [u8]) -> [Entry] {
   if block.size < header_size { [] } else { split(block[header_size..]) }
 }
 
 // The whole entries that these bytes start with.
-pub spec fn split(bytes: [u8]) -> [[u8]] {
+pub spec fn split(bytes: [u8]) -> [Entry] {
   if not starts_with_entry(bytes) { return [] }
-  end = 4 + bytes.load_le32(0)
-  [bytes[4..end]] + split(bytes[end..])
+  word = bytes.load_le32(0)
+  end = 4 + size_for(word)
+  [Entry { kind: kind_for(word), bytes: bytes[4..end] }] + split(bytes[end..])
 }
 
 // Whether `split` leaves nothing over.
 pub spec fn is_whole(bytes: [u8]) -> Bool {
-  bytes.size == 0 or (starts_with_entry(bytes) and is_whole(bytes[4 + bytes.load_le32(0)..]))
+  bytes.size == 0
+    or (starts_with_entry(bytes) and is_whole(bytes[4 + size_for(bytes.load_le32(0))..]))
 }
 
 spec fn starts_with_entry(bytes: [u8]) -> Bool {
-  bytes.size >= 4 and 4 + bytes.load_le32(0) <= bytes.size
+  bytes.size >= 4 and 4 + size_for(bytes.load_le32(0)) <= bytes.size
 }
 
-// Whether `after` is `before`, and then the entry's size, and then its bytes.
-pub spec fn is_extended(before: [u8], entry: [u8], after: [u8]) -> Bool {
-  after.size == before.size + 4 + entry.size
+spec fn kind_for(word: Int) -> Kind {
+  if 0x8000_0001 <= word <= 0x8000_0040 { :run_start } else { :reading }
+}
+
+spec fn size_for(word: Int) -> Int {
+  if kind_for(word) is :reading { word } else { word - 0x8000_0000 }
+}
+
+pub spec fn word_for(kind: Kind, size: Int) -> Int {
+  if kind is :reading { size } else { 0x8000_0000 + size }
+}
+
+pub spec fn can_be_stored(kind: Kind, size: Int) -> Bool {
+  if kind is :reading { size < 0x8000_0000 } else { 1 <= size <= 64 }
+}
+
+// Whether `after` is `before`, and then an entry's size, and then its bytes.
+pub spec fn is_extended(before: [u8], kind: Kind, bytes: [u8], after: [u8]) -> Bool {
+  after.size == before.size + 4 + bytes.size
     and after[..before.size] == before
-    and after[before.size..before.size + 4].load_le32(0) == entry.size
-    and after[before.size + 4..] == entry
+    and after[before.size..before.size + 4].load_le32(0) == word_for(kind, bytes.size)
+    and after[before.size + 4..] == bytes
 }
 
-// An entry that's stored after some others is split off after them, unchanged.
-pub proof fn splits_back(before: [u8], entry: [u8], after: [u8]) {
-  require is_whole(before), is_extended(before, entry, after)
+// An entry that's stored after some others is split off after them, unchanged and of the same kind,
+// whatever its bytes are.
+pub proof fn splits_back(before: [u8], kind: Kind, bytes: [u8], after: [u8]) {
+  require is_whole(before), can_be_stored(kind, bytes.size), is_extended(before, kind, bytes, after)
 
-  claim is_whole(after) and split(after) == split(before) + [entry]
+  claim is_whole(after) and split(after) == split(before) + [Entry { kind, bytes }]
 
   if before.size > 0 {
-    end = 4 + before.load_le32(0)
-    splits_back(before[end..], entry, after[end..])
+    end = 4 + size_for(before.load_le32(0))
+    splits_back(before[end..], kind, bytes, after[end..])
   }
 }
 

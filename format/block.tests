@@ -7,7 +7,7 @@ fn sealed(header: Header, readings: [List<u8>]) -> List<u8> {
   for reading in readings {
     at = block.size
     block.grow_by(entry_overhead + reading.size, 0)
-    put_entry(edit block[at..], reading)
+    put_entry(edit block[at..], :reading, reading)
   }
 
   seal(edit block, header)
@@ -147,7 +147,7 @@ test "a reading of any size is stored exactly" {
   for size in 0..600 {
     reading = List.filled_by(size, at => u8(1 + at % 255))
     var space = List.filled(entry_overhead + size, u8(0))
-    put_entry(edit space, reading)
+    put_entry(edit space, :reading, reading)
     expect space.load_le32(0) == size and space[entry_overhead..] == reading
   }
 }
@@ -156,8 +156,8 @@ test "a reading of any size is stored exactly" {
 fn plainly_holds_exactly(readings: [u8], count: u32) -> Bool {
   var rest = readings
   for _ in 0..count {
-    (_, after) = split_entry(rest) else return false
-    rest = after
+    first = split_entry(rest) else return false
+    rest = first.rest
   }
 
   rest.is_empty()
@@ -171,7 +171,30 @@ test "readings are counted as they plainly would be, even if they're cut short o
   if change is some((at, byte)) and bytes.size > 0 { bytes[at % bytes.size] = byte }
   for size in max(bytes.size - 9, 0)..=bytes.size {
     for count in u32(max(readings.size - 3, 0))..=u32(readings.size + 2) {
-      expect holds_exactly(bytes[..size], count) == plainly_holds_exactly(bytes[..size], count)
+      is_exact = count_run_starts(bytes[..size], count) is not none
+      expect is_exact == plainly_holds_exactly(bytes[..size], count)
     }
   }
+}
+
+test "a run's start is flagged in its size, and is counted but not visited" {
+  var block = sample() + [0, 0, 0, 0, 0]
+  put_entry(edit block[sample().size..], :run_start, "a")
+  expect block[sample().size..] == [1, 0, 0, 0x80, 'a']
+
+  header = Header { recording: 7, count: 3 }
+  seal(edit block, header)
+  expect summarize(block) == Summary { header, run_starts: 1 }
+
+  var found = List<List<u8>>()
+  each_reading(block, reading => found.push(copy reading))
+  expect found == [[0xaa, 0xbb], []]
+}
+
+test "a good checksum doesn't excuse a name that's empty or too long" {
+  size = each(0, 1, 64, 65)
+  var block = List.filled(header_size + entry_overhead + size, u8(0))
+  put_entry(edit block[header_size..], :run_start, List.filled(size, u8('a')))
+  seal(edit block, Header { recording: 7, count: 1 })
+  expect (open(block) is none) == (size == 0 or size == 65)
 }

@@ -1,7 +1,8 @@
 // Reads the current recording from its start, sorts out the repeats, and finds the end of the data.
 
 import ../drive { Drive, DriveError }
-import ./block { Header }
+import ./block { Header, Summary }
+import ./entry { Entry, readings_among, run_count }
 import ./label
 import ./layout { TapeError, first_data_slot, max_gap }
 import ./tape { Contents, Slots, contents, current_recording, drive_holds, is_readable }
@@ -10,18 +11,22 @@ import ./tape { Contents, Slots, contents, current_recording, drive_holds, is_re
 pub type End {
   pub readonly recording: u32,
   pub readonly entries: Size = 0,
+  pub readonly runs: Size = 0,
   pub readonly last_good_slot: Size = first_data_slot - 1,
 
   // The entries themselves.
-  pub readonly found: ProofOnly<List<List<u8>>> = proof_only([]),
+  pub readonly found: ProofOnly<List<Entry>> = proof_only([]),
 }
   claim @recording > 0 and @entries == @found.size and @last_good_slot >= first_data_slot - 1
+  claim @runs == run_count(@found)
 
 pub fn End.of_empty(recording: u32) -> End {
   proved require recording > 0
 
   End { recording }
 }
+
+pub fn End.readings(self) -> Size { @entries - @runs }
 
 type Verdict =
   | next          // It holds the entries that come next.
@@ -61,12 +66,12 @@ pub fn each_reading<E>(edit scratch: [u8], visit: fn([u8]) fails E) -> End {
   claim before block.hand_over(reading, _) {
     every slots: Slots {
       if drive_holds(slots) {
-        contents(slots).entries.get(block.hand_over.calls.size) == reading
+        contents(slots).readings().get(block.hand_over.calls.size) == reading
       }
     }
   }
 
-  claim if succeeds { block.hand_over.calls.size == result.entries }
+  claim if succeeds { block.hand_over.calls.size == result.readings() }
   claim every slots: Slots {
     if drive_holds(slots) {
       if succeeds { result.is_end_of(slots) } else { not fails TapeError or not is_readable(slots) }
@@ -75,7 +80,7 @@ pub fn each_reading<E>(edit scratch: [u8], visit: fn([u8]) fails E) -> End {
 
   var end = beginning(edit scratch)
   while end.read_on(edit scratch) is some(size) {
-    invariant block.hand_over.calls.size == end.entries
+    invariant block.hand_over.calls.size == end.readings()
     invariant every slots: Slots {
       if drive_holds(slots) { end.is_part_of(slots) }
     }
@@ -157,17 +162,19 @@ fn End.take_in(edit self, slot: Size, bytes: [u8]) -> Bool {
 
   claim @recording == old @recording
 
-  header = block.open(bytes) else return false
+  Summary { header, run_starts } = block.summarize(bytes) else return false
   match judge(header, @recording, @entries) {
     :next => {
+      proof entry.joined(@found, block.entries_of(bytes))
       @entries += header.count
+      @runs += run_starts
       @found = proof_only(@found + block.entries_of(bytes))
       @last_good_slot = slot
       return true
     }
     :skip => @last_good_slot = slot
     :leftover => {}
-    :after_a_hole => fail TapeError.missing(@entries)
+    :after_a_hole => fail TapeError.missing(@readings())
     :too_new => fail TapeError.label_missing
   }
 

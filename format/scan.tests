@@ -6,14 +6,18 @@ with Drive = SimulatedDrive(Mechanics { block_size: 64, slots: 200 })
 
 fn plant(slot: Size, header: Header, readings: Str = "") {
   var bytes = List.filled(block.header_size, u8(0)), echo = [u8(0); 64]
-  for letter in readings.bytes { bytes.extend([1, 0, 0, 0, letter]) }
+  for letter in readings.bytes {
+    bytes.extend([1, 0, 0, if letter is 'A'..='Z' { 0x80 } else { 0 }, letter])
+  }
+
   block.seal(edit bytes, Header { ..header, count: u32(readings.size) })
   reservation = Drive.reserve()
   Drive.begin_write(reservation, slot, 0, bytes)
   _ = Drive.wait(reservation, drive.no_deadline, edit echo)
 }
 
-// Plants a block of recording 5, in which each letter is a reading.
+// Plants a block of recording 5, in which each small letter is a reading and a capital starts a
+// run.
 fn plant_data(slot: Size, sequence: Size, readings: Str, confirmed: Size = 0) {
   plant(slot, Header { recording: 5, sequence, confirmed }, readings)
 }
@@ -24,7 +28,7 @@ fn plant_label() { plant(0, Header { recording: 5 }) }
 fn scan() -> (Text, Int) {
   var scratch = [u8(0); 64], letters = List<u8>()
   end = each_reading(edit scratch, reading => letters.extend(reading))
-  expect end.recording == 5 and end.entries == letters.size
+  expect end.recording == 5 and end.readings() == letters.size
 
   resumed = to_end(edit scratch)
   expect resumed.entries == end.entries and resumed.last_good_slot == end.last_good_slot
@@ -84,4 +88,16 @@ test "an older label doesn't stand in for one that has gone bad" {
   plant_label()
   plant(64, Header { recording: 6 }, "a")
   expect scan() fails :label_missing
+}
+
+test "a run's start has a place in the sequence, but isn't a reading" {
+  plant_label()
+  plant_data(64, 0, "aB")
+  plant_data(65, 2, "C")
+  plant_data(66, 2, "C")
+  plant_data(67, 3, "Def")
+  plant_data(68, 6, "", confirmed: 6)
+  expect scan() == ("aef", 68)
+  Drive.spoil(67)
+  expect scan() fails :missing(1)
 }

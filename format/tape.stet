@@ -5,6 +5,7 @@
 
 import ../drive { Drive }
 import ./block
+import ./entry { Entry, readings_among }
 import ./layout { first_data_slot, max_gap }
 
 pub type Slots = List<List<u8>>
@@ -37,7 +38,9 @@ pub spec fn highest_in(slots: [[u8]], start: Int, end: Int) -> Int {
 }
 
 // What a reader should make of some slots. `is_damaged` means that it should fail.
-pub spec data Contents { entries: List<List<u8>>, last_good_slot: Int, is_damaged: Bool = false }
+pub spec data Contents { entries: List<Entry>, last_good_slot: Int, is_damaged: Bool = false }
+
+pub spec fn Contents.readings(self) -> [[u8]] { readings_among(@entries) }
 
 // The current recording.
 pub spec fn contents(slots: [[u8]]) -> Contents {

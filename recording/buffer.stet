@@ -3,6 +3,7 @@
 
 import ../drive { BlockSize }
 import ../format/block { Header, header_size, is_extended, entry_overhead }
+import ../format/entry { Entry }
 
 pub type Capacity = Int where 2 <= it <= 1 << 32
 
@@ -46,7 +47,7 @@ pub type Buffer {
   pub readonly accepted: Size,
 
   // Every entry of the recording so far, including those that have left the buffer.
-  pub readonly entries: ProofOnly<List<List<u8>>>,
+  pub readonly entries: ProofOnly<List<Entry>>,
 }
   claim 2 <= @cells.size <= 1 << 32 and @oldest < @cells.size
   claim @closed_blocks <= @blocks <= min(@closed_blocks + 1, @cells.size)
@@ -99,7 +100,7 @@ pub fn Buffer.new(
   capacity: Capacity,
   recording: u32,
   first: Size,
-  take earlier: ProofOnly<List<List<u8>>> = no_entries(),
+  take earlier: ProofOnly<List<Entry>> = no_entries(),
 ) -> Buffer {
   proved require earlier.size == first
 
@@ -115,29 +116,29 @@ pub fn Buffer.new(
   }
 }
 
-fn no_entries() -> ProofOnly<List<List<u8>>> { proof_only([]) }
+fn no_entries() -> ProofOnly<List<Entry>> { proof_only([]) }
 
 pub fn Buffer.capacity(self) -> Size { @cells.size }
 
 pub fn Buffer.largest_reading(self) -> Size { @block_size - header_size - entry_overhead }
 
-pub fn Buffer.append(edit self, entry: [u8], now: Duration) fails Refusal {
+pub fn Buffer.append(edit self, bytes: [u8], now: Duration) fails Refusal {
   claim never allocates
 
   // An entry is only refused if it's too large or every block is in use, and then nothing changes.
   claim if fails {
-    identical(self, old self) and (entry.size > @block_size - 36 or @blocks == @cells.size)
+    identical(self, old self) and (bytes.size > @block_size - 36 or @blocks == @cells.size)
   }
 
   // Otherwise it goes after all the others, and they stay as they were.
-  claim if succeeds { @entries == old @entries + [entry] }
+  claim if succeeds { @entries == old @entries + [Entry { kind: :reading, bytes }] }
   claim if succeeds {
     @accepted == old @accepted + 1
       and @released == old @released
       and if @blocks == old @blocks {
-        is_extended((old self).entries_in(@blocks - 1), entry, @entries_in(@blocks - 1))
+        is_extended((old self).entries_in(@blocks - 1), :reading, bytes, @entries_in(@blocks - 1))
       } else {
-        @blocks == old @blocks + 1 and is_extended([], entry, @entries_in(@blocks - 1))
+        @blocks == old @blocks + 1 and is_extended([], :reading, bytes, @entries_in(@blocks - 1))
       }
   }
 
@@ -145,8 +146,8 @@ pub fn Buffer.append(edit self, entry: [u8], now: Duration) fails Refusal {
 
   claim every index in 0..old @closed_blocks { @entries_in(index) == (old self).entries_in(index) }
 
-  if entry_overhead + entry.size > @limit - @cursor { @open_block(entry.size, now) }
-  @extend_newest(entry)
+  if entry_overhead + bytes.size > @limit - @cursor { @open_block(bytes.size, now) }
+  @extend_newest(bytes)
 }
 
 // When the oldest entry came, if there is one.
@@ -221,23 +222,23 @@ fn Buffer.header_of(self, index: Size, confirmed: Size) -> Header {
   Header { recording: @recording, count: u32(@first_in(index + 1) - sequence), sequence, confirmed }
 }
 
-inline fn Buffer.extend_newest(edit self, entry: [u8]) {
-  proved require entry_overhead + entry.size <= @limit - @cursor
+inline fn Buffer.extend_newest(edit self, bytes: [u8]) {
+  proved require entry_overhead + bytes.size <= @limit - @cursor
 
   spec newest = old @blocks - 1
-  claim is_extended((old self).entries_in(newest), entry, @entries_in(newest))
+  claim is_extended((old self).entries_in(newest), :reading, bytes, @entries_in(newest))
   claim every index in 0..newest { @entries_in(index) == (old self).entries_in(index) }
-  claim @entries == old @entries + [entry]
+  claim @entries == old @entries + [Entry { kind: :reading, bytes }]
 
   start = @cursor
-  end = start + entry_overhead + entry.size
+  end = start + entry_overhead + bytes.size
   @cursor = end
   @accepted += 1
-  @entries = proof_only(@entries + [entry])
-  block.put_entry(edit @memory[start..end], entry)
+  @entries = proof_only(@entries + [Entry { kind: :reading, bytes }])
+  block.put_entry(edit @memory[start..end], :reading, bytes)
   proof {
     was = old self
-    block.splits_back(was.entries_in(newest), entry, @entries_in(newest))
+    block.splits_back(was.entries_in(newest), :reading, bytes, @entries_in(newest))
     prove every index in 0..newest { was.end_of(index) <= start or end <= was.start_of(index) }
     prove every index in 0..newest {
       @memory[was.start_of(index) + header_size..was.end_of(index)] == was.entries_in(index)

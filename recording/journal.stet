@@ -2,6 +2,7 @@
 // only kept in proofs, so a journal costs nothing.
 
 import ../format/block { is_block_of }
+import ../format/entry { Entry }
 import ../format/layout { first_data_slot, max_gap }
 import ../format/tape {
   Contents, contents, contents_before, current_recording, is_sound, recording_in,
@@ -17,7 +18,7 @@ pub type Journal {
   pub readonly first_slot: Size,
 
   // The entries that were on the tape already.
-  pub readonly found: ProofOnly<List<List<u8>>>,
+  pub readonly found: ProofOnly<List<Entry>>,
 
   // The block that was given for each slot from the first on, and the echo of each that's checked.
   pub readonly sent: ProofOnly<List<List<u8>>>,
@@ -56,7 +57,7 @@ pub type Journal {
 pub fn Journal.new(
   recording: u32,
   progress: Progress,
-  take found: ProofOnly<List<List<u8>>>,
+  take found: ProofOnly<List<Entry>>,
 ) -> Journal {
   proved require recording > 0 and progress.last_good_slot >= first_data_slot - 1
   proved require progress.confirmed == found.size
@@ -127,11 +128,11 @@ pub spec fn Journal.could_leave(self, before: [[u8]], after: [[u8]]) -> Bool {
 }
 
 // Whether all that was found or sent is these entries, each under its own number.
-pub spec fn Journal.is_true_to(self, entries: [[u8]]) -> Bool {
+pub spec fn Journal.is_true_to(self, entries: [Entry]) -> Bool {
   @found.is_prefix_of(entries) and every bytes in @sent { is_stretch_of(bytes, entries) }
 }
 
-pub spec fn is_stretch_of(bytes: [u8], entries: [[u8]]) -> Bool {
+pub spec fn is_stretch_of(bytes: [u8], entries: [Entry]) -> Bool {
   end_of(bytes) <= entries.size
     and block.entries_of(bytes) == entries[start_of(bytes)..end_of(bytes)]
 }

@@ -2,7 +2,7 @@
 
 part of journal
 
-pub proof fn Journal.reads_back(self, entries: [[u8]], before: [[u8]], after: [[u8]]) {
+pub proof fn Journal.reads_back(self, entries: [Entry], before: [[u8]], after: [[u8]]) {
   require @is_true_to(entries), @starts_on(before), @could_leave(before, after)
 
   claim is_sound(after) and current_recording(after) == @recording
@@ -32,7 +32,7 @@ spec fn Journal.has_nothing_else(self, slots: [[u8]], slot: Int) -> Bool {
 // What holds of a reader as it gets to a slot. It's at least as far on as the recorder was once it
 // had checked the slots before. If it's further, it has taken a block whose check failed or hasn't
 // been made, and so it's at the end of that block.
-spec fn Journal.is_kept_up_with(self, entries: [[u8]], slots: [[u8]], end: Int) -> Bool {
+spec fn Journal.is_kept_up_with(self, entries: [Entry], slots: [[u8]], end: Int) -> Bool {
   require end >= @first_slot
 
   read = contents_before(slots, @recording, end)
@@ -47,7 +47,7 @@ spec fn Journal.is_kept_up_with(self, entries: [[u8]], slots: [[u8]], end: Int) 
     and every slot in read.last_good_slot + 1..end { recording_in(slots, slot) < @recording }
 }
 
-proof fn Journal.reader_keeps_up(self, entries: [[u8]], slots: [[u8]], end: Int) {
+proof fn Journal.reader_keeps_up(self, entries: [Entry], slots: [[u8]], end: Int) {
   require end >= @first_slot, @is_true_to(entries)
   require contents_before(slots, @recording, @first_slot)
     == Contents { entries: @found, last_good_slot: @first_slot - 1 }
