@@ -8,9 +8,10 @@ pub module
 import ./drive { Drive, Reservation, Specs, Speed }
 import ./format/block { Header, header_size }
 import ./format/bulk
-import ./format/entry { Entry, readings_among }
+import ./format/entry { Entry, max_name_size, readings_among, run_count }
 import ./format/label
 import ./format/layout { max_gap }
+import ./format/runs { Start, max_runs }
 import ./format/scan { End }
 import ./format/tape { Slots, contents, drive_could_leave, drive_holds, is_readable, is_sound }
 import ./recording/buffer { Buffer }
@@ -19,7 +20,21 @@ import ./recording/policy { Padding, Situation }
 
 pub type Capacity = buffer.Capacity
 pub type Refusal = buffer.Refusal
+pub type RunStart = runs.RunStart
 pub type TapeError = layout.TapeError
+
+// Why a run wasn't begun, if it wasn't for a full buffer.
+pub type RunRefusal = empty_name | name_too_long(limit: Size) | too_many_runs(limit: Size)
+
+RunRefusal is Shown {
+  fn text(self) -> Text {
+    match self {
+      :empty_name => "a run's name can't be empty"
+      :name_too_long(limit) => "a run's name can't be longer than {limit} bytes"
+      :too_many_runs(limit) => "a recording can't have more than {limit} runs"
+    }
+  }
+}
 
 // The recorder failed earlier, and takes nothing more.
 pub data Stopped {}
@@ -32,7 +47,8 @@ pub data Options {
   // The size of the buffer, in the drive's blocks.
   buffer_blocks: Capacity = 512,
 
-  // A stopped tape is started once a reading has waited this long, however empty the buffer is.
+  // A stopped tape is started once a reading or a run has waited this long, however empty the
+  // buffer is.
   max_wait: Duration = 10s,
 
   // The longest lull, in slots, that's padded to keep the tape moving. Padding has to be earned by
@@ -47,6 +63,9 @@ pub unique type Recorder {
   reservation: Reservation,
   recording: u32,
   buffer: Buffer,
+
+  // The start of each run so far, and then room for the rest.
+  starts: List<Start>,
   echo: List<u8>,
   now: Duration,
   speed: Speed = 0,
@@ -65,7 +84,7 @@ pub unique type Recorder {
   pub readonly failed_checks: Int = 0,
   journal: Journal,
 }
-  // Each block that it has sent holds its readings, under their own numbers.
+  // Each block that it has sent holds its entries, under their own numbers.
   claim @journal.is_true_to(@buffer.entries)
   claim every bytes in @journal.sent { @buffer.is_boundary(journal.end_of(bytes)) }
 
@@ -114,17 +133,27 @@ pub unique type Recorder {
     before Drive.wait(given, _, _) { given == old @reservation }
   }
   claim every pub method {
-    Drive.wait returned _ or @confirmed() == (old self).confirmed()
+    Drive.wait returned _
+      or (@confirmed() == (old self).confirmed() and @safe_runs() == (old self).safe_runs())
   }
 
-  // Only `append` adds a reading, what's confirmed stays confirmed, and its past never changes.
-  claim every method except [append] { @readings() == (old self).readings() }
+  // Only `append` and `begin_run` add an entry, what's confirmed stays confirmed, and its past
+  // never changes.
+  claim every method except [append, begin_run] { @entries() == (old self).entries() }
   claim every method {
-    @confirmed() >= (old self).confirmed() and @journal.continues(old @journal)
+    @confirmed() >= (old self).confirmed()
+      and @safe_runs() >= (old self).safe_runs()
+      and @journal.continues(old @journal)
   }
+
+  // Its room for runs is fixed, as its buffer is.
+  claim every method { @starts.size == old @starts.size }
 
 // Every reading of the recording so far: those that it was resumed with, and those accepted since.
 pub spec fn Recorder.readings(self) -> [[u8]] { readings_among(@buffer.entries) }
+
+// Those readings, with the start of each run in its place among them.
+spec fn Recorder.entries(self) -> [Entry] { @buffer.entries }
 
 // Whether it was started or resumed on this tape, and the tape was sound.
 pub spec fn Recorder.began_on(self, slots: [[u8]]) -> Bool { @journal.starts_on(slots) }
@@ -199,12 +228,18 @@ pub fn Recorder.resume(options: Options = Options {}) -> Recorder
 fn Recorder.after(end: End, reservation: Reservation, options: Options) -> Recorder {
   specs = Drive.specs()
   progress = Progress { confirmed: end.entries, last_good_slot: end.last_good_slot }
+  var starts = copy end.starts
+  starts.grow_to(max_runs, Start {})
   Recorder {
     options,
     specs,
     reservation,
     recording: end.recording,
-    buffer: Buffer(specs.block_size, options.buffer_blocks, end.recording, end.entries, end.found),
+    buffer: Buffer(
+      specs.block_size, options.buffer_blocks, end.recording, end.entries, end.found,
+      end.starts.size,
+    ),
+    starts,
     echo: room_for_a_block(),
     now: Drive.now(),
     padding: Padding(specs.block_size, options.padding_slots),
@@ -218,11 +253,23 @@ fn Recorder.after(end: End, reservation: Reservation, options: Options) -> Recor
 pub fn Recorder.accepted(self) -> Size {
   claim result == @readings().size
 
-  @buffer.accepted
+  @buffer.accepted - @buffer.accepted_runs
 }
 
 // How many readings are safely on the tape. They're always the earliest ones.
-pub fn Recorder.confirmed(self) -> Size { @buffer.released }
+pub fn Recorder.confirmed(self) -> Size { @buffer.released - @buffer.released_runs }
+
+// How many runs are safely on the tape, which is also the number of the last safe one.
+pub fn Recorder.safe_runs(self) -> Size { @buffer.released_runs }
+
+// The run that the next reading will join.
+pub fn Recorder.current_run(self) -> RunStart { runs.start_of(@buffer.accepted_runs, @starts) }
+
+// The runs that were begun but aren't safe, in order. This still works after a failure.
+pub fn Recorder.unsafe_runs(self) -> List<RunStart> {
+  first = @safe_runs() + 1
+  List.filled_by(@buffer.accepted_runs - @safe_runs(), i => runs.start_of(first + i, @starts))
+}
 
 // How many of the buffer's blocks are in use.
 pub fn Recorder.buffered_blocks(self) -> Size { @buffer.blocks }
@@ -244,6 +291,36 @@ pub fn Recorder.append(edit self, reading: [u8]) fails Refusal | Stopped {
   @buffer.append(reading, @now)
 }
 
+// Begins a run, which the readings accepted from now on will join, and returns its number. Like
+// `append`, it never waits, and with no room it fails with `:buffer_full`.
+pub fn Recorder.begin_run(edit self, name: Str) -> Size fails RunRefusal | Refusal | Stopped {
+  claim never allocates
+  claim if fails { identical(self, old self) }
+  claim if succeeds {
+    @entries() == (old self).entries() + [Entry { kind: :run_start, bytes: name.bytes }]
+      and result == run_count(@entries())
+      and 1 <= name.size <= 64
+  }
+
+  // It takes any name of 1 to 64 bytes that fits in a block, unless it has stopped, all its blocks
+  // are in use or the recording has all the runs that it can.
+  claim succeeds
+    or old @has_failed
+    or @buffered_blocks() == @options.buffer_blocks
+    or not (1 <= name.size <= min(64, @specs.block_size - 36))
+    or run_count(@entries()) >= 800
+
+  if @has_failed { fail Stopped {} }
+  longest = min(max_name_size, @buffer.largest_reading())
+  if name.is_empty() { fail RunRefusal.empty_name }
+  if name.size > longest { fail RunRefusal.name_too_long(longest) }
+  if @buffer.accepted_runs >= max_runs { fail RunRefusal.too_many_runs(max_runs) }
+
+  @buffer.append(name.bytes, @now, :run_start)
+  @starts[@buffer.accepted_runs - 1] = Start(@accepted(), name.bytes)
+  @buffer.accepted_runs
+}
+
 // Feeds the drive until its clock reaches the deadline. Call it whenever there's nothing to append.
 pub fn Recorder.run_until(edit self, deadline: Duration)
     fails Stopped | drive.DriveError | layout.TapeError uses drive.Drive {
@@ -259,10 +336,11 @@ fn Recorder.run_on(edit self, deadline: Duration) {
   while @now < deadline { @step(deadline, is_flushing: false) }
 }
 
-// Feeds the drive until every reading that was accepted is confirmed.
+// Feeds the drive until every reading that was accepted is confirmed, and every run is safe.
 pub fn Recorder.flush(edit self) fails Stopped | drive.DriveError | layout.TapeError
     uses drive.Drive {
   claim if succeeds { @confirmed() == (old self).accepted() }
+  claim if succeeds { @safe_runs() == run_count(@entries()) }
   claim Drive.wait returned _ or not fails TapeError
 
   while @buffer.blocks > 0 { @step(drive.no_deadline, is_flushing: true) }
@@ -278,7 +356,8 @@ pub fn Recorder.each_unconfirmed<E>(self, visit: fn([u8]) fails E) fails E {
   claim if succeeds { block.hand_over.calls.size == @accepted() - @confirmed() }
 
   for index in 0..@buffer.blocks {
-    invariant @confirmed() + block.hand_over.calls.size == @buffer.sequence_at(index)
+    invariant @confirmed() + block.hand_over.calls.size
+      == readings_among(@entries()[..@buffer.sequence_at(index)]).size
 
     block.each_reading(@buffer.block(index), visit)
   }
@@ -395,7 +474,12 @@ fn Recorder.feed_drive(edit self, is_flushing: Bool) {
     slot = @take_slot(header, proof_only(@buffer.bytes_of(index)))
     Drive.begin_write(@reservation, slot, @speed, @buffer.block(index))
   } else {
-    header = Header { recording: @recording, sequence: @confirmed(), confirmed: @confirmed() }
+    header = Header {
+      recording: @recording,
+      sequence: @buffer.released,
+      confirmed: @buffer.released,
+    }
+
     filler = block.empty(header)
     slot = @take_slot(header, proof_only(filler))
     Drive.begin_write(@reservation, slot, @speed, filler)
@@ -443,7 +527,7 @@ fn Recorder.is_oldest(self, header: Header) -> Bool {
 fn Recorder.check(edit self, written: Header, echo_size: Size) {
   proved require @unchecked == written and @writing is not none
 
-  // A block only leaves the buffer if the echo is intact, and has its readings byte for byte.
+  // A block only leaves the buffer if the echo is intact, and has its entries byte for byte.
   claim @buffer.blocks == old @buffer.blocks or {
     seen = @echo[..echo_size]
     block.has_checksum(seen)

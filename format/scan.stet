@@ -5,20 +5,21 @@ import ./block { Header, Summary }
 import ./entry { Entry, readings_among, run_count }
 import ./label
 import ./layout { TapeError, first_data_slot, max_gap }
+import ./runs { Start }
 import ./tape { Contents, Slots, contents, current_recording, drive_holds, is_readable }
 
 // Where a recording ends. No slot after `last_good_slot` has a block of it, even one to be skipped.
 pub type End {
   pub readonly recording: u32,
   pub readonly entries: Size = 0,
-  pub readonly runs: Size = 0,
+  pub readonly starts: List<Start> = [],
   pub readonly last_good_slot: Size = first_data_slot - 1,
 
   // The entries themselves.
   pub readonly found: ProofOnly<List<Entry>> = proof_only([]),
 }
   claim @recording > 0 and @entries == @found.size and @last_good_slot >= first_data_slot - 1
-  claim @runs == run_count(@found)
+  claim @starts.size == run_count(@found)
 
 pub fn End.of_empty(recording: u32) -> End {
   proved require recording > 0
@@ -26,7 +27,7 @@ pub fn End.of_empty(recording: u32) -> End {
   End { recording }
 }
 
-pub fn End.readings(self) -> Size { @entries - @runs }
+pub fn End.readings(self) -> Size { @entries - @starts.size }
 
 type Verdict =
   | next          // It holds the entries that come next.
@@ -166,8 +167,8 @@ fn End.take_in(edit self, slot: Size, bytes: [u8]) -> Bool {
   match judge(header, @recording, @entries) {
     :next => {
       proof entry.joined(@found, block.entries_of(bytes))
+      if run_starts > 0 { add_starts(edit @starts, @readings(), bytes) }
       @entries += header.count
-      @runs += run_starts
       @found = proof_only(@found + block.entries_of(bytes))
       @last_good_slot = slot
       return true
@@ -179,6 +180,23 @@ fn End.take_in(edit self, slot: Size, bytes: [u8]) -> Bool {
   }
 
   false
+}
+
+// Adds the runs that start in a block, whose first reading would have this number.
+fn add_starts(edit starts: List<Start>, first_reading: Size, bytes: [u8]) {
+  require bytes.size >= block.header_size
+
+  claim starts.size == old starts.size + run_count(block.entries_of(bytes))
+
+  var rest = bytes[block.header_size..], reading = first_reading
+  while block.split_entry(rest) is some(first) {
+    invariant starts.size + run_count(block.split(rest))
+      == old starts.size + run_count(block.entries_of(bytes))
+
+    proof entry.joined([Entry { kind: first.kind, bytes: first.bytes }], block.split(first.rest))
+    if first.kind is :reading { reading += 1 } else { starts.push(Start(reading, first.bytes)) }
+    rest = first.rest
+  }
 }
 
 // Whether this is where the tape's current recording ends.

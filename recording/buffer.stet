@@ -3,7 +3,7 @@
 
 import ../drive { BlockSize }
 import ../format/block { Header, header_size, is_extended, entry_overhead }
-import ../format/entry { Entry }
+import ../format/entry { Entry, Kind, run_count }
 
 pub type Capacity = Int where 2 <= it <= 1 << 32
 
@@ -18,8 +18,15 @@ Refusal is Shown {
   }
 }
 
-// A block is the buffer's memory from `start` to `end`. `opened` is when its first entry came.
-type Cell { start: Size = 0, end: Size = 0, sequence: Size = 0, opened: Duration = 0s }
+// A block is the buffer's memory from `start` to `end`. `runs` is how many had begun before its
+// first entry, and `opened` is when that came.
+type Cell {
+  start: Size = 0,
+  end: Size = 0,
+  sequence: Size = 0,
+  runs: Size = 0,
+  opened: Duration = 0s,
+}
 
 // Blocks are numbered from the oldest, which is 0. All but the newest are closed, and take no more
 // entries. The newest is closed once it has been written, so that its repeats hold the same ones.
@@ -46,6 +53,10 @@ pub type Buffer {
   pub readonly released: Size,
   pub readonly accepted: Size,
 
+  // How many of the entries before each of those two start a run.
+  pub readonly released_runs: Size,
+  pub readonly accepted_runs: Size,
+
   // Every entry of the recording so far, including those that have left the buffer.
   pub readonly entries: ProofOnly<List<Entry>>,
 }
@@ -59,6 +70,10 @@ pub type Buffer {
   }
 
   claim every index in 0..@blocks { @sequence_at(index) <= @sequence_at(index + 1) <= @accepted }
+
+  claim @accepted_runs == run_count(@entries) and @released <= @accepted
+  claim @released_runs == run_count(@entries[..@released])
+  claim every index in 0..@blocks { @counts_its_runs(index) }
 
   // Each block, and each vacancy, has a part of the memory to itself.
   claim @vacant.size == @cells.size
@@ -94,15 +109,16 @@ pub type Buffer {
   }
 
 // Returns an empty buffer, whose first entry will have the given number. `earlier` is the
-// entries before that one.
+// entries before that one, of which `runs` start a run.
 pub fn Buffer.new(
   block_size: BlockSize,
   capacity: Capacity,
   recording: u32,
   first: Size,
   take earlier: ProofOnly<List<Entry>> = no_entries(),
+  runs: Size = 0,
 ) -> Buffer {
-  proved require earlier.size == first
+  proved require earlier.size == first and run_count(earlier) == runs
 
   Buffer {
     block_size,
@@ -112,6 +128,8 @@ pub fn Buffer.new(
     vacant: List.filled_by(capacity, place => place * block_size),
     released: first,
     accepted: first,
+    released_runs: runs,
+    accepted_runs: runs,
     entries: earlier,
   }
 }
@@ -122,7 +140,9 @@ pub fn Buffer.capacity(self) -> Size { @cells.size }
 
 pub fn Buffer.largest_reading(self) -> Size { @block_size - header_size - entry_overhead }
 
-pub fn Buffer.append(edit self, bytes: [u8], now: Duration) fails Refusal {
+pub fn Buffer.append(edit self, bytes: [u8], now: Duration, kind: Kind = :reading) fails Refusal {
+  proved require kind is :reading or block.can_be_stored(kind, bytes.size)
+
   claim never allocates
 
   // An entry is only refused if it's too large or every block is in use, and then nothing changes.
@@ -131,14 +151,16 @@ pub fn Buffer.append(edit self, bytes: [u8], now: Duration) fails Refusal {
   }
 
   // Otherwise it goes after all the others, and they stay as they were.
-  claim if succeeds { @entries == old @entries + [Entry { kind: :reading, bytes }] }
+  claim if succeeds { @entries == old @entries + [Entry { kind, bytes }] }
   claim if succeeds {
     @accepted == old @accepted + 1
+      and @accepted_runs == old @accepted_runs + Int(kind is :run_start)
       and @released == old @released
+      and @released_runs == old @released_runs
       and if @blocks == old @blocks {
-        is_extended((old self).entries_in(@blocks - 1), :reading, bytes, @entries_in(@blocks - 1))
+        is_extended((old self).entries_in(@blocks - 1), kind, bytes, @entries_in(@blocks - 1))
       } else {
-        @blocks == old @blocks + 1 and is_extended([], :reading, bytes, @entries_in(@blocks - 1))
+        @blocks == old @blocks + 1 and is_extended([], kind, bytes, @entries_in(@blocks - 1))
       }
   }
 
@@ -147,7 +169,7 @@ pub fn Buffer.append(edit self, bytes: [u8], now: Duration) fails Refusal {
   claim every index in 0..old @closed_blocks { @entries_in(index) == (old self).entries_in(index) }
 
   if entry_overhead + bytes.size > @limit - @cursor { @open_block(bytes.size, now) }
-  @extend_newest(bytes)
+  @extend_newest(kind, bytes)
 }
 
 // When the oldest entry came, if there is one.
@@ -201,6 +223,7 @@ pub fn Buffer.release_oldest(edit self) {
 
   second = @position(1)
   @released = @first_in(1)
+  @released_runs = if @blocks > 1 { @cells[second].runs } else { @accepted_runs }
   @vacant[@blocks - 1] = @cells[@oldest].start
   @oldest = second
   @blocks -= 1
@@ -222,23 +245,25 @@ fn Buffer.header_of(self, index: Size, confirmed: Size) -> Header {
   Header { recording: @recording, count: u32(@first_in(index + 1) - sequence), sequence, confirmed }
 }
 
-inline fn Buffer.extend_newest(edit self, bytes: [u8]) {
+inline fn Buffer.extend_newest(edit self, kind: Kind, bytes: [u8]) {
   proved require entry_overhead + bytes.size <= @limit - @cursor
+  proved require block.can_be_stored(kind, bytes.size)
 
   spec newest = old @blocks - 1
-  claim is_extended((old self).entries_in(newest), :reading, bytes, @entries_in(newest))
+  claim is_extended((old self).entries_in(newest), kind, bytes, @entries_in(newest))
   claim every index in 0..newest { @entries_in(index) == (old self).entries_in(index) }
-  claim @entries == old @entries + [Entry { kind: :reading, bytes }]
+  claim @entries == old @entries + [Entry { kind, bytes }]
 
   start = @cursor
   end = start + entry_overhead + bytes.size
   @cursor = end
   @accepted += 1
-  @entries = proof_only(@entries + [Entry { kind: :reading, bytes }])
-  block.put_entry(edit @memory[start..end], :reading, bytes)
+  @accepted_runs += Int(kind is :run_start)
+  @entries = proof_only(@entries + [Entry { kind, bytes }])
+  block.put_entry(edit @memory[start..end], kind, bytes)
   proof {
     was = old self
-    block.splits_back(was.entries_in(newest), :reading, bytes, @entries_in(newest))
+    block.splits_back(was.entries_in(newest), kind, bytes, @entries_in(newest))
     prove every index in 0..newest { was.end_of(index) <= start or end <= was.start_of(index) }
     prove every index in 0..newest {
       @memory[was.start_of(index) + header_size..was.end_of(index)] == was.entries_in(index)
@@ -260,7 +285,13 @@ fn Buffer.open_block(edit self, reading_size: Size, now: Duration) {
   }
 
   start = @vacant[@blocks]
-  @cells[@position(@blocks)] = Cell { start, sequence: @accepted, opened: now }
+  @cells[@position(@blocks)] = Cell {
+    start,
+    sequence: @accepted,
+    runs: @accepted_runs,
+    opened: now,
+  }
+
   @cursor = start + header_size
   @limit = start + @block_size
   @blocks += 1
@@ -321,6 +352,10 @@ pub spec fn Buffer.sequence_at(self, index: Int) -> Int {
 spec fn Buffer.holds_its_entries(self, index: Int) -> Bool {
   block.is_whole(@entries_in(index))
     and block.split(@entries_in(index)) == @entries[@sequence_at(index)..@sequence_at(index + 1)]
+}
+
+spec fn Buffer.counts_its_runs(self, index: Int) -> Bool {
+  @cells[@place_of(index)].runs == run_count(@entries[..@sequence_at(index)])
 }
 
 // Whether no block, now or later, has entries from both before and after this point.

@@ -2,7 +2,7 @@
 // its blocks in a list, takes every step in full, and decodes every echo.
 
 import random
-import streamtape { Options, Recorder, Refusal, Stopped }
+import streamtape { Options, Recorder, Refusal, RunRefusal, Stopped }
 import ../drive { Drive, Reservation, Speed }
 import ../format/block { Header, header_size }
 import ../format/layout { TapeError, max_gap }
@@ -10,7 +10,7 @@ import ../format/scan
 import ../recording/policy { Padding, Situation }
 import ../simulator { Faults, Mechanics, SimulatedDrive }
 
-type Block { bytes: List<u8>, count: u32 = 0, sequence: Size, opened: Duration }
+type Block { bytes: List<u8>, count: u32 = 0, runs: Size = 0, sequence: Size, opened: Duration }
 
 type PlainRecorder {
   options: Options,
@@ -18,8 +18,14 @@ type PlainRecorder {
   recording: u32,
   blocks: List<Block> = [],
   closed_blocks: Size = 0,
+
+  // These two count readings and runs together.
   accepted: Size,
   confirmed: Size,
+
+  // The first reading and the name of each run.
+  runs: List<(Size, List<u8>)>,
+  safe_runs: Size,
   now: Duration,
   speed: Speed = 0,
   padding: Padding,
@@ -42,6 +48,8 @@ fn PlainRecorder.resume(options: Options) -> PlainRecorder {
     recording: end.recording,
     accepted: end.entries,
     confirmed: end.entries,
+    runs: end.starts.map(start => (start.first_reading, copy start.name())),
+    safe_runs: end.starts.size,
     now: Drive.now(),
     padding: Padding(Drive.specs().block_size, options.padding_slots),
     next_slot: end.last_good_slot + 1,
@@ -49,7 +57,19 @@ fn PlainRecorder.resume(options: Options) -> PlainRecorder {
   }
 }
 
-fn PlainRecorder.append(edit self, reading: [u8]) {
+fn PlainRecorder.begin_run(edit self, name: Str) {
+  if @has_failed { fail Stopped {} }
+  longest = min(64, Drive.specs().block_size - 36)
+  if name == "" { fail RunRefusal.empty_name }
+  if name.size > longest { fail RunRefusal.name_too_long(longest) }
+
+  first_reading = @accepted - @runs.size
+  @append(name.bytes, flag: 0x8000_0000)
+  @blocks[@blocks.size - 1].runs += 1
+  @runs.push((first_reading, copy name.bytes))
+}
+
+fn PlainRecorder.append(edit self, reading: [u8], flag: u32 = 0) {
   if @has_failed { fail Stopped {} }
   block_size = Drive.specs().block_size
   if 36 + reading.size > block_size { fail Refusal.too_large(block_size - 36) }
@@ -61,7 +81,7 @@ fn PlainRecorder.append(edit self, reading: [u8]) {
   }
 
   edit newest = @blocks[@blocks.size - 1]
-  newest.bytes.put_le32(u32(reading.size))
+  newest.bytes.put_le32(flag + u32(reading.size))
   newest.bytes.extend(reading)
   newest.count += 1
   @accepted += 1
@@ -160,12 +180,13 @@ fn PlainRecorder.check(edit self, written: Header, echo: [u8]) {
   if is_oldest { @is_retrying = not is_good }
   if is_oldest and is_good {
     @padding.earn(echo.size - header_size)
+    @safe_runs += @blocks[0].runs
     @confirmed += @blocks.remove(0).count
     @closed_blocks -= 1
   }
 }
 
-type Call = append(List<u8>) | run_for(Duration) | flush
+type Call = append(List<u8>) | begin_run(Text) | run_for(Duration) | flush
 
 fn any_call(edit dice: random.Rng, block_size: Size) -> Call {
   match dice.below(100) {
@@ -173,6 +194,7 @@ fn any_call(edit dice: random.Rng, block_size: Size) -> Call {
     1..=5 => :run_for(dice.below(200) * 1ms)
     6..=39 => :run_for(dice.between(-1, 4) * 1ms)
     40..=59 => :append(dice.bytes(dice.below(block_size - 32)))
+    60..=62 => :begin_run("n".repeat(dice.below(67)))
     else => :append(dice.bytes(dice.below(min(block_size - 32, 150))))
   }
 }
@@ -183,6 +205,7 @@ fn on_tuned(edit recorder: Recorder, call: Call) -> Text {
   {
     match call {
       :append(reading) => recorder.append(reading)
+      :begin_run(name) => _ = recorder.begin_run(name)
       :run_for(time) => recorder.run_until(Drive.now() + time)
       :flush => recorder.flush()
     }
@@ -190,7 +213,8 @@ fn on_tuned(edit recorder: Recorder, call: Call) -> Text {
     failure = "{error}"
   }
 
-  counts = (recorder.accepted(), recorder.confirmed(), recorder.buffered_blocks())
+  counts =
+    (recorder.accepted(), recorder.confirmed(), recorder.safe_runs(), recorder.buffered_blocks())
   "{counts} {recorder.failed_checks} {Drive.now()} {failure}"
 }
 
@@ -199,6 +223,7 @@ fn on_plain(edit recorder: PlainRecorder, call: Call) -> Text {
   {
     match call {
       :append(reading) => recorder.append(reading)
+      :begin_run(name) => recorder.begin_run(name)
       :run_for(time) => recorder.run_until(Drive.now() + time)
       :flush => recorder.flush()
     }
@@ -206,7 +231,12 @@ fn on_plain(edit recorder: PlainRecorder, call: Call) -> Text {
     failure = "{error}"
   }
 
-  counts = (recorder.accepted, recorder.confirmed, recorder.blocks.size)
+  counts = (
+    recorder.accepted - recorder.runs.size,
+    recorder.confirmed - recorder.safe_runs,
+    recorder.safe_runs,
+    recorder.blocks.size,
+  )
   "{counts} {recorder.failed_checks} {Drive.now()} {failure}"
 }
 
