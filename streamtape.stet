@@ -20,6 +20,7 @@ import ./recording/policy { Padding, Situation }
 
 pub type Capacity = buffer.Capacity
 pub type Refusal = buffer.Refusal
+pub type Run = runs.Run
 pub type RunStart = runs.RunStart
 pub type TapeError = layout.TapeError
 
@@ -34,6 +35,12 @@ RunRefusal is Shown {
       :too_many_runs(limit) => "a recording can't have more than {limit} runs"
     }
   }
+}
+
+pub data NoSuchRun { number: Int }
+
+NoSuchRun is Shown {
+  fn text(self) -> Text { "there's no run {@number} on the tape" }
 }
 
 // The recorder failed earlier, and takes nothing more.
@@ -391,6 +398,31 @@ pub fn read_back<E>(visit: fn([u8]) fails E) -> Size fails E | drive.DriveError 
 
   var scratch = room_for_a_block()
   scan.each_reading(edit scratch, visit).readings()
+}
+
+// Lists the runs of the tape's current recording, in order. Run 0 is only there if it has readings.
+pub fn list_runs() -> List<Run> fails drive.DriveError | layout.TapeError uses drive.Drive {
+  claim never uses Drive.begin_write
+
+  var scratch = room_for_a_block()
+  end = scan.to_end(edit scratch)
+  var listed = List<Run>()
+  for number in 0..=end.starts.size {
+    if runs.find(number, end.starts, end.readings()) is some(run) { listed.push(run) }
+  }
+
+  listed
+}
+
+// Calls visit with each reading of one run, in order, and returns their count.
+pub fn read_run<E>(number: Int, visit: fn([u8]) fails E) -> Size
+    fails E | NoSuchRun | drive.DriveError | layout.TapeError uses drive.Drive {
+  claim never uses Drive.begin_write except [visit]
+
+  var scratch = room_for_a_block()
+  end = scan.through_run(number, edit scratch, visit)
+  run = runs.find(number, end.starts, end.readings()) else fail NoSuchRun { number }
+  run.count
 }
 
 fn room_for_a_block() -> List<u8> { List.filled(Drive.specs().block_size, u8(0)) }

@@ -180,6 +180,22 @@ pub fn each_reading<E>(block: [u8], visit: fn([u8]) fails E) fails E {
   }
 }
 
+// Calls visit with the readings that come after just this many of the block's runs have started.
+pub fn each_reading_in_run<E>(block: [u8], run: Int, visit: fn([u8]) fails E) fails E {
+  require block.size >= header_size
+
+  var rest = block[header_size..], run_starts = 0
+  while split_entry(rest) is some(first) {
+    if first.kind is :run_start {
+      run_starts += 1
+    } else if run_starts == run {
+      hand_over(first.bytes, visit)
+    }
+
+    rest = first.rest
+  }
+}
+
 // A claim can't name a closure's calls, so every reading goes to the caller through here.
 pub fn hand_over<E>(reading: [u8], visit: fn([u8]) fails E) fails E { visit(reading) }
 

@@ -26,6 +26,13 @@ pub spec fn run_count(entries: [Entry]) -> Int {
   run_count(entries[..entries.size - 1]) + Int(last.kind is :run_start)
 }
 
+// The readings from the start of this run until the start of the next.
+pub spec fn readings_in_run(entries: [Entry], run: Int) -> [[u8]] {
+  last = entries.last() else return []
+  earlier = readings_in_run(entries[..entries.size - 1], run)
+  if last.kind is :reading and run_count(entries) == run { earlier + [last.bytes] } else { earlier }
+}
+
 pub proof fn joined(first: [Entry], second: [Entry]) {
   decreases second.size
 

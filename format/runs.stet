@@ -28,9 +28,18 @@ pub fn Start.name(self) -> [u8] { @name_bytes[..@name_size] }
 
 // Runs count from 1. Any readings before the first are run 0, whose name is empty.
 pub data RunStart { number: Size, name: Text, first_reading: Size }
+pub data Run { number: Size, name: Text, first_reading: Size, count: Size }
 
 // `starts` begins with run 1's.
 pub fn start_of(number: Size, starts: [Start]) -> RunStart {
   start = if number == 0 { Start {} } else { starts[number - 1] }
   RunStart { number, name: start.name().utf8_lossy(), first_reading: start.first_reading }
+}
+
+// Returns a run of a recording that has these starts and this many readings, if it has that run.
+pub fn find(number: Int, starts: [Start], readings: Size) -> Run? {
+  if number < 0 or number > starts.size { return none }
+  RunStart { name, first_reading, .. } = start_of(number, starts)
+  count = (starts.get(number)?.first_reading else readings) - first_reading
+  if number == 0 and count == 0 { none } else { Run { number, name, first_reading, count } }
 }

@@ -92,6 +92,21 @@ pub fn each_reading<E>(edit scratch: [u8], visit: fn([u8]) fails E) -> End {
   end
 }
 
+// Calls visit with each of a run's readings, and stops at the block in which the next run starts.
+// If there's no next run, it returns where the data ends.
+pub fn through_run<E>(run: Int, edit scratch: [u8], visit: fn([u8]) fails E) -> End {
+  var end = beginning(edit scratch)
+  while end.starts.size <= run {
+    earlier_runs = end.starts.size
+    size = end.read_on(edit scratch) else break
+    if end.starts.size >= run {
+      block.each_reading_in_run(scratch[..size], run - earlier_runs, visit)
+    }
+  }
+
+  end
+}
+
 fn beginning(edit scratch: [u8]) -> End {
   current = label.find(edit scratch) else fail TapeError.no_recording
   End.of_empty(current.recording)

@@ -32,3 +32,16 @@ pub fn unconfirmed(recorder: Recorder) -> List<List<u8>> {
   recorder.each_unconfirmed(each => found.push(copy each))
   found
 }
+
+// Each run on the tape, as its number, name, first reading and count.
+pub fn listed() -> List<(Int, Text, Int, Int)> {
+  streamtape.list_runs()
+    .map(run => (Int(run.number), copy run.name, Int(run.first_reading), Int(run.count)))
+}
+
+pub fn in_run(number: Int) -> List<List<u8>> {
+  var found = List<List<u8>>()
+  count = streamtape.read_run(number, each => found.push(copy each))
+  if count != found.size { panic("read_run miscounted") }
+  found
+}

@@ -4,7 +4,7 @@ import crc
 import streamtape { Options, Recorder }
 import ../drive { Drive, DriveError, Reservation, Speed }
 import ../simulator { Faults, Flaw, Mechanics, SimulatedDrive }
-import ./helpers { append_some, on_tape, reading, readings, run_for, small }
+import ./helpers { append_some, in_run, listed, on_tape, reading, readings, run_for, small }
 
 // With one speed and no winding, every slot takes 16 ms, after a second to get moving.
 const steady = Mechanics { ..small, speeds: [4000], wind_time_per_slot: 0s }
@@ -99,15 +99,22 @@ ForwardOnly is Drive {
 type Percent = Int where 0 <= it <= 40
 type Count = Int where 0 <= it <= 16
 type Millis = Int where 0 <= it <= 6000
-type Action = append(Count) | run(Millis) | flush
+type Action = append(Count) | begin_run | run(Millis) | flush
 type Actions = List<Action> where it.size <= 12
 
 // What happens between two power cuts.
 data Session { is_new_recording: Bool, cut_after: Millis, actions: Actions }
 type Sessions = List<Session> where it.size <= 8
 
-// What the caller knows: the readings that were accepted, and how many of them were confirmed.
-data Model { accepted: List<List<u8>> = [], confirmed: Int = 0, offered: Int = 0 }
+// What the caller knows: the readings that were accepted, the name and first reading of each run,
+// and how many of each were safe.
+data Model {
+  accepted: List<List<u8>> = [],
+  runs: List<(Text, Int)> = [],
+  confirmed: Int = 0,
+  safe_runs: Int = 0,
+  offered: Int = 0,
+}
 
 fn act(edit recorder: Recorder, edit model: Model, action: Action) {
   match action {
@@ -118,10 +125,18 @@ fn act(edit recorder: Recorder, edit model: Model, action: Action) {
       recorder.append(bytes) catch :buffer_full { continue }
       model.accepted.push(bytes)
     }
+    :begin_run => {
+      model.offered += 1
+      name = "run {model.offered}"
+      number = recorder.begin_run(name) catch :buffer_full { return }
+      model.runs.push((name, model.accepted.size))
+      expect number == model.runs.size
+    }
     :run(millis) => run_for(edit recorder, millis * 1ms)
     :flush => {
       recorder.flush()
       expect recorder.confirmed() == model.accepted.size
+      expect recorder.safe_runs() == model.runs.size
     }
   }
 }
@@ -133,6 +148,32 @@ fn run_session(edit recorder: Recorder, edit model: Model, session: Session) {
 
   expect recorder.accepted() == model.accepted.size
   model.confirmed = recorder.confirmed()
+  model.safe_runs = recorder.safe_runs()
+  unsafe_runs = recorder.unsafe_runs().map(run => (copy run.name, Int(run.first_reading)))
+  expect unsafe_runs == model.runs[model.safe_runs..]
+  expect unsafe_runs.all(((_, first)) => first >= model.confirmed)
+}
+
+// Checks the tape's runs, once the model has just the readings that survived.
+fn check_runs(edit model: Model) {
+  found = listed()
+  survivors = found.count(run => run.0 > 0)
+  expect model.safe_runs <= survivors <= model.runs.size
+
+  // A run isn't lost if a reading after its start survived.
+  expect model.runs[survivors..].all(((_, first)) => first >= model.accepted.size)
+  model.runs.truncate(survivors)
+
+  var expected = List<(Int, Text, Int, Int)>()
+  for number in 0..=survivors {
+    (name, first) = if number == 0 { ("", 0) } else { model.runs[number - 1] }
+    end = if number < survivors { model.runs[number].1 } else { model.accepted.size }
+    if number == 0 and end == 0 { continue }
+    expected.push((number, name, first, end - first))
+    expect in_run(number) == model.accepted[first..end]
+  }
+
+  expect found == expected
 }
 
 test "whatever is confirmed reads back, through any run of flaws and power cuts" (
@@ -148,7 +189,8 @@ test "whatever is confirmed reads back, through any run of flaws and power cuts"
       if session.is_new_recording { Recorder.start(options) } else { Recorder.resume(options) }
     }
 
-    if session.is_new_recording { model.accepted.clear() }
+    if session.is_new_recording { model = Model { offered: model.offered } }
+    expect recorder.current_run().number == model.runs.size
     expect recorder.confirmed() == model.accepted.size
 
     tape.cut_power_after(session.cut_after * 1ms)
@@ -163,6 +205,7 @@ test "whatever is confirmed reads back, through any run of flaws and power cuts"
 
     // What has been found once has to stay.
     model.accepted = found
+    with Drive = edit tape { check_runs(edit model) }
   }
 }
 
