@@ -8,6 +8,7 @@ pub module
 import ./drive { Drive, Reservation, Specs, Speed }
 import ./format/block { Header, header_size }
 import ./format/bulk
+import ./format/catalog
 import ./format/entry { Entry, max_name_size, readings_among, run_count }
 import ./format/label
 import ./format/layout { max_gap }
@@ -74,11 +75,18 @@ pub unique type Recorder {
   // The start of each run so far, and then room for the rest.
   starts: List<Start>,
   echo: List<u8>,
+
+  // Where a catalog is made.
+  page: List<u8>,
   now: Duration,
   speed: Speed = 0,
   padding: Padding,
   next_slot: Size,
   last_good_slot: Size,
+
+  // The furthest entry that any checked block went up to. A reader may have got that far even if
+  // the check failed, since that could have been a false alarm.
+  reach: Size,
 
   // The block under the write head, and the one before it, which is about to pass the read head.
   writing: Header? = none,
@@ -248,10 +256,12 @@ fn Recorder.after(end: End, reservation: Reservation, options: Options) -> Recor
     ),
     starts,
     echo: room_for_a_block(),
+    page: room_for_a_block(),
     now: Drive.now(),
     padding: Padding(specs.block_size, options.padding_slots),
     next_slot: end.last_good_slot + 1,
     last_good_slot: end.last_good_slot,
+    reach: end.entries,
     journal: Journal(end.recording, progress, end.found),
   }
 }
@@ -501,21 +511,58 @@ fn Recorder.feed_drive(edit self, is_flushing: Bool) {
   }
 
   @choose_speed()
-  if next is :write(index) {
-    header = @buffer.seal(index)
-    slot = @take_slot(header, proof_only(@buffer.bytes_of(index)))
-    Drive.begin_write(@reservation, slot, @speed, @buffer.block(index))
+  if @is_catalog_due() {
+    // It only puts the next step off by a slot. It spends no padding, so it can't stop the tape.
+    @write_catalog()
   } else {
-    header = Header {
-      recording: @recording,
-      sequence: @buffer.released,
-      confirmed: @buffer.released,
-    }
-
-    filler = block.empty(header)
-    slot = @take_slot(header, proof_only(filler))
-    Drive.begin_write(@reservation, slot, @speed, filler)
+    @padding.spend_slot()
+    if next is :write(index) { @write_block(index) } else { @write_filler() }
   }
+}
+
+fn Recorder.write_block(edit self, index: Size) {
+  proved require @may_write() and index < @buffer.blocks
+
+  header = @buffer.seal(index)
+  slot = @take_slot(header, proof_only(@buffer.bytes_of(index)))
+  Drive.begin_write(@reservation, slot, @speed, @buffer.block(index))
+}
+
+fn Recorder.write_filler(edit self) {
+  proved require @may_write()
+
+  header = @empty_header()
+  filler = block.empty(header)
+  slot = @take_slot(header, proof_only(filler))
+  Drive.begin_write(@reservation, slot, @speed, filler)
+}
+
+fn Recorder.write_catalog(edit self) {
+  proved require @may_write()
+
+  header = @empty_header()
+  size = catalog.size_for(@safe_runs())
+  catalog.make(edit @page[..size], header, @starts[..@safe_runs()])
+  slot = @take_slot(header, proof_only(@page[..size]))
+  Drive.begin_write(@reservation, slot, @speed, @page[..size])
+}
+
+spec fn Recorder.may_write(self) -> Bool {
+  @writing is none and @next_slot <= @last_good_slot + max_gap
+}
+
+fn Recorder.empty_header(self) -> Header {
+  Header { recording: @recording, sequence: @buffer.released, confirmed: @buffer.released }
+}
+
+// A catalog is left out if a recent flaw leaves any doubt of how far a reader has got, or if the
+// drive's blocks are too small for it.
+fn Recorder.is_catalog_due(self) -> Bool {
+  @next_slot % catalog.interval == 0
+    and @safe_runs() > 0
+    and @last_good_slot == @next_slot - 2
+    and @reach <= @buffer.released
+    and catalog.size_for(@safe_runs()) <= @page.size
 }
 
 fn Recorder.choose_speed(edit self) {
@@ -538,7 +585,6 @@ fn Recorder.take_slot(edit self, header: Header, bytes: ProofOnly<List<u8>>) -> 
   slot = @next_slot
   @next_slot += 1
   @writing = header
-  @padding.spend_slot()
   @journal.note_write(bytes)
   slot
 }
@@ -575,6 +621,7 @@ fn Recorder.check(edit self, written: Header, echo_size: Size) {
   is_oldest = @is_oldest(written)
   is_good = if is_oldest { @is_oldest_block(echo, written) } else { block.open(echo) == written }
   @unchecked = none
+  @reach = max(@reach, written.sequence + written.count)
   if is_good { @last_good_slot = @next_slot - 2 } else { @failed_checks += 1 }
   if is_oldest { @is_retrying = not is_good }
   if is_oldest and is_good {

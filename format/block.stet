@@ -8,7 +8,7 @@
 //   the rest  the entries, each as a 4-byte size and then its bytes
 //
 // If an entry is a run's start, the top bit of its size is set, which no reading is large enough to
-// do.
+// do. In place of entries, a block may hold a catalog of runs, which catalog.stet describes.
 //
 // The checksum comes first so that even the start of a torn write spoils what the slot held before.
 // It mustn't be a CRC. A reading that ends with its own CRC has the same effect on the block's
@@ -25,6 +25,9 @@ pub const entry_overhead = 4
 
 const checksum_size = 8
 const run_start_flag = 1 << 31
+
+// A catalog has this where a first entry's size would be. No block has room for such an entry.
+const catalog_mark: u32 = 0xffff_ffff
 
 // As the seed, this keeps blank tape and other formats from passing. It spells "STRTAPE2".
 const format_mark: u64 = 0x5354_5254_4150_4532
@@ -55,6 +58,22 @@ pub fn empty(header: Header) -> [u8; header_size] {
   block
 }
 
+// Marks and seals a block whose catalog is already in place.
+pub fn seal_catalog(edit block: [u8], header: Header) {
+  require header_size + 4 <= block.size < catalog_mark, header.count == 0
+
+  claim is_intact(block) and has_header(block, header) and entries_of(block).is_empty()
+
+  block.store_le32(header_size, catalog_mark)
+  seal(edit block, header)
+}
+
+pub fn is_catalog(block: [u8]) -> Bool {
+  claim result == has_catalog_mark(block)
+
+  block.le32(header_size) == catalog_mark and block.size < catalog_mark
+}
+
 // What an intact block says of itself, and how many of its entries start a run.
 pub data Summary { header: Header, run_starts: Size }
 
@@ -79,6 +98,7 @@ pub fn summarize(block: [u8]) -> Summary? {
 
   header = try peek(block)
   if block.load_le64(0) != xxh.xxh64(block[checksum_size..], format_mark) { return none }
+  if header.count == 0 and is_catalog(block) { return Summary { header, run_starts: 0 } }
   Summary { header, run_starts: try count_run_starts(block[header_size..], header.count) }
 }
 
@@ -205,7 +225,7 @@ pub fn hand_over<E>(reading: [u8], visit: fn([u8]) fails E) fails E { visit(read
 pub spec fn is_intact(block: [u8]) -> Bool {
   has_a_header(block)
     and has_checksum(block)
-    and is_whole(block[header_size..])
+    and (is_whole(block[header_size..]) or has_catalog_mark(block))
     and entries_of(block).size == block.load_le32(12)
 }
 
@@ -270,6 +290,10 @@ pub proof fn splits_back(before: [u8], kind: Kind, bytes: [u8], after: [u8]) {
     end = 4 + size_for(before.load_le32(0))
     splits_back(before[end..], kind, bytes, after[end..])
   }
+}
+
+spec fn has_catalog_mark(block: [u8]) -> Bool {
+  36 <= block.size < 0xffff_ffff and block.load_le32(32) == 0xffff_ffff
 }
 
 spec fn has_a_header(block: [u8]) -> Bool {

@@ -31,6 +31,7 @@ type PlainRecorder {
   padding: Padding,
   next_slot: Size,
   last_good_slot: Size,
+  checked: List<Header> = [],
   writing: Header? = none,
   unchecked: Header? = none,
   is_retrying: Bool = false,
@@ -148,7 +149,10 @@ fn PlainRecorder.feed_drive(edit self, is_flushing: Bool) {
   )
   var header = Header { recording: @recording, sequence: @confirmed, confirmed: @confirmed }
   var bytes = List.filled(header_size, u8(0))
-  if next is :write(index) {
+  catalog = @catalog()
+  if catalog is some(body) {
+    bytes.extend(body)
+  } else if next is :write(index) {
     @closed_blocks = max(@closed_blocks, index + 1)
     header = Header { ..header, count: @blocks[index].count, sequence: @blocks[index].sequence }
     bytes = copy @blocks[index].bytes
@@ -158,7 +162,21 @@ fn PlainRecorder.feed_drive(edit self, is_flushing: Bool) {
   @writing = header
   Drive.begin_write(@reservation, @next_slot, @speed, bytes)
   @next_slot += 1
-  @padding.spend_slot()
+  if catalog is none { @padding.spend_slot() }
+}
+
+// What follows the header of the next slot's catalog, if it's to have one.
+fn PlainRecorder.catalog(self) -> List<u8>? {
+  if @next_slot % 127 != 0 or @safe_runs == 0 or @last_good_slot != @next_slot - 2 { return none }
+  if @checked.any(header => header.sequence + header.count > @confirmed) { return none }
+  var body = List.filled(4, u8(0xff))
+  for (first_reading, name) in @runs[..@safe_runs] {
+    body.put_le64(u64(first_reading))
+    body.push(u8(name.size))
+    body.extend(name + List.filled(64 - name.size, u8(0)))
+  }
+
+  if header_size + body.size <= Drive.specs().block_size { body } else { none }
 }
 
 fn PlainRecorder.obstacle(self) -> TapeError? {
@@ -176,6 +194,7 @@ fn PlainRecorder.check(edit self, written: Header, echo: [u8]) {
   is_good = block.open(echo) == written
     and (not is_oldest or echo[header_size..] == @blocks[0].bytes[header_size..])
 
+  @checked.push(written)
   if is_good { @last_good_slot = @next_slot - 2 } else { @failed_checks += 1 }
   if is_oldest { @is_retrying = not is_good }
   if is_oldest and is_good {

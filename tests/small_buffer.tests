@@ -8,8 +8,8 @@ import ./helpers { run_for }
 
 with Drive = SimulatedDrive()
 
-// A reading of this size comes at each interval.
-data Flow { size: Size, interval: Duration }
+// A reading of this size comes at each interval, and a run may begin after every so many.
+data Flow { size: Size, interval: Duration, readings_per_run: Size? = none }
 
 data Setbacks { repositionings: Int = 0, refusals: Int = 0 }
 
@@ -18,6 +18,14 @@ fn feed(edit recorder: Recorder, flow: Flow, time: Duration) -> Setbacks {
   var reading = List.filled(flow.size, u8(0)), refusals = 0
   (repositionings, end) = (Drive.stats.repositionings, Drive.now() + time)
   while Drive.now() < end {
+    if flow.readings_per_run is some(count)
+        and recorder.accepted() >= recorder.current_run().number * count {
+      _ = recorder.begin_run("a run") catch Refusal.buffer_full {
+        refusals += 1
+        0
+      }
+    }
+
     reading.store_le64(0, u64(recorder.accepted()))
     recorder.append(reading) catch Refusal.buffer_full { refusals += 1 }
     run_for(edit recorder, flow.interval)
@@ -71,6 +79,23 @@ test "with 8 blocks or more, no steady flow that the speeds cover stops the tape
   expect never_stops(Flow.at(rate, size), options)
 }
 
+test "nor does beginning runs, or writing their catalogs" (seed: Int) {
+  set_time_limit(120s)
+
+  var dice = random.new(seed)
+  rate = dice.between(2_000_000, [2_100_000, 3_000_000, 6_000_000][dice.below(3)])
+  size = dice.between(1000, [2000, 65_500][dice.below(2)])
+  options = Options {
+    buffer_blocks: dice.between(8, [10, 20, 64][dice.below(3)]),
+    max_wait: [0s, 20ms, 10s, 10s][dice.below(4)],
+    padding_slots: u32([dice.below(4), 32][dice.below(2)]),
+  }
+
+  // The first catalog is due in slot 127, about 2 s after the slowest flow gets the tape going.
+  readings_per_run = dice.between(40_000, 2_000_000).ceil_div(size)
+  expect never_stops(Flow { ..Flow.at(rate, size), readings_per_run }, options)
+}
+
 // These sizes fill a block exactly, or leave as much of it empty as they can.
 test "nor does the slowest flow, however badly its readings fit a block" {
   size = each(21_831, 32_748, 32_749, 65_500)
@@ -81,7 +106,7 @@ test "nor does the slowest flow, however badly its readings fit a block" {
 // These are the sizes that README.md recommends.
 test "2 blocks for each MB/s refuse nothing once the tape is going, and 24 nothing at all" {
   megabytes = each(2, 3, 4, 5, 7, 9, 11, 13, 15)
-  flow = Flow.at(megabytes * 1_000_000, size: 1000)
+  flow = Flow { ..Flow.at(megabytes * 1_000_000, size: 1000), readings_per_run: each(none, 500) }
   var recorder = Recorder.start(Options { buffer_blocks: max(8, 2 * megabytes) })
   _ = feed(edit recorder, flow, 2s)
   expect feed(edit recorder, flow, 3s) == Setbacks {}
