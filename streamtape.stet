@@ -415,7 +415,7 @@ pub fn list_runs() -> List<Run> fails drive.DriveError | layout.TapeError uses d
   claim never uses Drive.begin_write
 
   var scratch = room_for_a_block()
-  end = scan.to_end(edit scratch)
+  end = scan.through_run(Int.max_value(), edit scratch, _ => {})
   var listed = List<Run>()
   for number in 0..=end.starts.size {
     if runs.find(number, end.starts, end.readings()) is some(run) { listed.push(run) }

@@ -2,6 +2,7 @@
 
 import ../drive { Drive, DriveError }
 import ./block { Header, Summary }
+import ./catalog
 import ./entry { Entry, readings_among, run_count }
 import ./label
 import ./layout { TapeError, first_data_slot, max_gap }
@@ -15,11 +16,10 @@ pub type End {
   pub readonly starts: List<Start> = [],
   pub readonly last_good_slot: Size = first_data_slot - 1,
 
-  // The entries themselves.
+  // The entries themselves, unless some were wound past.
   pub readonly found: ProofOnly<List<Entry>> = proof_only([]),
 }
-  claim @recording > 0 and @entries == @found.size and @last_good_slot >= first_data_slot - 1
-  claim @starts.size == run_count(@found)
+  claim @recording > 0 and @last_good_slot >= first_data_slot - 1
 
 pub fn End.of_empty(recording: u32) -> End {
   proved require recording > 0
@@ -28,6 +28,14 @@ pub fn End.of_empty(recording: u32) -> End {
 }
 
 pub fn End.readings(self) -> Size { @entries - @starts.size }
+
+// On the default drive, a hop takes 3.5 s where reading would take 10.4 s. One that's in vain costs
+// 7 s there and back, and up to 5 s more for the search, so a reader only makes one of those. A
+// shorter hop would gain too little, and a longer one would leave too much to read at the end.
+const hop_size = 20 * catalog.interval
+
+// How far a reader looks for a catalog after a hop, since flaws may have spoiled some.
+const search_size = 7 * catalog.interval + 1
 
 type Verdict =
   | next          // It holds the entries that come next.
@@ -46,6 +54,7 @@ fn judge(header: Header, recording: u32, entries: Size) -> Verdict {
 
 // Finds the end of the data. Here and below, `scratch` has to be able to hold a block.
 pub fn to_end(edit scratch: [u8]) -> End {
+  claim if succeeds { result.has_read_all() }
   claim every slots: Slots {
     if drive_holds(slots) {
       if succeeds { result.is_end_of(slots) } else { fails DriveError or not is_readable(slots) }
@@ -54,6 +63,7 @@ pub fn to_end(edit scratch: [u8]) -> End {
 
   var end = beginning(edit scratch)
   while end.read_on(edit scratch) is not none {
+    invariant end.has_read_all()
     invariant every slots: Slots {
       if drive_holds(slots) { end.is_part_of(slots) }
     }
@@ -81,7 +91,7 @@ pub fn each_reading<E>(edit scratch: [u8], visit: fn([u8]) fails E) -> End {
 
   var end = beginning(edit scratch)
   while end.read_on(edit scratch) is some(size) {
-    invariant block.hand_over.calls.size == end.readings()
+    invariant end.has_read_all() and block.hand_over.calls.size == end.readings()
     invariant every slots: Slots {
       if drive_holds(slots) { end.is_part_of(slots) }
     }
@@ -95,8 +105,14 @@ pub fn each_reading<E>(edit scratch: [u8], visit: fn([u8]) fails E) -> End {
 // Calls visit with each of a run's readings, and stops at the block in which the next run starts.
 // If there's no next run, it returns where the data ends.
 pub fn through_run<E>(run: Int, edit scratch: [u8], visit: fn([u8]) fails E) -> End {
-  var end = beginning(edit scratch)
+  var end = beginning(edit scratch), has_hopped = false
   while end.starts.size <= run {
+    // There are no catalogs before the first run.
+    if not has_hopped and 0 < end.starts.size < run {
+      end.hop_toward(run, edit scratch)
+      has_hopped = true
+    }
+
     earlier_runs = end.starts.size
     size = end.read_on(edit scratch) else break
     if end.starts.size >= run {
@@ -107,6 +123,34 @@ pub fn through_run<E>(run: Int, edit scratch: [u8], visit: fn([u8]) fails E) -> 
   end
 }
 
+// Winds on from catalog to catalog, as long as that doesn't pass the start of this run.
+fn End.hop_toward(edit self, run: Int, edit scratch: [u8]) {
+  loop {
+    slot = (@last_good_slot + hop_size).round_up(catalog.interval)
+    later = find_catalog(@recording, slot, edit scratch) else return
+    if later.starts.size >= run { return }
+    self = later
+  }
+}
+
+// Looks for a catalog from this slot on, and returns how the recording stood just before it.
+fn find_catalog(recording: u32, first_slot: Int, edit scratch: [u8]) -> End? {
+  proved require recording > 0 and first_slot > first_data_slot
+
+  var last_good_slot = first_slot - 1
+  for slot in first_slot..min(first_slot + search_size, Drive.specs().slots) {
+    if slot > last_good_slot + max_gap { break }
+    size = Drive.read(slot, edit scratch)
+    header = block.open(scratch[..size]) else continue
+    if header.recording != recording { continue }
+    last_good_slot = slot
+    starts = catalog.starts_in(scratch[..size]) else continue
+    return End { recording, entries: header.confirmed, starts, last_good_slot: slot - 2 }
+  }
+
+  none
+}
+
 fn beginning(edit scratch: [u8]) -> End {
   current = label.find(edit scratch) else fail TapeError.no_recording
   End.of_empty(current.recording)
@@ -114,6 +158,7 @@ fn beginning(edit scratch: [u8]) -> End {
 
 // Reads as far as the next entries, and returns the size of their block, if there is one.
 fn End.read_on(edit self, edit scratch: [u8]) -> Size? {
+  claim if (old self).has_read_all() { @has_read_all() }
   claim if succeeds and result is some(size) {
     size <= scratch.size
       and size >= block.header_size
@@ -136,6 +181,7 @@ fn End.read_on(edit self, edit scratch: [u8]) -> Size? {
 
   for slot in @last_good_slot + 1..Drive.specs().slots {
     invariant @found == old @found and @recording == old @recording
+    invariant @entries == old @entries and @starts.size == old @starts.size
     invariant every slots: Slots {
       if drive_holds(slots) and (old self).is_part_of(slots) {
         @contents() == tape.contents_before(slots, @recording, slot)
@@ -169,12 +215,14 @@ fn End.take_in(edit self, slot: Size, bytes: [u8]) -> Bool {
       and @found == old @found + block.entries_of(bytes)
       and @last_good_slot == slot
   } else {
-    @entries == old @entries and @found == old @found
+    @entries == old @entries and @found == old @found and @starts.size == old @starts.size
   }
 
   // And every such block does count, unless it shows that the recording is damaged.
   spec expected = (old self).contents().with_slot(old @recording, slot, bytes)
-  claim if fails { expected.is_damaged } else { @contents() == expected }
+  claim if (old self).has_read_all() {
+    @has_read_all() and if fails { expected.is_damaged } else { @contents() == expected }
+  }
 
   claim @recording == old @recording
 
@@ -214,6 +262,10 @@ fn add_starts(edit starts: List<Start>, first_reading: Size, bytes: [u8]) {
   }
 }
 
+pub spec fn End.has_read_all(self) -> Bool {
+  @entries == @found.size and @starts.size == run_count(@found)
+}
+
 // Whether this is where the tape's current recording ends.
 pub spec fn End.is_end_of(self, slots: [[u8]]) -> Bool {
   @recording == current_recording(slots) and @contents() == contents(slots)
@@ -221,7 +273,8 @@ pub spec fn End.is_end_of(self, slots: [[u8]]) -> Bool {
 
 // Whether this is how the current recording stands after one of its blocks.
 spec fn End.is_part_of(self, slots: [[u8]]) -> Bool {
-  @recording == current_recording(slots)
+  @has_read_all()
+    and @recording == current_recording(slots)
     and @contents() == tape.contents_before(slots, @recording, @last_good_slot + 1)
 }
 

@@ -1,6 +1,9 @@
-// These tests lay out a tape by hand, so they don't depend on what the recorder writes.
+// All but the last of these tests lay out a tape by hand, so they don't depend on what the recorder
+// writes.
 
-import ../simulator { Mechanics, SimulatedDrive }
+import random
+import ../simulator { Faults, Mechanics, SimulatedDrive }
+import ../streamtape { Options, Recorder }
 
 with Drive = SimulatedDrive(Mechanics { block_size: 64, slots: 200 })
 
@@ -100,4 +103,69 @@ test "a run's start has a place in the sequence, but isn't a reading" {
   expect scan() == ("aef", 68)
   Drive.spoil(67)
   expect scan() fails :missing(1)
+}
+
+// Records a few runs, until the power fails.
+fn record_until_a_cut(edit recorder: Recorder, edit dice: random.Rng) {
+  loop {
+    if recorder.current_run().number < 3 and dice.chance(0.02) {
+      _ = recorder.begin_run("run {recorder.accepted()}") catch :buffer_full { 0 }
+    }
+
+    recorder.append(dice.bytes(dice.below(200))) catch :buffer_full {}
+    recorder.run_until(Drive.now() + dice.below(3) * 1ms) catch :power_lost { return }
+  }
+}
+
+// Checks each catalog against a reader that has read every slot, and returns how many there were.
+fn check_catalogs(seed: Int) -> Int {
+  var dice = random.new(seed)
+  mechanics = Mechanics {
+    block_size: 256,
+    slots: 2000,
+    speeds: [128_000],
+    reposition_time: 5ms,
+    wind_time_per_slot: 0s,
+  }
+
+  var tape = SimulatedDrive(mechanics, Faults { chance: 0.3 * dice.float(), seed })
+  var scratch = [u8(0); 256], catalogs = 0
+  options = Options { buffer_blocks: 6, max_wait: 0s }
+  with Drive = edit tape { _ = Recorder.start(options) }
+  for _ in 0..10 {
+    // A slot takes 2 ms, and the cut often comes within a few slots of a catalog's.
+    slot = with Drive = edit tape { to_end(edit scratch).last_good_slot }
+    slots = max(0, (slot + 1).round_up(catalog.interval) - slot + dice.between(-4, 6))
+    var recorder = with Drive = edit tape { Recorder.resume(options) }
+    tape.cut_power_after(5ms + [slots, dice.below(100)][dice.below(2)] * 2ms)
+    with Drive = edit tape { record_until_a_cut(edit recorder, edit dice) }
+    tape.restart()
+  }
+
+  with Drive = edit tape {
+    var end = beginning(edit scratch)
+    for slot in first_data_slot..to_end(edit scratch).last_good_slot {
+      if catalog.starts_in(Drive.block_at(slot + 1)) is not none
+          and block.open(Drive.block_at(slot + 1)) is not none {
+        found = find_catalog(end.recording, slot + 1, edit scratch) else panic("it's there")
+        expect found.entries == end.entries and found.starts == end.starts
+        expect found.last_good_slot == end.last_good_slot
+        catalogs += 1
+      }
+
+      _ = end.take_in(slot, Drive.block_at(slot))
+    }
+  }
+
+  catalogs
+}
+
+test "a catalog leaves a reader just where reading would have, whatever the flaws and cuts" (
+  seed: Int,
+) {
+  _ = check_catalogs(seed)
+}
+
+test "those tapes have catalogs" {
+  expect [1, 2, 3, 4, 5].sum(seed => check_catalogs(seed)) >= 10
 }
