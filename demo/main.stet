@@ -2,7 +2,7 @@
 // back.
 
 import cli
-import streamtape { Recorder, Refusal }
+import streamtape { Recorder, Refusal, RunStart }
 import ../drive { Drive }
 import ../simulator { Faults, Mechanics, SimulatedDrive }
 import ./tunnel { Tunnel, largest_reading, make_reading }
@@ -21,6 +21,7 @@ data Totals {
   confirmed: Int = 0,
   failed_checks: Int = 0,
   most_blocks: Int = 0,
+  runs: List<RunStart> = [],
 }
 
 data Mismatch { reading: Int }
@@ -29,18 +30,41 @@ Mismatch is Shown {
   fn text(self) -> Text { "reading {@reading} didn't read back as it was recorded" }
 }
 
+data RunMismatch { number: Int }
+
+RunMismatch is Shown {
+  fn text(self) -> Text { "run {@number} isn't on the tape as it was recorded" }
+}
+
 // Records until the tunnel has produced this many bytes in all.
 fn capture(edit recorder: Recorder, edit source: Tunnel, edit totals: Totals, until_bytes: Int) {
-  var bytes = [u8(0); largest_reading]
+  var bytes = [u8(0); largest_reading], named_run = 0
   while totals.bytes < until_bytes {
     size = make_reading(recorder.accepted(), edit bytes)
     recorder.run_until(Drive.now() + source.time_to_next(size))
 
     // A tunnel can't wait, so all that can be done with a refused reading is to count it.
-    recorder.append(bytes[..size]) catch Refusal.buffer_full { totals.refused += 1 }
+    {
+      if named_run != source.run {
+        name_run(edit recorder, edit totals, "tunnel run {source.run}")
+        named_run = source.run
+      }
+
+      recorder.append(bytes[..size])
+    } catch Refusal.buffer_full {
+      totals.refused += 1
+    }
+
     totals.bytes += size
     totals.most_blocks = max(totals.most_blocks, recorder.buffered_blocks())
   }
+}
+
+// After a power cut, the tunnel may still be in the run that the tape ends with.
+fn name_run(edit recorder: Recorder, edit totals: Totals, name: Str) {
+  if recorder.current_run().name == name { return }
+  number = recorder.begin_run(name)
+  totals.runs.push(RunStart { number, name, first_reading: recorder.accepted() })
 }
 
 fn record(edit tape: SimulatedDrive, settings: Settings) -> Totals {
@@ -50,6 +74,7 @@ fn record(edit tape: SimulatedDrive, settings: Settings) -> Totals {
     with Drive = edit tape {
       var recorder = if session == 1 { Recorder.start() } else { Recorder.resume() }
       if recorder.confirmed() < totals.confirmed { fail Mismatch { reading: recorder.confirmed() } }
+      totals.runs.truncate(recorder.safe_runs())
       if session > 1 {
         Console.print("  recovered {recorder.confirmed().with_commas()}")
       }
@@ -86,6 +111,33 @@ fn verify(confirmed: Int) {
   if number != confirmed { fail Mismatch { reading: min(number, confirmed) } }
 }
 
+// Prints the tape's runs, and fails unless each has the name and the readings that it was given.
+fn verify_runs(totals: Totals) {
+  runs = streamtape.list_runs()
+  if runs.size != totals.runs.size {
+    fail RunMismatch { number: min(runs.size, totals.runs.size) + 1 }
+  }
+
+  for index, run in runs {
+    Console.print(
+      "  {run.number}. {run.name}: {run.count.with_commas()} readings from {run.first_reading.with_commas()}"
+    )
+
+    var expected = [u8(0); largest_reading], number = run.first_reading
+    count = streamtape.read_run(run.number, reading => {
+      size = make_reading(number, edit expected)
+      if reading != expected[..size] { fail Mismatch { reading: number } }
+      number += 1
+    })
+
+    start = RunStart { number: run.number, name: run.name, first_reading: run.first_reading }
+    end = totals.runs.get(index + 1)?.first_reading else totals.confirmed
+    if start != totals.runs[index] or number != end or count != run.count {
+      fail RunMismatch { number: run.number }
+    }
+  }
+}
+
 fn main() -> u8 {
   settings = cli.read<Settings>("demo") catch e { return cli.report(e) }
   mechanics = if settings.one_speed { Mechanics { speeds: [16_000_000] } } else { Mechanics {} }
@@ -104,7 +156,12 @@ fn main() -> u8 {
   Console.print("most blocks buffered: {totals.most_blocks}")
   Console.print("readings refused: {totals.refused}")
 
-  with Drive = edit tape { verify(totals.confirmed) }
+  Console.print("runs: {totals.runs.size}")
+  with Drive = edit tape {
+    verify_runs(totals)
+    verify(totals.confirmed)
+  }
+
   Console.print("all {totals.confirmed.with_commas()} confirmed readings read back unchanged")
   0
 }

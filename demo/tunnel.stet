@@ -5,7 +5,15 @@ import random
 // Readings come at a steady rate until the phase ends. In a pause, there are none.
 type Phase { bytes_per_second: Int, ends: Duration }
 
-pub type Tunnel { rng: random.Rng, phase: Phase, gusts_left: Int = 0, time: Duration = 0s }
+pub type Tunnel {
+  rng: random.Rng,
+  phase: Phase,
+  gusts_left: Int = 0,
+  time: Duration = 0s,
+
+  // The run that it's in, counting from 1.
+  pub readonly run: Int = 0,
+}
 
 pub fn Tunnel.new(seed: Int) -> Tunnel {
   Tunnel { rng: random.new(seed), phase: Phase { bytes_per_second: 0, ends: 0s } }
@@ -25,6 +33,7 @@ pub fn Tunnel.time_to_next(edit self, size: Size) -> Duration {
 
 fn Tunnel.begin_phase(edit self) {
   (megabytes_per_second, millis) = if @gusts_left == 0 {
+    @run += 1
     @gusts_left = @rng.between(8, 16)
     (0, @rng.between(500, 5000))
   } else {

@@ -13,6 +13,8 @@ figure() { sed -n "s/^$1: //p" "$work/$2"; }
 timeout 30 "$work/demo" > "$work/defaults"
 [ "$(figure 'readings refused' defaults)" -eq 0 ]
 [ "$(figure repositionings defaults)" -le 4 ]
+[ "$(figure runs defaults)" -gt 1 ]
+[ "$(grep -c 'tunnel run' "$work/defaults")" -eq "$(figure runs defaults)" ]
 
 timeout 30 "$work/demo" --megabytes 500 > "$work/matched"
 cat "$work/matched"
