@@ -188,13 +188,19 @@ pub proof fn Recorder.keeps_its_promise(self, before: [[u8]], after: [[u8]]) {
   claim contents(after).readings().is_prefix_of(@readings())
   claim contents(after).readings().size >= @confirmed()
 
+  // Its runs start in the same places under the same names, up to at least the last safe one.
+  claim contents(after).entries.is_prefix_of(@entries())
+  claim run_count(contents(after).entries) >= @safe_runs()
+
   @journal.reads_back(@buffer.entries, before, after)
+  entry.going_on(contents(after).entries, @entries())
+  entry.going_on(@entries()[..@buffer.released], contents(after).entries)
 }
 
 // Starts a new recording, in place of any that the tape has.
 pub fn Recorder.start(options: Options = Options {}) -> Recorder
     fails drive.DriveError | layout.TapeError uses drive.Drive {
-  claim if succeeds { result.readings().is_empty() }
+  claim if succeeds { result.readings().is_empty() and result.entries().is_empty() }
 
   // It begins on the tape that it leaves. If it fails, that has the old recording whole, or the new
   // one empty.
@@ -223,6 +229,8 @@ pub fn Recorder.resume(options: Options = Options {}) -> Recorder
       is_readable(slots)
         and result.readings() == contents(slots).readings()
         and result.confirmed() == result.readings().size
+        and result.entries() == contents(slots).entries
+        and result.safe_runs() == run_count(result.entries())
         and (result.began_on(slots) or not is_sound(slots))
     }
   }
@@ -241,6 +249,8 @@ pub fn Recorder.resume(options: Options = Options {}) -> Recorder
 // Writing goes on after the last good slot, and not after the last block of data. A block that a
 // reader would skip may lie between them, and if a write there were dropped, it could pass for new.
 fn Recorder.after(end: End, reservation: Reservation, options: Options) -> Recorder {
+  proved require end.has_read_all()
+
   specs = Drive.specs()
   progress = Progress { confirmed: end.entries, last_good_slot: end.last_good_slot }
   var starts = copy end.starts
@@ -295,6 +305,8 @@ pub fn Recorder.buffered_blocks(self) -> Size { @buffer.blocks }
 pub fn Recorder.append(edit self, reading: [u8]) fails Refusal | Stopped {
   claim @accepted() == (old self).accepted() + Int(succeeds)
   claim @confirmed() == (old self).confirmed()
+  claim @entries()
+    == (old self).entries() + if succeeds { [Entry { kind: :reading, bytes: reading }] } else { [] }
   claim @readings()
     == if succeeds { (old self).readings() + [reading] } else { (old self).readings() }
 
@@ -375,6 +387,13 @@ pub fn Recorder.each_unconfirmed<E>(self, visit: fn([u8]) fails E) fails E {
   for index in 0..@buffer.blocks {
     invariant @confirmed() + block.hand_over.calls.size
       == readings_among(@entries()[..@buffer.sequence_at(index)]).size
+
+    proof {
+      (start, end) = (@buffer.sequence_at(index), @buffer.sequence_at(index + 1))
+      prove block.entries_of(@buffer.bytes_of(index)) == @entries()[start..end]
+      entry.joined(@entries()[..start], @entries()[start..end])
+      entry.going_on(@entries()[..end], @entries())
+    }
 
     block.each_reading(@buffer.block(index), visit)
   }

@@ -11,6 +11,8 @@ pub const max_name_size = 64
 pub spec data Entry { kind: Kind, bytes: List<u8> }
 
 pub spec fn readings_among(entries: [Entry]) -> [[u8]] {
+  opaque
+
   claim result.size == entries.size - run_count(entries)
 
   last = entries.last() else return []
@@ -20,6 +22,8 @@ pub spec fn readings_among(entries: [Entry]) -> [[u8]] {
 
 // How many runs have begun, which is also the number of the latest.
 pub spec fn run_count(entries: [Entry]) -> Int {
+  opaque
+
   claim 0 <= result <= entries.size
 
   last = entries.last() else return 0

@@ -96,6 +96,14 @@ pub fn each_reading<E>(edit scratch: [u8], visit: fn([u8]) fails E) -> End {
       if drive_holds(slots) { end.is_part_of(slots) }
     }
 
+    prove every slots: Slots {
+      if drive_holds(slots) {
+        readings_among(end.found).is_prefix_of(contents(slots).readings())
+      }
+    } by {
+      entry.going_on(end.found, contents(slots).entries)
+    }
+
     block.each_reading(scratch[..size], visit)
   }
 
@@ -163,6 +171,8 @@ fn End.read_on(edit self, edit scratch: [u8]) -> Size? {
     size <= scratch.size
       and size >= block.header_size
       and @found == old @found + block.entries_of(scratch[..size])
+      and readings_among(@found)
+        == readings_among(old @found) + readings_among(block.entries_of(scratch[..size]))
   } else {
     @found == old @found
   }
@@ -196,6 +206,7 @@ fn End.read_on(edit self, edit scratch: [u8]) -> Size? {
 
     if slot > @last_good_slot + max_gap { break }
     size = Drive.read(slot, edit scratch)
+    proof entry.joined(@found, block.entries_of(scratch[..size]))
     if @take_in(slot, scratch[..size]) { return size }
   }
 

@@ -218,9 +218,11 @@ pub fn Buffer.release_oldest(edit self) {
 
   claim @blocks == old @blocks - 1 and @entries == old @entries
   claim @released == old @released + block.split((old self).entries_in(0)).size
+  claim old @released_runs <= @released_runs <= old @released_runs + @released - old @released
   claim every number in old @released + 1..@released { not (old self).is_boundary(number) }
   claim every index in 0..@blocks { @entries_in(index) == (old self).entries_in(index + 1) }
 
+  proof entry.going_on(@entries[..@released], @entries[..@sequence_at(1)])
   second = @position(1)
   @released = @first_in(1)
   @released_runs = if @blocks > 1 { @cells[second].runs } else { @accepted_runs }
@@ -273,6 +275,18 @@ inline fn Buffer.extend_newest(edit self, kind: Kind, bytes: [u8]) {
 
 // Makes room for an entry that the open block, if there is one, can't take.
 fn Buffer.open_block(edit self, reading_size: Size, now: Duration) {
+  claim if fails {
+    identical(self, old self) and (reading_size > @block_size - 36 or @blocks == @cells.size)
+  } else {
+    @blocks == old @blocks + 1
+      and @closed_blocks == old @blocks
+      and @entries_in(old @blocks).is_empty()
+      and entry_overhead + reading_size <= @limit - @cursor
+      and every index in 0..old @blocks { @entries_in(index) == (old self).entries_in(index) }
+  }
+
+  claim every number: Size { not (old self).is_boundary(number) or @is_boundary(number) }
+
   if reading_size > @largest_reading() { fail Refusal.too_large(@largest_reading()) }
   if @blocks == @cells.size { fail Refusal.buffer_full }
 
