@@ -43,6 +43,7 @@ None.
 - A `start` that fails leaves either the old recording whole, or the new one empty.
 - If a later block shows that a confirmed one has gone bad, the recording reads up to the bad one,
   fails with `missing`, and can't be resumed. A new recording can still be started.
+- A catalog isn't padding, so a lull may run one slot in 127 past `padding_slots`.
 - An empty reading is a reading like any other.
 - A reading that was never confirmed may read back, if it reached the tape whole, along with all the
   readings before it. Recovery says how many there are, so the caller can carry on from there with no
@@ -53,6 +54,10 @@ None.
 - A block that goes bad after its check is outside the fault model. Reading only fails if a later block
   shows that it was confirmed. If the last blocks go bad, or 32 slots in a row, reading ends early in
   silence, and `resume` carries on from there, over whatever follows.
+- `list_runs` and `read_run` only notice such a block in the stretch that they read. They may wind
+  past one in another run and succeed, or meet one before the run and fail with `missing`. If a bad
+  block held only a run's start, `missing` has the number of the next reading. Once `resume` has
+  written over a recording that ended early, they may find that recording's later runs again.
 - A label that goes bad is outside the fault model too. If an empty recording's label is lost, the
   recording before it reads back. If a label is lost along with the first 32 slots of data, `start` may
   use a number again, and old readings can then read back as new.

@@ -2,7 +2,8 @@
 A driver for a simulated streaming tape drive. A capture program hands it readings as they come, in
 uneven surges, and it keeps the tape moving. It picks a speed by how full its fixed buffer is, checks
 each block just after writing it, and writes a bad one again further along. After a power cut it
-finds the end of the data, and carries on from there.
+finds the end of the data, and carries on from there. A recording can be split into named runs, which can
+be listed and read back one at a time.
 
 ## Using it
 Add the package with `stet add PATH lab/streamtape`, where PATH is this folder. If you use the
@@ -31,6 +32,7 @@ fn main() {
   tape.cut_power_after(30s)
   with Drive = edit tape {
     var recorder = Recorder.start()
+    _ = recorder.begin_run("calibration")
     capture(edit recorder, 60_000) catch drive.DriveError(error) {
       Console.print("{error}, with {recorder.confirmed()} readings confirmed")
     }
@@ -45,6 +47,11 @@ fn main() {
     var bytes = 0
     count = streamtape.read_back(reading => bytes += reading.size)
     Console.print("read back {count} readings, of {bytes} bytes in all")
+    for run in streamtape.list_runs() {
+      bytes = 0
+      _ = streamtape.read_run(run.number, reading => bytes += reading.size)
+      Console.print("run {run.number}, {run.name}, has {run.count} readings, of {bytes} bytes")
+    }
   }
 }
 ```
@@ -55,14 +62,42 @@ fn main() {
 | `Recorder.resume(options)` | Finds the end of the tape's recording, and carries on from there. |
 | `append(reading)` | Copies a reading into the buffer, or fails with `buffer_full` or `too_large`. It never waits. |
 | `run_until(time)` | Feeds the drive until its clock reaches that time. The drive only gets blocks during this and `flush`. |
-| `flush()` | Feeds the drive until every accepted reading is confirmed. Call it before you drop a recorder. |
+| `flush()` | Feeds the drive until every accepted reading is confirmed and every run is safe. Call it before you drop a recorder. |
 | `accepted()`, `confirmed()` | How many readings were taken, and how many of those are safely on the tape. |
 | `each_unconfirmed(visit)` | Visits the rest, as you might after `tape_full`. The first few may be on the tape as well, so if you move them to another, keep only the first `confirmed()` readings of this one. |
 | `read_back(visit)` | Visits each reading on the tape, once and in order. |
+| `begin_run(name)` | Begins a run and returns its number, or fails with `buffer_full`, `empty_name`, `name_too_long` or `too_many_runs`. It never waits. |
+| `current_run()` | The number, name and first reading of the run that the next reading will join. |
+| `safe_runs()`, `unsafe_runs()` | How many runs are safely on the tape, and a list of the rest. The first few of those may be on the tape as well. |
+| `list_runs()` | Lists the runs on the tape, each with its number, name, first reading and count of readings. |
+| `read_run(number, visit)` | Visits each reading of one run, or fails with `NoSuchRun`. |
 
 A reading has to fit in one block, which leaves 65,500 bytes on the default drive. `Options` sets the
-buffer's size (512 blocks, or 32 MiB), how long a reading may wait for a stopped tape (10 s), and how
-long a lull may be padded (32 slots).
+buffer's size (512 blocks, or 32 MiB), how long a reading or a run may wait for a stopped tape (10 s),
+and how long a lull may be padded (32 slots).
+
+### Runs
+Runs count from 1, and each holds the readings accepted until the next begins. Any readings before the
+first are run 0, whose name is empty. After a resume, new readings join the last run on the tape, so
+look at `current_run()`: one that wasn't safe may have been lost.
+
+- **A recording takes 800 runs,** on any drive.
+- **A name has 1 to 64 bytes,** and may repeat. With blocks of under 100 bytes, the most is the block's
+  size less 36.
+- **Finding a run is quick** as long as a block has room for a catalog, which takes 36 bytes and 73 for
+  each run. The default block has room for all 800. Any tape after that point, or before the first run,
+  is read in full.
+
+| 1,900 MB in 200 runs, on the default drive | Tape time |
+|-|-|
+| Listing, or reading run 200 | 58 s |
+| Reading run 100 | 36 s |
+| Reading run 1 | 2 s |
+
+That recording takes about 1% more tape than it would with no runs. At worst, either call takes 12 s
+longer than a whole read back. A recording with no runs is written just as it was before the package
+had them, and tapes from then can be listed and take runs. Don't give a tape with runs to that older
+package, which takes a block with a run's start for a bad one.
 
 ### Choosing the buffer's size
 Use at least 8 blocks. No steady flow from 2 to 16 MB/s then stops the default drive once it's going,
@@ -105,10 +140,11 @@ away, so yours has to do these:
     tmp/demo --one-speed
     tmp/demo --power-cuts 3
 
-It records 400 MB of made-up wind tunnel runs, with a flaw in one write of a hundred, and checks all
-that reads back. That's about 90 s of tape time, and under a second of real time. The drive
-repositions 4 times, of which 3 are to label the tape and get started. With only its top speed, it
-repositions 19 times. The simulated tape is kept in memory, so the demo needs as much as it records.
+It records 400 MB of made-up wind tunnel runs, with a flaw in one write of a hundred. It names the
+runs, prints their list, and checks each one and a whole read back. Recording takes about 90 s of tape
+time, and under a second of real time. The drive repositions 4 times, of which 3 are to label the tape
+and get started. With only its top speed, it repositions 18 times. The simulated tape is kept in
+memory, so the demo needs as much as it records.
 
 ## Speed and memory
     stet build bench/main.stet -o tmp/bench
@@ -140,6 +176,12 @@ as is ever in use at once.
 - **Blocks** carry a recording number, a sequence number and an XXH64 checksum. A reader takes the
   next one in sequence and skips the rest, so a bad block is written again along with the one that
   followed it.
+- **A run's start** is stored among the readings, with a flag in its size that no reading can have.
+  Both are *entries*, and sequence numbers count both.
+- **Catalogs.** Once a run is safe, every 127th slot lists the safe runs and says how far the recording
+  had got. It's left out just after a flaw, when the recorder can't be sure what a reader has taken. To
+  list or read runs, a reader winds 2,540 slots at a time from catalog to catalog, and then reads on
+  from the last one that's before its goal.
 - **Recovery.** The recorder never writes more than 32 slots past a good block, so a longer gap is the
   end of the data. Two label zones take turns, so a power cut can't lose the recording's number.
 
@@ -152,26 +194,32 @@ returns, it has got at least as far as the last confirmed reading. `resume` find
 and the same then holds of the new recorder, through any number of power cuts. proved.stet has these
 claims, and format/tape.stet says what a tape means.
 
+- **Runs.** That tape also has the recorder's runs from the first, up to at least the last safe one,
+  each under its name and in its place among the readings. `resume` carries on with just those. No
+  reading's bytes are taken for a run's start. `begin_run` adds one after the readings so far, returns
+  its number and never allocates. It only refuses a name or a run that's past the limits, or if the
+  buffer is full or the recorder has stopped, and then nothing changes. When `flush` returns, every run
+  is safe. `list_runs` and `read_run` write nothing. That they give what the tape has is only tested.
 - **Starting.** If `start` returns, the tape has a new, empty recording, which that promise covers. If
   it fails, the old recording is whole, or the new one is empty. A new label is never written over
   the one that was found, and has a higher number.
 - **Reading any tape,** even a damaged one. The label that's found is the newest. A block is read as
-  data just when it's intact, has that label's number and starts at the next reading, up to the first
+  data just when it's intact, has that label's number and starts at the next entry, up to the first
   32 slots with no block of the recording. If there's no label, or a block shows that a confirmed
-  reading or the newest label is missing, neither `read_back` nor `resume` succeeds. They blame the
+  reading or run or the newest label is missing, neither `read_back` nor `resume` succeeds. They blame the
   tape for nothing else, and write nothing. No bytes can crash the code that checks a block.
 - **Appending.** A reading is only refused if it's too large, all the buffer's blocks are in use, or
   the recorder has stopped, and then the readings stay as they were. Otherwise it goes after the
   others. No other call adds, drops or changes one.
-- **The buffer's** blocks hold just the unconfirmed readings, with no gap and no overlap. A closed one
-  has the right checksum and count, splits into the readings that were stored in it, and raises the
-  confirmed count by that many when it's released. `each_unconfirmed` visits just those readings, in
+- **The buffer's** blocks hold just the unconfirmed entries, with no gap and no overlap. A closed one
+  has the right checksum and count, splits into the entries that were stored in it, and confirms just
+  those when it's released. `each_unconfirmed` visits just the readings among them, in
   order. The buffer never grows, and adding a reading to it never allocates.
-- **Writing.** Each block of data or padding that's given to the drive is intact, and has the header
+- **Writing.** Each block of data, padding or catalog that's given to the drive is intact, and has the header
   that it's later checked against. It goes in the next slot, so a recorder never goes back, and
   at most 32 past the last one that it knows to be good.
 - **Confirming.** A block is only confirmed if the drive's echo of its slot is intact, and has its
-  readings byte for byte. The confirmed count never falls. When `flush` returns, every accepted
+  entries byte for byte. The confirmed count never falls. When `flush` returns, every accepted
   reading is confirmed.
 - **Reservations.** A recorder gives a drive no reservation but its own. Unless the drive has accepted
   that in the same call, nothing is confirmed, the tape isn't blamed, and `run_until` doesn't succeed.
@@ -215,6 +263,9 @@ claims, and format/tape.stet says what a tape means.
   So too how seldom the tape repositions, and how much of it padding takes.
 - That a steady flow never stops the tape with 8 blocks or more, at generated rates, sizes and options,
   and that the buffer sizes above refuse nothing.
+- That a catalog leaves a reader just where reading would have, on generated tapes with flaws and cuts.
+- What `current_run` and `unsafe_runs` give, and that beginning runs doesn't stop a steady flow's tape.
+- How long listing and reading a run take, and how much tape runs use (test/runs.sh, at full size).
 - That a recorder stays stopped after a failure, and that one which has been taken over, or is on
   the wrong drive, can't write. Generated runs try that on drives that are alike, copied or different.
 - That tuning changed nothing but speed and memory. The tests keep a plain recorder and a plain drive,
@@ -222,4 +273,4 @@ claims, and format/tape.stet says what a tape means.
 
 The main promise is tested as well, from end to end on the simulated drive. The tests try every mix of
 flaws in five slots with a cut in and after each, and generated runs of flaws, cuts and new recordings
-against a plain list.
+against a plain list. Those also check the list of runs, and each run's readings.
