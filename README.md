@@ -199,7 +199,13 @@ claims, and format/tape.stet says what a tape means.
   reading's bytes are taken for a run's start. `begin_run` adds one after the readings so far, returns
   its number and never allocates. It only refuses a name or a run that's past the limits, or if the
   buffer is full or the recorder has stopped, and then nothing changes. When `flush` returns, every run
-  is safe. `list_runs` and `read_run` write nothing. That they give what the tape has is only tested.
+  is safe.
+- **Listing and reading runs,** provided that each catalog which the call finds is true. That a
+  recorder's catalogs are true is only tested. `list_runs` then gives just the tape's runs, in order,
+  each with its name, first reading and count. `read_run` visits just that run's readings, in order, and
+  only says `NoSuchRun` of one that isn't listed. In turn, the runs' readings are those of a whole read
+  back, and on a tape that a recorder left, each is in the run that it was accepted in. Neither call
+  blames an undamaged tape, and neither writes, whatever the catalogs say.
 - **Starting.** If `start` returns, the tape has a new, empty recording, which that promise covers. If
   it fails, the old recording is whole, or the new one is empty. A new label is never written over
   the one that was found, and has a higher number.
@@ -263,7 +269,8 @@ claims, and format/tape.stet says what a tape means.
   So too how seldom the tape repositions, and how much of it padding takes.
 - That a steady flow never stops the tape with 8 blocks or more, at generated rates, sizes and options,
   and that the buffer sizes above refuse nothing.
-- That a catalog leaves a reader just where reading would have, on generated tapes with flaws and cuts.
+- That a catalog is true, so that it leaves a reader just where reading would have. That's tried on
+  generated tapes with flaws and cuts.
 - What `current_run` and `unsafe_runs` give, and that beginning runs doesn't stop a steady flow's tape.
 - How long listing and reading a run take, and how much tape runs use (test/runs.sh, at full size).
 - That a recorder stays stopped after a failure, and that one which has been taken over, or is on

@@ -9,11 +9,11 @@ import ./drive { Drive, Reservation, Specs, Speed }
 import ./format/block { Header, header_size }
 import ./format/bulk
 import ./format/catalog
-import ./format/entry { Entry, max_name_size, readings_among, run_count }
+import ./format/entry { Entry, max_name_size, readings_among, readings_in_run, run_count }
 import ./format/label
 import ./format/layout { max_gap }
 import ./format/runs { Start, max_runs }
-import ./format/scan { End }
+import ./format/scan { End, is_being_read }
 import ./format/tape { Slots, contents, drive_could_leave, drive_holds, is_readable, is_sound }
 import ./recording/buffer { Buffer }
 import ./recording/journal { Journal, Progress }
@@ -191,6 +191,13 @@ pub proof fn Recorder.keeps_its_promise(self, before: [[u8]], after: [[u8]]) {
   // Its runs start in the same places under the same names, up to at least the last safe one.
   claim contents(after).entries.is_prefix_of(@entries())
   claim run_count(contents(after).entries) >= @safe_runs()
+
+  // So no reading is in any run but the one that it was accepted in.
+  claim every run: Int {
+    readings_in_run(contents(after).entries, run).is_prefix_of(readings_in_run(@entries(), run))
+  } by {
+    entry.run_going_on(contents(after).entries, @entries(), run)
+  }
 
   @journal.reads_back(@buffer.entries, before, after)
   entry.going_on(contents(after).entries, @entries())
@@ -431,25 +438,73 @@ pub fn read_back<E>(visit: fn([u8]) fails E) -> Size fails E | drive.DriveError 
 
 // Lists the runs of the tape's current recording, in order. Run 0 is only there if it has readings.
 pub fn list_runs() -> List<Run> fails drive.DriveError | layout.TapeError uses drive.Drive {
+  claim every slots: Slots {
+    if succeeds and is_being_read(slots) {
+      entries = contents(slots).entries
+      runs.lists_first(result, run_count(entries) + 1, entries)
+    }
+  }
+
+  claim every slots: Slots {
+    if fails TapeError and is_being_read(slots) { not is_readable(slots) }
+  }
+
   claim never uses Drive.begin_write
 
   var scratch = room_for_a_block()
   end = scan.through_run(Int.max_value(), edit scratch, _ => {})
-  var listed = List<Run>()
-  for number in 0..=end.starts.size {
-    if runs.find(number, end.starts, end.readings()) is some(run) { listed.push(run) }
+  prove every slots: Slots {
+    if is_being_read(slots) {
+      runs.are_those_of(end.starts, end.entries - end.starts.size, contents(slots))
+    }
   }
 
-  listed
+  runs.list(end.starts, end.readings())
 }
 
 // Calls visit with each reading of one run, in order, and returns their count.
 pub fn read_run<E>(number: Int, visit: fn([u8]) fails E) -> Size
     fails E | NoSuchRun | drive.DriveError | layout.TapeError uses drive.Drive {
+  // Each reading that's visited is the run's next one, and none is left out.
+  claim before block.hand_over(reading, _) {
+    every slots: Slots {
+      if is_being_read(slots) {
+        readings_in_run(contents(slots).entries, number).get(block.hand_over.calls.size) == reading
+      }
+    }
+  }
+
+  claim every slots: Slots {
+    if succeeds and is_being_read(slots) {
+      runs.has_run(contents(slots).entries, number)
+        and result == readings_in_run(contents(slots).entries, number).size
+        and result == block.hand_over.calls.size
+    }
+  }
+
+  claim every slots: Slots {
+    if is_being_read(slots) {
+      (not fails NoSuchRun or not runs.has_run(contents(slots).entries, number))
+        and (not fails TapeError or not is_readable(slots))
+    }
+  }
+
   claim never uses Drive.begin_write except [visit]
 
   var scratch = room_for_a_block()
   end = scan.through_run(number, edit scratch, visit)
+  prove every slots: Slots {
+    if is_being_read(slots) {
+      (taken, all) = (end.taken(slots), contents(slots).entries)
+      runs.are_those_of(end.starts, end.entries - end.starts.size, end.so_far(slots))
+        and readings_in_run(taken, number) == readings_in_run(all, number)
+        and runs.has_run(taken, number) == runs.has_run(all, number)
+    }
+  } by {
+    entry.going_on(end.taken(slots), contents(slots).entries)
+    entry.run_going_on(end.taken(slots), contents(slots).entries, number)
+  }
+
   run = runs.find(number, end.starts, end.readings()) else fail NoSuchRun { number }
   run.count
 }

@@ -16,7 +16,7 @@
 
 import xxh
 import ./bulk
-import ./entry { Entry, Kind, max_name_size, readings_among, run_count }
+import ./entry { Entry, Kind, max_name_size, readings_among, readings_in_run, run_count }
 
 pub const header_size = 32
 
@@ -204,8 +204,20 @@ pub fn each_reading<E>(block: [u8], visit: fn([u8]) fails E) fails E {
 pub fn each_reading_in_run<E>(block: [u8], run: Int, visit: fn([u8]) fails E) fails E {
   require block.size >= header_size
 
+  spec readings = readings_in_run(entries_of(block), run)
+  claim before hand_over(reading, _) { readings.get(hand_over.calls.size) == reading }
+  claim if succeeds { hand_over.calls.size == readings.size }
+
   var rest = block[header_size..], run_starts = 0
   while split_entry(rest) is some(first) {
+    invariant hand_over.calls.size <= readings.size
+    invariant readings[hand_over.calls.size..] == readings_in_run(split(rest), run - run_starts)
+
+    proof entry.joined_in_run(
+      [Entry { kind: first.kind, bytes: first.bytes }],
+      split(first.rest),
+      run - run_starts,
+    )
     if first.kind is :run_start {
       run_starts += 1
     } else if run_starts == run {

@@ -1,12 +1,12 @@
-// Reads the current recording from its start, sorts out the repeats, and finds the end of the data.
+// Reads the current recording, sorts out the repeats, and finds a run or the end of the data.
 
 import ../drive { Drive, DriveError }
 import ./block { Header, Summary }
 import ./catalog
-import ./entry { Entry, readings_among, run_count }
+import ./entry { Entry, marks_among, readings_among, readings_in_run, run_count }
 import ./label
 import ./layout { TapeError, first_data_slot, max_gap }
-import ./runs { Start }
+import ./runs { Start, marks_of }
 import ./tape { Contents, Slots, contents, current_recording, drive_holds, is_readable }
 
 // Where a recording ends. No slot after `last_good_slot` has a block of it, even one to be skipped.
@@ -57,7 +57,11 @@ pub fn to_end(edit scratch: [u8]) -> End {
   claim if succeeds { result.has_read_all() }
   claim every slots: Slots {
     if drive_holds(slots) {
-      if succeeds { result.is_end_of(slots) } else { fails DriveError or not is_readable(slots) }
+      if succeeds {
+        result.is_end_of(slots) and result.found == contents(slots).entries
+      } else {
+        fails DriveError or not is_readable(slots)
+      }
     }
   }
 
@@ -65,7 +69,7 @@ pub fn to_end(edit scratch: [u8]) -> End {
   while end.read_on(edit scratch) is not none {
     invariant end.has_read_all()
     invariant every slots: Slots {
-      if drive_holds(slots) { end.is_part_of(slots) }
+      if drive_holds(slots) { end.is_part_of(slots) and end.found == end.taken(slots) }
     }
   }
 
@@ -82,7 +86,10 @@ pub fn each_reading<E>(edit scratch: [u8], visit: fn([u8]) fails E) -> End {
     }
   }
 
-  claim if succeeds { block.hand_over.calls.size == result.readings() }
+  claim if succeeds {
+    block.hand_over.calls.size == result.entries - result.starts.size
+  }
+
   claim every slots: Slots {
     if drive_holds(slots) {
       if succeeds { result.is_end_of(slots) } else { not fails TapeError or not is_readable(slots) }
@@ -93,7 +100,7 @@ pub fn each_reading<E>(edit scratch: [u8], visit: fn([u8]) fails E) -> End {
   while end.read_on(edit scratch) is some(size) {
     invariant end.has_read_all() and block.hand_over.calls.size == end.readings()
     invariant every slots: Slots {
-      if drive_holds(slots) { end.is_part_of(slots) }
+      if drive_holds(slots) { end.is_part_of(slots) and end.found == end.taken(slots) }
     }
 
     prove every slots: Slots {
@@ -113,8 +120,35 @@ pub fn each_reading<E>(edit scratch: [u8], visit: fn([u8]) fails E) -> End {
 // Calls visit with each of a run's readings, and stops at the block in which the next run starts.
 // If there's no next run, it returns where the data ends.
 pub fn through_run<E>(run: Int, edit scratch: [u8], visit: fn([u8]) fails E) -> End {
+  claim before block.hand_over(reading, _) {
+    every slots: Slots {
+      if is_being_read(slots) {
+        readings_in_run(contents(slots).entries, run).get(block.hand_over.calls.size) == reading
+      }
+    }
+  }
+
+  claim every slots: Slots {
+    if is_being_read(slots) {
+      if succeeds {
+        block.hand_over.calls.size == readings_in_run(contents(slots).entries, run).size
+          and (result.starts.size > run or result.is_end_of(slots))
+          and result.is_part_of(slots)
+      } else {
+        not fails TapeError or not is_readable(slots)
+      }
+    }
+  }
+
   var end = beginning(edit scratch), has_hopped = false
   while end.starts.size <= run {
+    invariant every slots: Slots {
+      if is_being_read(slots) {
+        end.is_part_of(slots)
+          and block.hand_over.calls.size == readings_in_run(end.taken(slots), run).size
+      }
+    }
+
     // There are no catalogs before the first run.
     if not has_hopped and 0 < end.starts.size < run {
       end.hop_toward(run, edit scratch)
@@ -122,10 +156,43 @@ pub fn through_run<E>(run: Int, edit scratch: [u8], visit: fn([u8]) fails E) -> 
     }
 
     earlier_runs = end.starts.size
+    spec earlier = end
     size = end.read_on(edit scratch) else break
+    prove every slots: Slots {
+      if is_being_read(slots) {
+        readings_in_run(end.taken(slots), run)
+            == readings_in_run(earlier.taken(slots), run)
+              + readings_in_run(block.entries_of(scratch[..size]), run - earlier_runs)
+          and readings_in_run(end.taken(slots), run)
+            .is_prefix_of(readings_in_run(contents(slots).entries, run))
+      }
+    } by {
+      entry.joined_in_run(earlier.taken(slots), block.entries_of(scratch[..size]), run)
+      entry.run_going_on(end.taken(slots), contents(slots).entries, run)
+    }
+
+    prove every slots: Slots {
+      if is_being_read(slots) {
+        here = readings_in_run(block.entries_of(scratch[..size]), run - earlier_runs)
+        all = readings_in_run(contents(slots).entries, run)
+        block.hand_over.calls.size == readings_in_run(earlier.taken(slots), run).size
+          and every index in 0..here.size {
+            all.get(block.hand_over.calls.size + index) == here[index]
+          }
+      }
+    }
+
     if end.starts.size >= run {
       block.each_reading_in_run(scratch[..size], run - earlier_runs, visit)
     }
+  }
+
+  prove every slots: Slots {
+    if is_being_read(slots) {
+      readings_in_run(end.taken(slots), run) == readings_in_run(contents(slots).entries, run)
+    }
+  } by {
+    entry.run_going_on(end.taken(slots), contents(slots).entries, run)
   }
 
   end
@@ -133,7 +200,19 @@ pub fn through_run<E>(run: Int, edit scratch: [u8], visit: fn([u8]) fails E) -> 
 
 // Winds on from catalog to catalog, as long as that doesn't pass the start of this run.
 fn End.hop_toward(edit self, run: Int, edit scratch: [u8]) {
+  proved require @starts.size < run
+
+  claim @starts.size < run
+  claim every slots: Slots {
+    if is_being_read(slots) and (old self).is_part_of(slots) { @is_part_of(slots) }
+  }
+
   loop {
+    invariant @starts.size < run
+    invariant every slots: Slots {
+      if is_being_read(slots) and (old self).is_part_of(slots) { @is_part_of(slots) }
+    }
+
     slot = (@last_good_slot + hop_size).round_up(catalog.interval)
     later = find_catalog(@recording, slot, edit scratch) else return
     if later.starts.size >= run { return }
@@ -182,9 +261,10 @@ fn End.read_on(edit self, edit scratch: [u8]) -> Size? {
       if fails {
         fails DriveError or not is_readable(slots)
       } else if result is none {
-        @is_end_of(slots)
+        @is_end_of(slots) and @is_part_of(slots) and @taken(slots) == (old self).taken(slots)
       } else {
-        @is_part_of(slots) and @found.is_prefix_of(contents(slots).entries)
+        @is_part_of(slots)
+          and @taken(slots) == (old self).taken(slots) + block.entries_of(scratch[..result else 0])
       }
     }
   }
@@ -194,7 +274,9 @@ fn End.read_on(edit self, edit scratch: [u8]) -> Size? {
     invariant @entries == old @entries and @starts.size == old @starts.size
     invariant every slots: Slots {
       if drive_holds(slots) and (old self).is_part_of(slots) {
-        @contents() == tape.contents_before(slots, @recording, slot)
+        @is_part_of(slots)
+          and tape.contents_before(slots, @recording, slot) == @so_far(slots)
+          and @taken(slots) == (old self).taken(slots)
       }
     }
 
@@ -230,17 +312,35 @@ fn End.take_in(edit self, slot: Size, bytes: [u8]) -> Bool {
   }
 
   // And every such block does count, unless it shows that the recording is damaged.
-  spec expected = (old self).contents().with_slot(old @recording, slot, bytes)
-  claim if (old self).has_read_all() {
-    @has_read_all() and if fails { expected.is_damaged } else { @contents() == expected }
+  claim every so_far: Contents {
+    if (old self).agrees_with(so_far) {
+      expected = so_far.with_slot(old @recording, slot, bytes)
+      if fails {
+        expected.is_damaged
+      } else {
+        @agrees_with(expected)
+          and expected.entries == so_far.entries + if result { block.entries_of(bytes) } else { [] }
+      }
+    }
   }
 
+  claim if (old self).has_read_all() { @has_read_all() }
+  claim @last_good_slot == old @last_good_slot or @last_good_slot == slot
   claim @recording == old @recording
 
   Summary { header, run_starts } = block.summarize(bytes) else return false
   match judge(header, @recording, @entries) {
     :next => {
       proof entry.joined(@found, block.entries_of(bytes))
+      prove every so_far: Contents {
+        if @agrees_with(so_far) {
+          marks_among(so_far.entries + block.entries_of(bytes), 0)
+            == marks_of(@starts) + marks_among(block.entries_of(bytes), @entries - @starts.size)
+        }
+      } by {
+        entry.joined_marks(so_far.entries, block.entries_of(bytes), 0)
+      }
+
       if run_starts > 0 { add_starts(edit @starts, @readings(), bytes) }
       @entries += header.count
       @found = proof_only(@found + block.entries_of(bytes))
@@ -260,14 +360,18 @@ fn End.take_in(edit self, slot: Size, bytes: [u8]) -> Bool {
 fn add_starts(edit starts: List<Start>, first_reading: Size, bytes: [u8]) {
   require bytes.size >= block.header_size
 
-  claim starts.size == old starts.size + run_count(block.entries_of(bytes))
+  spec expected = marks_of(old starts) + marks_among(block.entries_of(bytes), first_reading)
+  claim marks_of(starts) == expected
 
   var rest = bytes[block.header_size..], reading = first_reading
   while block.split_entry(rest) is some(first) {
-    invariant starts.size + run_count(block.split(rest))
-      == old starts.size + run_count(block.entries_of(bytes))
+    invariant marks_of(starts) + marks_among(block.split(rest), reading) == expected
 
-    proof entry.joined([Entry { kind: first.kind, bytes: first.bytes }], block.split(first.rest))
+    proof entry.joined_marks(
+      [Entry { kind: first.kind, bytes: first.bytes }],
+      block.split(first.rest),
+      reading,
+    )
     if first.kind is :reading { reading += 1 } else { starts.push(Start(reading, first.bytes)) }
     rest = first.rest
   }
@@ -277,18 +381,35 @@ pub spec fn End.has_read_all(self) -> Bool {
   @entries == @found.size and @starts.size == run_count(@found)
 }
 
+// Whether this is the tape that's being read, and each catalog that was found on it said just what
+// reading up to there would have. That a recorder writes no other kind is only tested.
+pub spec fn is_being_read(slots: [[u8]]) -> Bool {
+  drive_holds(slots) and every find_catalog(_, _, _) returned found {
+    found is not some(end) or end.is_part_of(slots)
+  }
+}
+
 // Whether this is where the tape's current recording ends.
 pub spec fn End.is_end_of(self, slots: [[u8]]) -> Bool {
-  @recording == current_recording(slots) and @contents() == contents(slots)
+  @recording == current_recording(slots) and @agrees_with(contents(slots))
 }
 
 // Whether this is how the current recording stands after one of its blocks.
-spec fn End.is_part_of(self, slots: [[u8]]) -> Bool {
-  @has_read_all()
-    and @recording == current_recording(slots)
-    and @contents() == tape.contents_before(slots, @recording, @last_good_slot + 1)
+pub spec fn End.is_part_of(self, slots: [[u8]]) -> Bool {
+  @recording == current_recording(slots)
+    and @agrees_with(@so_far(slots))
+    and @taken(slots).is_prefix_of(contents(slots).entries)
 }
 
-spec fn End.contents(self) -> Contents {
-  Contents { entries: @found, last_good_slot: @last_good_slot }
+pub spec fn End.so_far(self, slots: [[u8]]) -> Contents {
+  tape.contents_before(slots, @recording, @last_good_slot + 1)
+}
+
+pub spec fn End.taken(self, slots: [[u8]]) -> [Entry] { @so_far(slots).entries }
+
+spec fn End.agrees_with(self, read: Contents) -> Bool {
+  not read.is_damaged
+    and @last_good_slot == read.last_good_slot
+    and @entries == read.entries.size
+    and marks_of(@starts) == marks_among(read.entries, 0)
 }
