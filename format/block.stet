@@ -14,6 +14,7 @@
 // It mustn't be a CRC. A reading that ends with its own CRC has the same effect on the block's
 // whatever it says, so a torn block could pass with an older recording's readings in it.
 
+import hint
 import xxh
 import ./bulk
 import ./entry { Entry, Kind, max_name_size, readings_among, readings_in_run, run_count }
@@ -131,7 +132,12 @@ pub inline fn put_entry(edit space: [u8], kind: Kind, bytes: [u8]) {
 fn starts_a_run(word: u32) -> Bool { run_start_flag < word <= run_start_flag + max_name_size }
 
 fn size_in(word: u32) -> Size {
-  if starts_a_run(word) { word - run_start_flag } else { word }
+  if starts_a_run(word) {
+    hint.cold_path()  // As a branch, this doesn't delay each step from one reading to the next.
+    return word - run_start_flag
+  }
+
+  word
 }
 
 // An entry's kind and bytes, and the entries after it.
