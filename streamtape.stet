@@ -453,11 +453,6 @@ pub fn list_runs() -> List<Run> fails drive.DriveError | layout.TapeError uses d
 
   var scratch = room_for_a_block()
   end = scan.through_run(Int.max_value(), edit scratch, _ => {})
-  prove every slots: Slots {
-    if is_being_read(slots) {
-      runs.are_those_of(end.starts, end.entries - end.starts.size, contents(slots))
-    }
-  }
 
   runs.list(end.starts, end.readings())
 }

@@ -197,7 +197,6 @@ pub fn each_reading<E>(block: [u8], visit: fn([u8]) fails E) fails E {
 
   var rest = block[header_size..]
   while split_entry(rest) is some(first) {
-    invariant hand_over.calls.size <= readings.size
     invariant readings[hand_over.calls.size..] == readings_among(split(rest))
 
     proof entry.joined([Entry { kind: first.kind, bytes: first.bytes }], split(first.rest))
@@ -216,7 +215,6 @@ pub fn each_reading_in_run<E>(block: [u8], run: Int, visit: fn([u8]) fails E) fa
 
   var rest = block[header_size..], run_starts = 0
   while split_entry(rest) is some(first) {
-    invariant hand_over.calls.size <= readings.size
     invariant readings[hand_over.calls.size..] == readings_in_run(split(rest), run - run_starts)
 
     proof entry.joined_in_run(

@@ -88,7 +88,6 @@ pub proof fn joined_marks(first: [Entry], second: [Entry], number: Int) {
   claim marks_among(first + second, number)
     == marks_among(first, number) + marks_among(second, number + first.size - run_count(first))
 
-  joined(first, second)
   if second.size > 0 { joined_marks(first, second[..second.size - 1], number) }
 }
 
@@ -98,7 +97,6 @@ pub proof fn joined_in_run(first: [Entry], second: [Entry], run: Int) {
   claim readings_in_run(first + second, run)
     == readings_in_run(first, run) + readings_in_run(second, run - run_count(first))
 
-  joined(first, second)
   if second.size > 0 { joined_in_run(first, second[..second.size - 1], run) }
 }
 
@@ -108,8 +106,6 @@ pub proof fn run_going_on(first: [Entry], all: [Entry], run: Int) {
 
   claim readings_in_run(first, run).is_prefix_of(readings_in_run(all, run))
   claim if run < run_count(first) { readings_in_run(first, run) == readings_in_run(all, run) }
-
-  joined_in_run(first, all[first.size..], run)
 }
 
 // Later entries only add to the readings and the runs.
@@ -118,6 +114,4 @@ pub proof fn going_on(first: [Entry], all: [Entry]) {
 
   claim readings_among(first).is_prefix_of(readings_among(all))
   claim run_count(first) <= run_count(all)
-
-  joined(first, all[first.size..])
 }

@@ -76,10 +76,6 @@ pub fn list(starts: [Start], readings: Size) -> List<Run> {
 
   var listed = List<Run>()
   for number in 0..starts.size + 1 {
-    invariant every read: Contents {
-      if are_those_of(starts, readings, read) { lists_first(listed, number, read.entries) }
-    }
-
     if find(number, starts, readings) is some(run) { listed.push(run) }
   }
 

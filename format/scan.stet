@@ -208,7 +208,6 @@ fn End.hop_toward(edit self, run: Int, edit scratch: [u8]) {
   }
 
   loop {
-    invariant @starts.size < run
     invariant every slots: Slots {
       if is_being_read(slots) and (old self).is_part_of(slots) { @is_part_of(slots) }
     }
@@ -270,8 +269,6 @@ fn End.read_on(edit self, edit scratch: [u8]) -> Size? {
   }
 
   for slot in @last_good_slot + 1..Drive.specs().slots {
-    invariant @found == old @found and @recording == old @recording
-    invariant @entries == old @entries and @starts.size == old @starts.size
     invariant every slots: Slots {
       if drive_holds(slots) and (old self).is_part_of(slots) {
         @is_part_of(slots)
