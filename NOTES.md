@@ -43,6 +43,8 @@ None.
 - A `start` that fails leaves either the old recording whole, or the new one empty.
 - If a later block shows that a confirmed one has gone bad, the recording reads up to the bad one,
   fails with `missing`, and can't be resumed. A new recording can still be started.
+- A flow of about 1 MB/s only just earns the padding that keeps the default drive moving. A run's start
+  or a catalog shifts how its blocks fill, as one more reading would, and it may then run dry.
 - A catalog isn't padding, so a lull may run one slot in 127 past `padding_slots`.
 - An empty reading is a reading like any other.
 - A reading that was never confirmed may read back, if it reached the tape whole, along with all the
