@@ -339,6 +339,17 @@ fn Buffer.close_newest(edit self, header: Header) {
   seal_within(edit @memory, cell.start, cell.end, header)
   @limit = @cursor
   @closed_blocks += 1
+
+  // These steps keep the search for the type's claims short.
+  proof {
+    was = old self
+    prove every each in 0..=@blocks { @sequence_at(each) == was.sequence_at(each) }
+    prove every each in 0..@blocks {
+      @start_of(each) == was.start_of(each) and @end_of(each) == was.end_of(each)
+    }
+
+    prove every each in 0..@blocks { @entries_in(each) == was.entries_in(each) }
+  }
 }
 
 // Seals one block of the memory, and leaves all but its header alone.
