@@ -14,7 +14,6 @@
 // It mustn't be a CRC. A reading that ends with its own CRC has the same effect on the block's
 // whatever it says, so a torn block could pass with an older recording's readings in it.
 
-import hint
 import xxh
 import ./bulk
 import ./entry { Entry, Kind, max_name_size, readings_among, readings_in_run, run_count }
@@ -27,7 +26,7 @@ pub const entry_overhead = 4
 const checksum_size = 8
 const run_start_flag = 1 << 31
 
-// A catalog has this where a first entry's size would be. No block has room for such an entry.
+// A catalog has this where a first entry's size would be. No entry begins with it.
 const catalog_mark: u32 = 0xffff_ffff
 
 // As the seed, this keeps blank tape and other formats from passing. It spells "STRTAPE2".
@@ -61,7 +60,7 @@ pub fn empty(header: Header) -> [u8; header_size] {
 
 // Marks and seals a block whose catalog is already in place.
 pub fn seal_catalog(edit block: [u8], header: Header) {
-  require header_size + 4 <= block.size < catalog_mark, header.count == 0
+  require header_size + 4 <= block.size, header.count == 0
 
   claim is_intact(block) and has_header(block, header) and entries_of(block).is_empty()
 
@@ -72,7 +71,7 @@ pub fn seal_catalog(edit block: [u8], header: Header) {
 pub fn is_catalog(block: [u8]) -> Bool {
   claim result == has_catalog_mark(block)
 
-  block.le32(header_size) == catalog_mark and block.size < catalog_mark
+  block.le32(header_size) == catalog_mark
 }
 
 // What an intact block says of itself, and how many of its entries start a run.
@@ -127,18 +126,14 @@ pub inline fn put_entry(edit space: [u8], kind: Kind, bytes: [u8]) {
   bulk.copy_reading(edit space[entry_overhead..], bytes)
 }
 
-// These two read the word that an entry begins with. A flag with a size that no name has isn't a
-// run's start, so it's taken for a reading that runs past the end of its block.
-fn starts_a_run(word: u32) -> Bool { run_start_flag < word <= run_start_flag + max_name_size }
-
-fn size_in(word: u32) -> Size {
-  if starts_a_run(word) {
-    hint.cold_path()  // As a branch, this doesn't delay each step from one reading to the next.
-    return word - run_start_flag
-  }
-
-  word
+// These read the word that an entry begins with. If it's flagged, its size has to be a name's.
+fn is_entry_word(word: u32) -> Bool {
+  word != run_start_flag and word <= run_start_flag + max_name_size
 }
+
+fn starts_a_run(word: u32) -> Bool { word >= run_start_flag }
+
+fn size_in(word: u32) -> Size { word % run_start_flag }
 
 // An entry's kind and bytes, and the entries after it.
 pub data Split { kind: Kind, bytes: [u8], rest: [u8] }
@@ -154,7 +149,7 @@ pub fn split_entry(entries: [u8]) -> Split? {
 
   word = try entries.le32(0)
   end = entry_overhead + size_in(word)
-  if end > entries.size { return none }
+  if end > entries.size or not is_entry_word(word) { return none }
   kind: Kind = if starts_a_run(word) { :run_start } else { :reading }
   Split { kind, bytes: entries[entry_overhead..end], rest: entries[end..] }
 }
@@ -179,6 +174,7 @@ fn count_run_starts(entries: [u8], count: u32) -> Size? {
     entries.prefetch(at + 512)
     entries.prefetch(at + 576)
     word = entries.load_le32(at)
+    if not is_entry_word(word) { return none }
     at += entry_overhead + size_in(word)
     run_starts += Int(starts_a_run(word))
     found += 1
@@ -268,11 +264,13 @@ pub spec fn is_whole(bytes: [u8]) -> Bool {
 }
 
 spec fn starts_with_entry(bytes: [u8]) -> Bool {
-  bytes.size >= 4 and 4 + size_for(bytes.load_le32(0)) <= bytes.size
+  bytes.size >= 4
+    and 4 + size_for(bytes.load_le32(0)) <= bytes.size
+    and can_be_stored(kind_for(bytes.load_le32(0)), size_for(bytes.load_le32(0)))
 }
 
 spec fn kind_for(word: Int) -> Kind {
-  if 0x8000_0001 <= word <= 0x8000_0040 { :run_start } else { :reading }
+  if word >= 0x8000_0000 { :run_start } else { :reading }
 }
 
 spec fn size_for(word: Int) -> Int {
@@ -309,7 +307,7 @@ pub proof fn splits_back(before: [u8], kind: Kind, bytes: [u8], after: [u8]) {
 }
 
 spec fn has_catalog_mark(block: [u8]) -> Bool {
-  36 <= block.size < 0xffff_ffff and block.load_le32(32) == 0xffff_ffff
+  36 <= block.size and block.load_le32(32) == 0xffff_ffff
 }
 
 spec fn has_a_header(block: [u8]) -> Bool {
