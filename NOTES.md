@@ -7,7 +7,8 @@ None.
 1. Every reading that I was told is safe reads back once, in order and unchanged, whenever the power
    failed.
 2. I'm never given a torn block, or a leftover from an older recording, as if it were my data.
-3. No reading vanishes silently. It's either taken, or I'm told that it wasn't.
+3. No reading vanishes silently. It's either taken, or I'm told that it wasn't. One that was taken is
+   only dropped if I cancel its run, and I'm told how many were.
 4. A reading is only called safe once it has been read back from the tape and found good.
 5. A bad block is written again further along. The recorder never goes back over what it wrote.
 6. The recorder's memory is fixed when the recording starts, however many runs it begins.
@@ -22,12 +23,20 @@ None.
 11. A reading only ever reads back in the run that it was accepted in, and no reading's bytes can pass
     for a run's start.
 12. A run is safe by the time that any reading after its start is confirmed, or a flush returns.
-13. Beginning a run never waits and never stops a moving tape. A refusal says why, and changes nothing.
+13. Beginning a run never waits and never stops a moving tape, except that in a flow of under 2 MB/s, a
+    run's start may cost a moving tape what one more reading would. A refusal says why, and changes
+    nothing.
 14. Listing and reading a run never write. Reading a run never skips over a block that has gone bad.
 15. On the default drive, with 1,900 MB in 200 equal runs, listing or reading one takes at most 65 s,
     and runs cost at most 2% more tape. On any undamaged tape there, neither call takes over 15 s longer
     than a whole read back.
 16. A tape from before there were runs still reads back and resumes, and can be listed and take runs.
+17. A canceled run is never listed, and none of its readings ever reads back. Its number, its place
+    in the limit on runs and its room in the buffer are free again.
+18. Whatever came before a canceled run is untouched, and waits for the tape no longer than it would
+    have. A stopped tape doesn't start for a run that has been canceled.
+19. Canceling never waits. It's too late once the run is safe, and never if the tape has stood still
+    since the run began. A refusal says why, and changes nothing.
 
 ## Other rules
 - More than 30 bad slots in a row fail with `bad_stretch`. Resuming tries the same slots again, so a
@@ -43,8 +52,11 @@ None.
 - A `start` that fails leaves either the old recording whole, or the new one empty.
 - If a later block shows that a confirmed one has gone bad, the recording reads up to the bad one,
   fails with `missing`, and can't be resumed. A new recording can still be started.
-- A flow of about 1 MB/s only just earns the padding that keeps the default drive moving. A run's start
-  or a catalog shifts how its blocks fill, as one more reading would, and it may then run dry.
+- A flow of about 1 MB/s only just earns the padding that keeps the default drive moving. A catalog
+  shifts how its blocks fill, as one more reading would, and it may then run dry.
+- A stopped recorder fails to cancel with `Stopped`, even if there's no run or it's too late.
+- After a cancel, a tape that's moving writes all that came before the run, even if that takes a
+  part-filled block which no padding is left for.
 - A catalog isn't padding, so a lull may run one slot in 127 past `padding_slots`.
 - An empty reading is a reading like any other.
 - A reading that was never confirmed may read back, if it reached the tape whole, along with all the
