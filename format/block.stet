@@ -183,6 +183,44 @@ fn count_run_starts(entries: [u8], count: u32) -> Size? {
   if at == entries.size and found == count { Size(run_starts) } else { none }
 }
 
+// Where an entry is among others: how many bytes come before it, and how many entries.
+pub data Place { offset: Size, index: Size }
+
+// Finds the run's start that comes after just this many others, if the entries have one.
+pub fn find_run_start(entries: [u8], earlier_runs: Size) -> Place? {
+  spec all = split(entries)
+  claim (result is not none) == (earlier_runs < run_count(all))
+  claim if result is some(place) {
+    place.index < all.size
+      and all[place.index].kind is :run_start
+      and run_count(all[..place.index]) == earlier_runs
+      and place.offset <= entries.size
+      and is_whole(entries[..place.offset])
+      and split(entries[..place.offset]) == all[..place.index]
+  }
+
+  var offset = 0, index = 0, run_starts = 0
+  while split_entry(entries[offset..]) is some(first) {
+    invariant 0 <= index <= offset <= entries.size and is_whole(entries[..offset])
+    invariant all == split(entries[..offset]) + split(entries[offset..])
+    invariant index == split(entries[..offset]).size
+    invariant run_starts == run_count(split(entries[..offset])) <= earlier_runs
+
+    proof entry.going_on(all[..index + 1], all)
+    if first.kind is :run_start {
+      if run_starts == earlier_runs { return Place { offset, index } }
+      run_starts += 1
+    }
+
+    end = offset + entry_overhead + first.bytes.size
+    proof splits_back(entries[..offset], first.kind, first.bytes, entries[..end])
+    offset = end
+    index += 1
+  }
+
+  none
+}
+
 // Calls visit with each of a block's readings, in order.
 pub fn each_reading<E>(block: [u8], visit: fn([u8]) fails E) fails E {
   require block.size >= header_size

@@ -198,3 +198,13 @@ test "a good checksum doesn't excuse a name that's empty or too long" {
   seal(edit block, Header { recording: 7, count: 1 })
   expect (open(block) is none) == (size == 0 or size == 65)
 }
+
+test "a run's start is found by how many come before it, and no reading passes for one" {
+  start: List<u8> = [1, 0, 0, 0x80, 'a']
+  reading = concat([[5, 0, 0, 0], start])
+  entries = start + reading + start + start + reading
+  expect find_run_start(entries, 0) == Place { offset: 0, index: 0 }
+  expect find_run_start(entries, 1) == Place { offset: 14, index: 2 }
+  expect find_run_start(entries, 2) == Place { offset: 19, index: 3 }
+  expect find_run_start(entries, 3) is none and find_run_start([], 0) is none
+}
