@@ -1,8 +1,8 @@
-// A fixed ring of blocks, which holds each entry from when it's accepted until it's confirmed.
-// Entries are copied straight into the block that will go to the drive.
+// A fixed ring of blocks, which holds each entry from when it's accepted until it's confirmed, or
+// its run is dropped. Entries are copied straight into the block that will go to the drive.
 
 import ../drive { BlockSize }
-import ../format/block { Header, header_size, is_extended, entry_overhead }
+import ../format/block { Header, Place, header_size, is_extended, entry_overhead }
 import ../format/entry { Entry, Kind, run_count }
 
 pub type Capacity = Int where 2 <= it <= 1 << 32
@@ -29,7 +29,8 @@ type Cell {
 }
 
 // Blocks are numbered from the oldest, which is 0. All but the newest are closed, and take no more
-// entries. The newest is closed once it has been written, so that its repeats hold the same ones.
+// entries. A block is sealed once it has been got ready to be written, and then it's closed for
+// good, so that its repeats hold the same ones. Until then, dropping a run may open it again.
 pub type Buffer {
   pub readonly block_size: BlockSize,
   pub readonly recording: u32,
@@ -48,6 +49,7 @@ pub type Buffer {
   oldest: Size = 0,
   pub readonly blocks: Size = 0,
   pub readonly closed_blocks: Size = 0,
+  sealed_blocks: Size = 0,
 
   // The entries in the buffer are those numbered from `released` up to `accepted`.
   pub readonly released: Size,
@@ -61,7 +63,7 @@ pub type Buffer {
   pub readonly entries: ProofOnly<List<Entry>>,
 }
   claim 2 <= @cells.size <= 1 << 32 and @oldest < @cells.size
-  claim @closed_blocks <= @blocks <= min(@closed_blocks + 1, @cells.size)
+  claim @sealed_blocks <= @closed_blocks <= @blocks <= min(@closed_blocks + 1, @cells.size)
 
   // Its blocks hold the entries from `released` up to `accepted`, with no gap and no overlap.
   claim @released == @sequence_at(0) and @accepted == @entries.size
@@ -102,7 +104,7 @@ pub type Buffer {
       and @memory.size == old @memory.size
   }
 
-  // Blocks are never cut differently once they're closed, and they stay in the same recording.
+  // Blocks are never cut differently once they're sealed, and they stay in the same recording.
   claim every pub method {
     @recording == old @recording
       and every number: Size { not (old self).is_boundary(number) or @is_boundary(number) }
@@ -200,6 +202,7 @@ pub fn Buffer.seal(edit self, index: Size) -> Header {
     @reseal(index, header)
   }
 
+  @sealed_blocks = max(@sealed_blocks, index + 1)
   header
 }
 
@@ -223,13 +226,35 @@ pub fn Buffer.release_oldest(edit self) {
   claim every index in 0..@blocks { @entries_in(index) == (old self).entries_in(index + 1) }
 
   proof entry.going_on(@entries[..@released], @entries[..@sequence_at(1)])
-  second = @position(1)
   @released = @first_in(1)
-  @released_runs = if @blocks > 1 { @cells[second].runs } else { @accepted_runs }
+  @released_runs = @runs_before(1)
   @vacant[@blocks - 1] = @cells[@oldest].start
-  @oldest = second
+  @oldest = @position(1)
   @blocks -= 1
   @closed_blocks -= 1
+  @sealed_blocks = max(@sealed_blocks - 1, 0)
+}
+
+// How many runs start in a block that has been sealed or released. Those can't be dropped.
+pub fn Buffer.sealed_runs(self) -> Size { @runs_before(@sealed_blocks) }
+
+// Drops the latest run's start and all that follows it. The blocks that aren't sealed are left as
+// they were before it came.
+pub fn Buffer.drop_latest_run(edit self) {
+  require @sealed_runs() < @accepted_runs
+
+  claim never allocates
+  claim @accepted < old @accepted and @entries == (old @entries)[..@accepted]
+  claim (old @entries)[@accepted].kind is :run_start and @accepted_runs == old @accepted_runs - 1
+
+  while @runs_before(@blocks - 1) == @accepted_runs { @drop_newest() }
+
+  newest = @blocks - 1
+  earlier_runs = @accepted_runs - 1 - @runs_before(newest)
+  start = block.find_run_start(@block(newest)[header_size..], earlier_runs)
+    else panic("a block has fewer runs than it was given")
+
+  if start.index == 0 { @drop_newest() } else { @cut_newest(start, earlier_runs) }
 }
 
 fn Buffer.position(self, index: Size) -> Size {
@@ -240,6 +265,11 @@ fn Buffer.position(self, index: Size) -> Size {
 // The number of a block's first entry, or of the next to be accepted if there's no such block.
 fn Buffer.first_in(self, index: Size) -> Size {
   if index < @blocks { @cells[@position(index)].sequence } else { @accepted }
+}
+
+// How many runs began before a block's first entry, or so far if there's no such block.
+fn Buffer.runs_before(self, index: Size) -> Size {
+  if index < @blocks { @cells[@position(index)].runs } else { @accepted_runs }
 }
 
 fn Buffer.header_of(self, index: Size, confirmed: Size) -> Header {
@@ -309,6 +339,41 @@ fn Buffer.open_block(edit self, reading_size: Size, now: Duration) {
   @cursor = start + header_size
   @limit = start + @block_size
   @blocks += 1
+}
+
+// Frees the newest block. The one before it is opened again, unless it's sealed.
+fn Buffer.drop_newest(edit self) {
+  require @sealed_blocks < @blocks
+
+  newest = @blocks - 1
+  dropped = @cells[@position(newest)]
+  @vacant[newest] = dropped.start
+  @accepted = dropped.sequence
+  @accepted_runs = dropped.runs
+  @entries = proof_only(@entries[..dropped.sequence])
+  @blocks = newest
+  if @sealed_blocks < newest {
+    reopened = @cells[@position(newest - 1)]
+    @closed_blocks = newest - 1
+    @cursor = reopened.end
+    @limit = reopened.start + @block_size
+  } else {
+    @closed_blocks = newest
+    @limit = @cursor
+  }
+}
+
+// Leaves the newest block open, with just the entries before this place. `runs` of those start one.
+fn Buffer.cut_newest(edit self, place: Place, runs: Size) {
+  require @sealed_blocks < @blocks
+
+  cell = @cells[@position(@blocks - 1)]
+  @accepted = cell.sequence + place.index
+  @accepted_runs = cell.runs + runs
+  @entries = proof_only(@entries[..@accepted])
+  @closed_blocks = @blocks - 1
+  @cursor = cell.start + header_size + place.offset
+  @limit = cell.start + @block_size
 }
 
 fn Buffer.reseal(edit self, index: Size, header: Header) {
@@ -385,7 +450,7 @@ spec fn Buffer.counts_its_runs(self, index: Int) -> Bool {
 
 // Whether no block, now or later, has entries from both before and after this point.
 pub spec fn Buffer.is_boundary(self, number: Int) -> Bool {
-  number <= @released or any index in 0..=@closed_blocks { @sequence_at(index) == number }
+  number <= @released or any index in 0..=@sealed_blocks { @sequence_at(index) == number }
 }
 
 pub spec fn Buffer.bytes_of(self, index: Int) -> [u8] { @memory[@start_of(index)..@end_of(index)] }

@@ -92,3 +92,54 @@ test "a block is written with the latest count of confirmed readings, whenever i
     expect header.confirmed == buffer.released and block.open(buffer.block(index)) == header
   }
 }
+
+test "a run can be dropped until the block with its start is sealed" {
+  var buffer = Buffer(64, 4, recording: 9, first: 0)
+  buffer.append([u8(1); 28], 0s)
+  buffer.append("a", 0s, :run_start)
+  _ = buffer.seal(0)
+  expect buffer.sealed_runs() == 0
+  _ = buffer.seal(1)
+  expect buffer.sealed_runs() == 1
+
+  // What's sealed stays closed.
+  buffer.append("b", 0s, :run_start)
+  buffer.drop_latest_run()
+  expect buffer.accepted == 2 and buffer.blocks == 2 and buffer.closed_blocks == 2
+}
+
+fn take_step(edit buffer: Buffer, step: Step, turn: Int) {
+  match step {
+    :append(size) => buffer.append(List.filled(size, u8.wrap(turn)), turn * 1s) catch _ {}
+    :seal_newest => if buffer.blocks > 0 { _ = buffer.seal(buffer.blocks - 1) }
+    :release => if buffer.closed_blocks > 0 { buffer.release_oldest() }
+  }
+}
+
+fn state_of(buffer: Buffer) -> (List<List<u8>>, List<Size>, Duration?) {
+  (
+    List.filled_by(buffer.blocks, index => copy buffer.block(index)[header_size..]),
+    [buffer.closed_blocks, buffer.accepted, buffer.accepted_runs],
+    buffer.waiting_since(),
+  )
+}
+
+test "once its runs are dropped, a buffer goes on like one that never had them" (
+  steps: List<(Step, List<List<ReadingSize>>)>,
+) {
+  var buffer = Buffer(64, 5, recording: 9, first: 100), twin = copy buffer
+  for turn, (step, runs) in steps {
+    for sizes in runs {
+      buffer.append("junk", 1h, :run_start) catch _ { break }
+      for size in sizes {
+        buffer.append(List.filled(size, u8(0xff)), 1h) catch _ {}
+      }
+    }
+
+    while buffer.accepted_runs > 0 { buffer.drop_latest_run() }
+    expect state_of(buffer) == state_of(twin)
+    take_step(edit buffer, step, turn)
+    take_step(edit twin, step, turn)
+    expect state_of(buffer) == state_of(twin)
+  }
+}
