@@ -54,6 +54,8 @@ None.
   fails with `missing`, and can't be resumed. A new recording can still be started.
 - A flow of about 1 MB/s only just earns the padding that keeps the default drive moving. A catalog
   shifts how its blocks fill, as one more reading would, and it may then run dry.
+- It's too late to cancel a run once the drive has been given the block with its start, even if that
+  write has a flaw, or the tape is still getting up to speed.
 - A stopped recorder fails to cancel with `Stopped`, even if there's no run or it's too late.
 - After a cancel, a tape that's moving writes all that came before the run, even if that takes a
   part-filled block which no padding is left for.

@@ -38,6 +38,18 @@ RunRefusal is Shown {
   }
 }
 
+// Why the current run wasn't canceled.
+pub type CancelRefusal = no_run | too_late
+
+CancelRefusal is Shown {
+  fn text(self) -> Text {
+    match self {
+      :no_run => "there's no run to cancel"
+      :too_late => "it's too late to cancel the run, since its start has gone to the drive"
+    }
+  }
+}
+
 pub data NoSuchRun { number: Int }
 
 NoSuchRun is Shown {
@@ -152,9 +164,9 @@ pub unique type Recorder {
       or (@confirmed() == (old self).confirmed() and @safe_runs() == (old self).safe_runs())
   }
 
-  // Only `append` and `begin_run` add an entry, what's confirmed stays confirmed, and its past
-  // never changes.
-  claim every method except [append, begin_run] { @entries() == (old self).entries() }
+  // Only `append` and `begin_run` add an entry, and only `cancel_run` drops one. What's confirmed
+  // stays confirmed, and its past never changes.
+  claim every method except [append, begin_run, cancel_run] { @entries() == (old self).entries() }
   claim every method {
     @confirmed() >= (old self).confirmed()
       and @safe_runs() >= (old self).safe_runs()
@@ -164,7 +176,8 @@ pub unique type Recorder {
   // Its room for runs is fixed, as its buffer is.
   claim every method { @starts.size == old @starts.size }
 
-// Every reading of the recording so far: those that it was resumed with, and those accepted since.
+// Every reading of the recording so far: those that it was resumed with, and those accepted since,
+// apart from any that were canceled.
 pub spec fn Recorder.readings(self) -> [[u8]] { readings_among(@buffer.entries) }
 
 // Those readings, with the start of each run in its place among them.
@@ -283,7 +296,8 @@ fn Recorder.after(end: End, reservation: Reservation, options: Options) -> Recor
   }
 }
 
-// How many readings have been accepted, which is also the number that the next one will get.
+// How many readings have been accepted and not canceled, which is also the number that the next one
+// will get.
 pub fn Recorder.accepted(self) -> Size {
   claim result == @readings().size
 
@@ -355,6 +369,30 @@ pub fn Recorder.begin_run(edit self, name: Str) -> Size fails RunRefusal | Refus
   @buffer.append(name.bytes, @now, :run_start)
   @starts[@buffer.accepted_runs - 1] = Start(@accepted(), name.bytes)
   @buffer.accepted_runs
+}
+
+// Drops the current run and its readings, and returns how many readings that was. The run before is
+// then current again. It never waits, and it's too late once the run's start has gone to the drive.
+pub fn Recorder.cancel_run(edit self) -> Size fails CancelRefusal | Stopped {
+  claim never allocates
+  claim if fails { identical(self, old self) }
+
+  // It drops the latest run's start and all that follows, and nothing else.
+  spec were = (old self).entries()
+  claim if succeeds {
+    @entries().is_prefix_of(were)
+      and were.get(@entries().size)?.kind == :run_start
+      and run_count(@entries()) == run_count(were) - 1
+      and result == (old self).accepted() - @accepted()
+  }
+
+  if @has_failed { fail Stopped {} }
+  if @buffer.accepted_runs == 0 { fail CancelRefusal.no_run }
+  if @buffer.sealed_runs() == @buffer.accepted_runs { fail CancelRefusal.too_late }
+
+  accepted = @accepted()
+  @buffer.drop_latest_run()
+  accepted - @accepted()
 }
 
 // Feeds the drive until its clock reaches the deadline. Call it whenever there's nothing to append.

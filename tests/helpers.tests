@@ -14,6 +14,8 @@ pub fn readings(count: Size, batch: Int = 0) -> List<List<u8>> {
   List.filled_by(count, number => reading(number, batch))
 }
 
+pub fn bytes_of(texts: [Str]) -> List<List<u8>> { texts.map(text => copy text.bytes) }
+
 pub fn append_some(edit recorder: Recorder, count: Size, batch: Int = 0) {
   for _ in 0..count { recorder.append(reading(recorder.accepted(), batch)) }
 }

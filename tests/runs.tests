@@ -3,11 +3,11 @@
 import streamtape { NoSuchRun, Options, Recorder, RunStart, Stopped }
 import ../drive { Drive }
 import ../simulator { Mechanics, SimulatedDrive }
-import ./helpers { append_some, in_run, listed, on_tape, readings, run_for, small, unconfirmed }
+import ./helpers {
+  append_some, bytes_of, in_run, listed, on_tape, readings, run_for, small, unconfirmed,
+}
 
 with Drive = SimulatedDrive()
-
-fn bytes_of(texts: [Str]) -> List<List<u8>> { texts.map(text => copy text.bytes) }
 
 // Whether reading this run fails with its own error, and gives no reading.
 fn is_refused(number: Int) -> Bool {
