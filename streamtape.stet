@@ -100,6 +100,10 @@ pub unique type Recorder {
   // the check failed, since that could have been a false alarm.
   reach: Size,
 
+  // A moving tape doesn't stop short of this entry, where a canceled run began. The run may have
+  // got it going early, and what came before would then be left to wait for another start.
+  owed: Size = 0,
+
   // The block under the write head, and the one before it, which is about to pass the read head.
   writing: Header? = none,
   unchecked: Header? = none,
@@ -392,6 +396,7 @@ pub fn Recorder.cancel_run(edit self) -> Size fails CancelRefusal | Stopped {
 
   accepted = @accepted()
   @buffer.drop_latest_run()
+  @owed = @buffer.accepted
   accepted - @accepted()
 }
 
@@ -599,13 +604,15 @@ fn Recorder.feed_drive(edit self, is_flushing: Bool) {
 
   claim if succeeds { @next_slot == old @next_slot + Drive.begin_write.calls.size }
 
+  is_streaming = Drive.is_streaming_at(@next_slot)
+  if not is_streaming { @owed = 0 }
   situation = Situation {
     capacity: @buffer.capacity(),
     blocks: @buffer.blocks,
     closed_blocks: @buffer.closed_blocks,
-    is_streaming: Drive.is_streaming_at(@next_slot),
+    is_streaming,
     is_due: is_flushing or @now >= @due_time(),
-    may_pad: @padding.is_allowed() and @obstacle() is none,
+    may_pad: (@padding.is_allowed() or @buffer.sealed() < @owed) and @obstacle() is none,
     oldest_is_pending: not @is_retrying and @unchecked is some(written) and @is_oldest(written),
   }
 

@@ -235,7 +235,10 @@ pub fn Buffer.release_oldest(edit self) {
   @sealed_blocks = max(@sealed_blocks - 1, 0)
 }
 
-// How many runs start in a block that has been sealed or released. Those can't be dropped.
+// How many entries are in a block that has been sealed or released.
+pub fn Buffer.sealed(self) -> Size { @first_in(@sealed_blocks) }
+
+// How many of those start a run. Such a run can't be dropped.
 pub fn Buffer.sealed_runs(self) -> Size { @runs_before(@sealed_blocks) }
 
 // Drops the latest run's start and all that follows it. The blocks that aren't sealed are left as

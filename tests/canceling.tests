@@ -141,3 +141,24 @@ test "it isn't too late while the tape is only writing what came before the run"
   recorder.flush()
   expect listed() == [(0, "", 0, 520)] and on_tape() == List.filled(520, List.filled(1000, u8(1)))
 }
+
+test "a tape that a false run has started doesn't stop short of what came before the run" {
+  var recorder = Recorder.start(Options { padding_slots: 0 })
+  append_filled(edit recorder, 60, size: 1000, byte: 1)
+  run_for(edit recorder, 8s)
+  append_filled(edit recorder, 10, size: 1000, byte: 1)
+  _ = recorder.begin_run("false")
+  append_filled(edit recorder, 9000, size: 1000)
+  run_for(edit recorder, 500ms)
+  expect recorder.cancel_run() == 9000
+
+  // The second block isn't due until 18 s, but with no run it would have followed the first at 11.
+  run_for(edit recorder, 1s)
+  expect recorder.confirmed() == 70
+
+  // That's all that the tape is kept moving for.
+  writes = Drive.stats.writes
+  recorder.append("later")
+  run_for(edit recorder, 9s)
+  expect Drive.stats.writes == writes
+}
