@@ -2,7 +2,7 @@
 // its blocks in a list, takes every step in full, and decodes every echo.
 
 import random
-import streamtape { Options, Recorder, Refusal, RunRefusal, Stopped }
+import streamtape { CancelRefusal, Options, Recorder, Refusal, RunRefusal, Stopped }
 import ../drive { Drive, Reservation, Speed }
 import ../format/block { Header, header_size }
 import ../format/layout { TapeError, max_gap }
@@ -10,7 +10,16 @@ import ../format/scan
 import ../recording/policy { Padding, Situation }
 import ../simulator { Faults, Mechanics, SimulatedDrive }
 
-type Block { bytes: List<u8>, count: u32 = 0, runs: Size = 0, sequence: Size, opened: Duration }
+type Block {
+  bytes: List<u8>,
+
+  // Where each entry begins in the bytes.
+  offsets: List<Size> = [],
+  runs: Size = 0,
+  sequence: Size,
+  opened: Duration,
+  is_sent: Bool = false,
+}
 
 type PlainRecorder {
   options: Options,
@@ -34,6 +43,9 @@ type PlainRecorder {
   checked: List<Header> = [],
   writing: Header? = none,
   unchecked: Header? = none,
+
+  // Where the latest canceled run began, if the tape hasn't stood still since.
+  canceled_at: Size? = none,
   is_retrying: Bool = false,
   has_failed: Bool = false,
   failed_checks: Int = 0,
@@ -70,6 +82,26 @@ fn PlainRecorder.begin_run(edit self, name: Str) {
   @runs.push((first_reading, copy name.bytes))
 }
 
+fn PlainRecorder.cancel_run(edit self) -> Size {
+  if @has_failed { fail Stopped {} }
+  if @runs.is_empty() { fail CancelRefusal.no_run }
+  if not @blocks.any(each => each.runs > 0 and not each.is_sent) { fail CancelRefusal.too_late }
+
+  (first_reading, _) = @runs.remove(@runs.size - 1)
+  count = @accepted - (@runs.size + 1) - first_reading
+  for left in reverse 0..=count {
+    edit newest = @blocks[@blocks.size - 1]
+    newest.bytes.truncate(newest.offsets.remove(newest.offsets.size - 1))
+    if left == 0 { newest.runs -= 1 }
+    if newest.offsets.is_empty() { _ = @blocks.pop() }
+    @accepted -= 1
+  }
+
+  @closed_blocks = @blocks.size - Int(@blocks.last()?.is_sent == false)
+  @canceled_at = @accepted
+  count
+}
+
 fn PlainRecorder.append(edit self, reading: [u8], flag: u32 = 0) {
   if @has_failed { fail Stopped {} }
   block_size = Drive.specs().block_size
@@ -82,9 +114,9 @@ fn PlainRecorder.append(edit self, reading: [u8], flag: u32 = 0) {
   }
 
   edit newest = @blocks[@blocks.size - 1]
+  newest.offsets.push(newest.bytes.size)
   newest.bytes.put_le32(flag + u32(reading.size))
   newest.bytes.extend(reading)
-  newest.count += 1
   @accepted += 1
 }
 
@@ -122,13 +154,17 @@ fn PlainRecorder.due_time(self) -> Duration {
 }
 
 fn PlainRecorder.feed_drive(edit self, is_flushing: Bool) {
+  if not Drive.is_streaming_at(@next_slot) { @canceled_at = none }
+  is_finishing =
+    @canceled_at is some(end) and @blocks.any(each => each.sequence < end and not each.is_sent)
+
   situation = Situation {
     capacity: @options.buffer_blocks,
     blocks: @blocks.size,
     closed_blocks: @closed_blocks,
     is_streaming: Drive.is_streaming_at(@next_slot),
     is_due: is_flushing or @now >= @due_time(),
-    may_pad: @padding.is_allowed() and @obstacle() is none,
+    may_pad: (@padding.is_allowed() or is_finishing) and @obstacle() is none,
     oldest_is_pending: not @is_retrying and @unchecked is some(written) and @is_oldest(written),
   }
 
@@ -154,7 +190,9 @@ fn PlainRecorder.feed_drive(edit self, is_flushing: Bool) {
     bytes.extend(body)
   } else if next is :write(index) {
     @closed_blocks = max(@closed_blocks, index + 1)
-    header = Header { ..header, count: @blocks[index].count, sequence: @blocks[index].sequence }
+    @blocks[index].is_sent = true
+    count = u32(@blocks[index].offsets.size)
+    header = Header { ..header, count, sequence: @blocks[index].sequence }
     bytes = copy @blocks[index].bytes
   }
 
@@ -200,12 +238,12 @@ fn PlainRecorder.check(edit self, written: Header, echo: [u8]) {
   if is_oldest and is_good {
     @padding.earn(echo.size - header_size)
     @safe_runs += @blocks[0].runs
-    @confirmed += @blocks.remove(0).count
+    @confirmed += @blocks.remove(0).offsets.size
     @closed_blocks -= 1
   }
 }
 
-type Call = append(List<u8>) | begin_run(Text) | run_for(Duration) | flush
+type Call = append(List<u8>) | begin_run(Text) | cancel_run | run_for(Duration) | flush
 
 fn any_call(edit dice: random.Rng, block_size: Size) -> Call {
   match dice.below(100) {
@@ -214,40 +252,44 @@ fn any_call(edit dice: random.Rng, block_size: Size) -> Call {
     6..=39 => :run_for(dice.between(-1, 4) * 1ms)
     40..=59 => :append(dice.bytes(dice.below(block_size - 32)))
     60..=62 => :begin_run("n".repeat(dice.below(67)))
+    63..=65 => :begin_run("n")
+    66..=69 => :cancel_run
     else => :append(dice.bytes(dice.below(min(block_size - 32, 150))))
   }
 }
 
 // Each of these makes a call, and returns all that a caller could then see.
 fn on_tuned(edit recorder: Recorder, call: Call) -> Text {
-  var failure = ""
+  var answer = ""
   {
     match call {
       :append(reading) => recorder.append(reading)
       :begin_run(name) => _ = recorder.begin_run(name)
+      :cancel_run => answer = "{recorder.cancel_run()}"
       :run_for(time) => recorder.run_until(Drive.now() + time)
       :flush => recorder.flush()
     }
   } catch error {
-    failure = "{error}"
+    answer = "{error}"
   }
 
   counts =
     (recorder.accepted(), recorder.confirmed(), recorder.safe_runs(), recorder.buffered_blocks())
-  "{counts} {recorder.failed_checks} {Drive.now()} {failure}"
+  "{counts} {recorder.failed_checks} {Drive.now()} {answer}"
 }
 
 fn on_plain(edit recorder: PlainRecorder, call: Call) -> Text {
-  var failure = ""
+  var answer = ""
   {
     match call {
       :append(reading) => recorder.append(reading)
       :begin_run(name) => recorder.begin_run(name)
+      :cancel_run => answer = "{recorder.cancel_run()}"
       :run_for(time) => recorder.run_until(Drive.now() + time)
       :flush => recorder.flush()
     }
   } catch error {
-    failure = "{error}"
+    answer = "{error}"
   }
 
   counts = (
@@ -256,7 +298,7 @@ fn on_plain(edit recorder: PlainRecorder, call: Call) -> Text {
     recorder.safe_runs,
     recorder.blocks.size,
   )
-  "{counts} {recorder.failed_checks} {Drive.now()} {failure}"
+  "{counts} {recorder.failed_checks} {Drive.now()} {answer}"
 }
 
 test "the recorder does just what the plain one does" (seed: Int) {

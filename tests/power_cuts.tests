@@ -1,7 +1,7 @@
 // Checks the driver's main promise against a plain list of the readings that were accepted.
 
 import crc
-import streamtape { Options, Recorder }
+import streamtape { CancelRefusal, Options, Recorder }
 import ../drive { Drive, DriveError, Reservation, Speed }
 import ../simulator { Faults, Flaw, Mechanics, SimulatedDrive }
 import ./helpers { append_some, in_run, listed, on_tape, reading, readings, run_for, small }
@@ -99,15 +99,15 @@ ForwardOnly is Drive {
 type Percent = Int where 0 <= it <= 40
 type Count = Int where 0 <= it <= 16
 type Millis = Int where 0 <= it <= 6000
-type Action = append(Count) | begin_run | run(Millis) | flush
+type Action = append(Count) | begin_run | cancel_run | run(Millis) | flush
 type Actions = List<Action> where it.size <= 12
 
 // What happens between two power cuts.
 data Session { is_new_recording: Bool, cut_after: Millis, actions: Actions }
 type Sessions = List<Session> where it.size <= 8
 
-// What the caller knows: the readings that were accepted, the name and first reading of each run,
-// and how many of each were safe.
+// What the caller knows: the readings that were accepted and not canceled, the name and first
+// reading of each run, and how many of each were safe.
 data Model {
   accepted: List<List<u8>> = [],
   runs: List<(Text, Int)> = [],
@@ -131,6 +131,17 @@ fn act(edit recorder: Recorder, edit model: Model, action: Action) {
       number = recorder.begin_run(name) catch :buffer_full { return }
       model.runs.push((name, model.accepted.size))
       expect number == model.runs.size
+    }
+    :cancel_run => {
+      count = recorder.cancel_run() catch CancelRefusal(refusal) {
+        expect (refusal is :no_run) == model.runs.is_empty()
+        return
+      }
+
+      expect model.runs.size > recorder.safe_runs()
+      (_, first) = model.runs.remove(model.runs.size - 1)
+      expect count == model.accepted.size - first
+      model.accepted.truncate(first)
     }
     :run(millis) => run_for(edit recorder, millis * 1ms)
     :flush => {
