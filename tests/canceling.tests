@@ -1,9 +1,12 @@
 // Canceling runs, and what's then on the tape.
 
+import random
 import streamtape { NoSuchRun, Options, Recorder, RunStart, Stopped }
 import ../drive { Drive }
-import ../simulator { Flaw, SimulatedDrive }
-import ./helpers { append_some, bytes_of, in_run, listed, on_tape, readings, run_for, unconfirmed }
+import ../simulator { Flaw, Mechanics, SimulatedDrive, Stats }
+import ./helpers {
+  append_some, bytes_of, in_run, listed, on_tape, readings, run_for, small, unconfirmed,
+}
 
 with Drive = SimulatedDrive()
 
@@ -161,4 +164,85 @@ test "a tape that a false run has started doesn't stop short of what came before
   recorder.append("later")
   run_for(edit recorder, 9s)
   expect Drive.stats.writes == writes
+}
+
+type Rig { tape: SimulatedDrive, recorder: Recorder }
+
+// Returns a rig that has had some readings and runs. Its tape may be stopped, starting or moving.
+// A change of speed is free, since a run that's in the buffer may have caused one.
+fn Rig.new(seed: Int) -> Rig {
+  var dice = random.new(seed)
+  var tape = SimulatedDrive(Mechanics { ..small, reposition_time: 100ms, speed_change_time: 0s })
+  options = Options {
+    buffer_blocks: dice.between(2, 24),
+    max_wait: dice.below(2000) * 1ms,
+    padding_slots: u32([0, 1, 32][dice.below(3)]),
+  }
+
+  recorder = with Drive = edit tape { Recorder.start(options) }
+  var rig = Rig { tape, recorder }
+  for _ in 0..dice.below(12) {
+    if dice.chance(0.2) {
+      _ = rig.recorder.begin_run("true") catch :buffer_full { 0 }
+    }
+
+    rig.offer(edit dice, dice.below(4), byte: 1)
+    rig.run_for(dice.below(300) * 1ms)
+  }
+
+  rig
+}
+
+fn Rig.offer(edit self, edit dice: random.Rng, count: Int, byte: u8) {
+  for _ in 0..count {
+    @recorder.append(List.filled(dice.below(29), byte)) catch :buffer_full {}
+  }
+}
+
+fn Rig.run_for(edit self, time: Duration) {
+  with Drive = edit @tape { run_for(edit @recorder, time) }
+}
+
+fn Rig.is_still(edit self) -> Bool {
+  // The 32 slots of the label are followed by 32 that aren't written.
+  next_slot = Size(@tape.stats.writes + 32)
+  not with Drive = edit @tape { Drive.is_streaming_at(next_slot) }
+}
+
+fn Rig.state(self) -> (Stats, Size, Size, Size) {
+  (@tape.stats, @recorder.confirmed(), @recorder.safe_runs(), @recorder.buffered_blocks())
+}
+
+test "what came before a canceled run is confirmed no later than it is with no such run" (
+  seed: Int,
+) {
+  var rig = Rig(seed), twin = Rig(seed), dice = random.new(seed ^ 1)
+  (was_still, writes) = (rig.is_still(), rig.tape.stats.writes)
+  var false_runs = 0
+  for _ in 0..dice.between(1, 2) {
+    _ = rig.recorder.begin_run("false") catch :buffer_full { break }
+    false_runs += 1
+    rig.offer(edit dice, dice.below(16), byte: 0xff)
+    time = dice.below(100) * 1ms
+    rig.run_for(time)
+    twin.run_for(time)
+  }
+
+  has_stood_still = was_still and rig.tape.stats.writes == writes
+  for _ in 0..false_runs {
+    _ = rig.recorder.cancel_run() catch :too_late {
+      expect not has_stood_still
+      return
+    }
+  }
+
+  for _ in 0..400 {
+    rig.run_for(10ms)
+    twin.run_for(10ms)
+    expect rig.recorder.confirmed() >= twin.recorder.confirmed()
+    expect rig.recorder.safe_runs() >= twin.recorder.safe_runs()
+
+    // A tape that never moved for the run shows no sign of it.
+    if has_stood_still { expect rig.state() == twin.state() }
+  }
 }

@@ -8,8 +8,14 @@ import ./helpers { run_for }
 
 with Drive = SimulatedDrive()
 
-// A reading of this size comes at each interval, and a run may begin after every so many.
-data Flow { size: Size, interval: Duration, readings_per_run: Size? = none }
+// A reading of this size comes at each interval. A run may begin after every so many, and so may
+// one that's canceled at once.
+data Flow {
+  size: Size,
+  interval: Duration,
+  readings_per_run: Size? = none,
+  readings_per_false_run: Size? = none,
+}
 
 data Setbacks { repositionings: Int = 0, refusals: Int = 0 }
 
@@ -23,6 +29,15 @@ fn feed(edit recorder: Recorder, flow: Flow, time: Duration) -> Setbacks {
       _ = recorder.begin_run("a run") catch Refusal.buffer_full {
         refusals += 1
         0
+      }
+    }
+
+    if flow.readings_per_false_run is some(count) and recorder.accepted() % count == 0 {
+      {
+        _ = recorder.begin_run("a false run")
+        _ = recorder.cancel_run()
+      } catch Refusal.buffer_full {
+        refusals += 1
       }
     }
 
@@ -94,6 +109,21 @@ test "nor does beginning runs, or writing their catalogs" (seed: Int) {
   // The first catalog is due in slot 127, about 2 s after the slowest flow gets the tape going.
   readings_per_run = dice.between(40_000, 2_000_000).ceil_div(size)
   expect never_stops(Flow { ..Flow.at(rate, size), readings_per_run }, options)
+}
+
+test "nor does canceling runs" (seed: Int) {
+  set_time_limit(120s)
+
+  var dice = random.new(seed)
+  rate = dice.between(2_000_000, [2_100_000, 3_000_000][dice.below(2)])
+  size = dice.between(1000, [2000, 65_500][dice.below(2)])
+  options = Options {
+    buffer_blocks: dice.between(8, 20),
+    padding_slots: u32([dice.below(4), 32][dice.below(2)]),
+  }
+
+  readings_per_false_run = dice.between(1, 500_000).ceil_div(size)
+  expect never_stops(Flow { ..Flow.at(rate, size), readings_per_false_run }, options)
 }
 
 // These sizes fill a block exactly, or leave as much of it empty as they can.
