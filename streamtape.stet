@@ -116,7 +116,7 @@ pub unique type Recorder {
   journal: Journal,
 }
   // Each block that it has sent holds its entries, under their own numbers.
-  claim @journal.is_true_to(@buffer.entries)
+  claim @journal.is_true_to(@buffer.entries) and @journal.found.size <= @buffer.released
   claim every bytes in @journal.sent { @buffer.is_boundary(journal.end_of(bytes)) }
 
   // Its buffer is the one that was asked for.
@@ -177,6 +177,11 @@ pub unique type Recorder {
       and @journal.continues(old @journal)
   }
 
+  // Only a write, which takes a slot, can make it too late to cancel a run.
+  claim every method {
+    @next_slot > old @next_slot or @sent_runs() == (old self).sent_runs()
+  }
+
   // Its room for runs is fixed, as its buffer is.
   claim every method { @starts.size == old @starts.size }
 
@@ -186,6 +191,9 @@ pub spec fn Recorder.readings(self) -> [[u8]] { readings_among(@buffer.entries) 
 
 // Those readings, with the start of each run in its place among them.
 spec fn Recorder.entries(self) -> [Entry] { @buffer.entries }
+
+// How many runs it's too late to cancel. They're always the earliest ones.
+spec fn Recorder.sent_runs(self) -> Int { @buffer.sealed_runs() }
 
 // Whether it was started or resumed on this tape, and the tape was sound.
 pub spec fn Recorder.began_on(self, slots: [[u8]]) -> Bool { @journal.starts_on(slots) }
@@ -353,6 +361,7 @@ pub fn Recorder.begin_run(edit self, name: Str) -> Size fails RunRefusal | Refus
   claim if succeeds {
     @entries() == (old self).entries() + [Entry { kind: :run_start, bytes: name.bytes }]
       and result == run_count(@entries())
+      and result > @sent_runs()
       and 1 <= name.size <= 64
   }
 
@@ -387,7 +396,24 @@ pub fn Recorder.cancel_run(edit self) -> Size fails CancelRefusal | Stopped {
     @entries().is_prefix_of(were)
       and were.get(@entries().size)?.kind == :run_start
       and run_count(@entries()) == run_count(were) - 1
-      and result == (old self).accepted() - @accepted()
+      and result == readings_in_run(were, run_count(were)).size
+      and @accepted() == (old self).accepted() - result
+      and (old self).readings() == @readings() + readings_in_run(were, run_count(were))
+  }
+
+  // What's left has waited since the same time, and the drive is given nothing.
+  claim @buffered_blocks() == 0 or @buffer.waiting_since() == (old @buffer).waiting_since()
+  claim never uses Drive
+
+  claim if succeeds { run_count(were) > (old self).safe_runs() }
+  claim if old @has_failed {
+    fails Stopped
+  } else if run_count(were) == 0 {
+    fails :no_run
+  } else if run_count(were) == (old self).sent_runs() {
+    fails :too_late
+  } else {
+    succeeds
   }
 
   if @has_failed { fail Stopped {} }
@@ -396,6 +422,7 @@ pub fn Recorder.cancel_run(edit self) -> Size fails CancelRefusal | Stopped {
 
   accepted = @accepted()
   @buffer.drop_latest_run()
+  proof entry.last_run(were, @buffer.accepted)
   @owed = @buffer.accepted
   accepted - @accepted()
 }
@@ -571,6 +598,8 @@ inline fn Recorder.step(edit self, deadline: Duration, is_flushing: Bool) {
 // Gives an idle drive a block if it should have one, and returns how long it can then be left.
 fn Recorder.begin_slot(edit self, deadline: Duration, is_flushing: Bool) -> Duration {
   proved require @writing is none
+
+  claim @journal.echoes == old @journal.echoes
 
   @now = Drive.now()
   @feed_drive(is_flushing)

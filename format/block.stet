@@ -191,12 +191,7 @@ pub fn find_run_start(entries: [u8], earlier_runs: Size) -> Place? {
   spec all = split(entries)
   claim (result is not none) == (earlier_runs < run_count(all))
   claim if result is some(place) {
-    place.index < all.size
-      and all[place.index].kind is :run_start
-      and run_count(all[..place.index]) == earlier_runs
-      and place.offset <= entries.size
-      and is_whole(entries[..place.offset])
-      and split(entries[..place.offset]) == all[..place.index]
+    is_place_in(entries, place, earlier_runs) and all[place.index].kind is :run_start
   }
 
   var offset = 0, index = 0, run_starts = 0
@@ -293,6 +288,15 @@ pub spec fn split(bytes: [u8]) -> [Entry] {
   word = bytes.load_le32(0)
   end = 4 + size_for(word)
   [Entry { kind: kind_for(word), bytes: bytes[4..end] }] + split(bytes[end..])
+}
+
+// Whether one of these entries is at this place, and just so many runs start before it.
+pub spec fn is_place_in(entries: [u8], place: Place, runs: Int) -> Bool {
+  place.index < split(entries).size
+    and place.offset <= entries.size
+    and is_whole(entries[..place.offset])
+    and split(entries[..place.offset]) == split(entries)[..place.index]
+    and run_count(split(entries)[..place.index]) == runs
 }
 
 // Whether `split` leaves nothing over.

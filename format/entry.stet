@@ -73,6 +73,21 @@ pub proof fn runs_tile(entries: [Entry], run: Int) {
   if entries.size > 0 { runs_tile(entries[..entries.size - 1], run) }
 }
 
+// The readings are those before the last run's start, and then that run's.
+pub proof fn last_run(entries: [Entry], start: Int) {
+  require 0 <= start < entries.size, entries[start].kind is :run_start
+  require run_count(entries[..start]) == run_count(entries) - 1
+  decreases entries.size
+
+  claim readings_among(entries)
+    == readings_among(entries[..start]) + readings_in_run(entries, run_count(entries))
+
+  if start < entries.size - 1 {
+    going_on(entries[..start + 1], entries[..entries.size - 1])
+    last_run(entries[..entries.size - 1], start)
+  }
+}
+
 pub proof fn joined(first: [Entry], second: [Entry]) {
   decreases second.size
 

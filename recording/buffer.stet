@@ -166,6 +166,7 @@ pub fn Buffer.append(edit self, bytes: [u8], now: Duration, kind: Kind = :readin
       }
   }
 
+  claim @sealed_runs() == (old self).sealed_runs()
   claim every index in 0..@blocks - 1 { @entries_in(index) == (old self).entries_in(index) }
 
   claim every index in 0..old @closed_blocks { @entries_in(index) == (old self).entries_in(index) }
@@ -223,13 +224,19 @@ pub fn Buffer.release_oldest(edit self) {
   claim @released == old @released + block.split((old self).entries_in(0)).size
   claim old @released_runs <= @released_runs <= old @released_runs + @released - old @released
   claim every number in old @released + 1..@released { not (old self).is_boundary(number) }
+  claim if @released > old @released and (old self).is_boundary(@released) {
+    @sealed_runs() == (old self).sealed_runs()
+  }
+
   claim every index in 0..@blocks { @entries_in(index) == (old self).entries_in(index + 1) }
 
   proof entry.going_on(@entries[..@released], @entries[..@sequence_at(1)])
-  @released = @first_in(1)
-  @released_runs = @runs_before(1)
+  second = @position(1)
+  (released, released_runs) = (@first_in(1), @runs_before(1))
+  @released = released
+  @released_runs = released_runs
   @vacant[@blocks - 1] = @cells[@oldest].start
-  @oldest = @position(1)
+  @oldest = second
   @blocks -= 1
   @closed_blocks -= 1
   @sealed_blocks = max(@sealed_blocks - 1, 0)
@@ -239,7 +246,16 @@ pub fn Buffer.release_oldest(edit self) {
 pub fn Buffer.sealed(self) -> Size { @first_in(@sealed_blocks) }
 
 // How many of those start a run. Such a run can't be dropped.
-pub fn Buffer.sealed_runs(self) -> Size { @runs_before(@sealed_blocks) }
+pub fn Buffer.sealed_runs(self) -> Size {
+  claim @released_runs <= result <= @accepted_runs
+
+  proof {
+    entry.going_on(@entries[..@released], @entries[..@sequence_at(@sealed_blocks)])
+    entry.going_on(@entries[..@sequence_at(@sealed_blocks)], @entries)
+  }
+
+  @runs_before(@sealed_blocks)
+}
 
 // Drops the latest run's start and all that follows it. The blocks that aren't sealed are left as
 // they were before it came.
@@ -247,13 +263,23 @@ pub fn Buffer.drop_latest_run(edit self) {
   require @sealed_runs() < @accepted_runs
 
   claim never allocates
-  claim @accepted < old @accepted and @entries == (old @entries)[..@accepted]
-  claim (old @entries)[@accepted].kind is :run_start and @accepted_runs == old @accepted_runs - 1
+  claim @keeps_the_front_of(old self) and @accepted_runs == old @accepted_runs - 1
+  claim @accepted < old @accepted and (old @entries)[@accepted].kind is :run_start
 
-  while @runs_before(@blocks - 1) == @accepted_runs { @drop_newest() }
+  while @runs_before(@blocks - 1) == @accepted_runs {
+    invariant @keeps_the_front_of(old self) and @accepted_runs == old @accepted_runs
+
+    @drop_newest()
+  }
 
   newest = @blocks - 1
   earlier_runs = @accepted_runs - 1 - @runs_before(newest)
+
+  // So the start is always found.
+  prove earlier_runs < run_count(block.split(@entries_in(newest))) by {
+    entry.joined(@entries[..@sequence_at(newest)], @entries[@sequence_at(newest)..])
+  }
+
   start = block.find_run_start(@block(newest)[header_size..], earlier_runs)
     else panic("a block has fewer runs than it was given")
 
@@ -348,18 +374,22 @@ fn Buffer.open_block(edit self, reading_size: Size, now: Duration) {
 fn Buffer.drop_newest(edit self) {
   require @sealed_blocks < @blocks
 
+  claim @keeps_the_front_of(old self) and @blocks == old @blocks - 1
+  claim @accepted == (old self).sequence_at(@blocks)
+  claim @accepted_runs == (old self).runs_before(@blocks)
+
   newest = @blocks - 1
   dropped = @cells[@position(newest)]
+  previous = @cells[@position(max(newest - 1, 0))]
   @vacant[newest] = dropped.start
   @accepted = dropped.sequence
   @accepted_runs = dropped.runs
   @entries = proof_only(@entries[..dropped.sequence])
   @blocks = newest
   if @sealed_blocks < newest {
-    reopened = @cells[@position(newest - 1)]
     @closed_blocks = newest - 1
-    @cursor = reopened.end
-    @limit = reopened.start + @block_size
+    @cursor = previous.end
+    @limit = previous.start + @block_size
   } else {
     @closed_blocks = newest
     @limit = @cursor
@@ -369,6 +399,11 @@ fn Buffer.drop_newest(edit self) {
 // Leaves the newest block open, with just the entries before this place. `runs` of those start one.
 fn Buffer.cut_newest(edit self, place: Place, runs: Size) {
   require @sealed_blocks < @blocks
+  proved require block.is_place_in(@entries_in(@blocks - 1), place, runs)
+
+  claim @keeps_the_front_of(old self)
+  claim @accepted == (old self).sequence_at(@blocks - 1) + place.index
+  claim @accepted_runs == (old self).runs_before(@blocks - 1) + runs
 
   cell = @cells[@position(@blocks - 1)]
   @accepted = cell.sequence + place.index
@@ -449,6 +484,19 @@ spec fn Buffer.holds_its_entries(self, index: Int) -> Bool {
 
 spec fn Buffer.counts_its_runs(self, index: Int) -> Bool {
   @cells[@place_of(index)].runs == run_count(@entries[..@sequence_at(index)])
+}
+
+// Whether all that has happened to a buffer is that it has lost entries from its end, none of which
+// were sealed.
+pub spec fn Buffer.keeps_the_front_of(self, was: Buffer) -> Bool {
+  @entries.is_prefix_of(was.entries)
+    and @released == was.released
+    and @released_runs == was.released_runs
+    and @sealed_blocks == was.sealed_blocks
+    and @sealed_runs() == was.sealed_runs()
+    and (every index in 0..=@sealed_blocks { @sequence_at(index) == was.sequence_at(index) })
+    and @blocks <= was.blocks
+    and (@blocks == 0 or @waiting_since() == was.waiting_since())
 }
 
 // Whether no block, now or later, has entries from both before and after this point.
