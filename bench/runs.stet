@@ -1,7 +1,7 @@
-// Records, lists and reads runs at full size on the default drive, and fails if any is wrong. It
-// prints the tape times, which don't depend on the machine.
+// Records, cancels, lists and reads runs at full size on the default drive, and fails if any is
+// wrong. It prints the tape times, which don't depend on the machine.
 
-import streamtape { NoSuchRun, Recorder, Run }
+import streamtape { NoSuchRun, Recorder, Refusal, Run }
 import ../drive { Drive, DriveError }
 import ../simulator { Faults, SimulatedDrive }
 
@@ -158,7 +158,33 @@ fn on_a_full_tape() {
   }
 }
 
+// Fills the buffer with as many readings as it can hold, in so many runs, and cancels them all.
+fn cancel_a_full_buffer(runs: Int) {
+  var tape = SimulatedDrive()
+  var recorder = with Drive = edit tape { Recorder.start() }
+  recorder.append("kept")
+  for number in 1..=runs {
+    _ = recorder.begin_run("false")
+    while number == runs or recorder.accepted() <= number * 10_000 {
+      recorder.append([]) catch Refusal.buffer_full { break }
+    }
+  }
+
+  accepted = recorder.accepted()
+  var canceled = 0
+  for _ in 0..runs { canceled += recorder.cancel_run() }
+  check(canceled == accepted - 1 and recorder.buffered_blocks() == 1, "all the runs are dropped")
+  with Drive = edit tape {
+    recorder.flush()
+    kept = Run { number: 0, name: "", first_reading: 0, count: 1 }
+    check(streamtape.list_runs() == [kept], "only what came before them is on the tape")
+  }
+
+  Console.print("canceled {canceled} readings, in {runs.with_noun("run", "runs")}")
+}
+
 fn main() {
+  for runs in [1, 800] { cancel_a_full_buffer(runs) }
   through_power_cuts()
   on_a_full_tape()
 }

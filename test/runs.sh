@@ -1,5 +1,6 @@
 #!/bin/sh
-# Lists and reads runs at full size. The program fails at a wrong answer, or one that takes too long.
+# Cancels, lists and reads runs at full size. The program fails at a wrong answer, or one that takes
+# too long.
 set -e
 
 work=$(mktemp -d)
