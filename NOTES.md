@@ -59,6 +59,8 @@ None.
 - A stopped recorder fails to cancel with `Stopped`, even if there's no run or it's too late.
 - After a cancel, a tape that's moving writes all that came before the run, even if that takes a
   part-filled block which no padding is left for.
+- Until it's canceled, a run fills the buffer like any other, so it may start the tape or change its
+  speed. Canceling can't give back the time that a change of speed took, 20 ms on the default drive.
 - A catalog isn't padding, so a lull may run one slot in 127 past `padding_slots`.
 - An empty reading is a reading like any other.
 - A reading that was never confirmed may read back, if it reached the tape whole, along with all the

@@ -3,7 +3,7 @@ A driver for a simulated streaming tape drive. A capture program hands it readin
 uneven surges, and it keeps the tape moving. It picks a speed by how full its fixed buffer is, checks
 each block just after writing it, and writes a bad one again further along. After a power cut it
 finds the end of the data, and carries on from there. A recording can be split into named runs, which can
-be listed and read back one at a time.
+be listed and read back one at a time. One that was begun by mistake can be canceled.
 
 ## Using it
 Add the package with `stet add PATH lab/streamtape`, where PATH is this folder. If you use the
@@ -63,10 +63,11 @@ fn main() {
 | `append(reading)` | Copies a reading into the buffer, or fails with `buffer_full` or `too_large`. It never waits. |
 | `run_until(time)` | Feeds the drive until its clock reaches that time. The drive only gets blocks during this and `flush`. |
 | `flush()` | Feeds the drive until every accepted reading is confirmed and every run is safe. Call it before you drop a recorder. |
-| `accepted()`, `confirmed()` | How many readings were taken, and how many of those are safely on the tape. |
+| `accepted()`, `confirmed()` | How many readings were taken and not canceled, and how many of those are safely on the tape. |
 | `each_unconfirmed(visit)` | Visits the rest, as you might after `tape_full`. The first few may be on the tape as well, so if you move them to another, keep only the first `confirmed()` readings of this one. |
 | `read_back(visit)` | Visits each reading on the tape, once and in order. |
 | `begin_run(name)` | Begins a run and returns its number, or fails with `buffer_full`, `empty_name`, `name_too_long` or `too_many_runs`. It never waits. |
+| `cancel_run()` | Drops the current run and returns how many readings it had, or fails with `no_run` or `too_late`. It never waits. |
 | `current_run()` | The number, name and first reading of the run that the next reading will join. |
 | `safe_runs()`, `unsafe_runs()` | How many runs are safely on the tape, and a list of the rest. The first few of those may be on the tape as well. |
 | `list_runs()` | Lists the runs on the tape, each with its number, name, first reading and count of readings. |
@@ -98,6 +99,40 @@ That recording takes about 1% more tape than it would with no runs. At worst, ei
 longer than a whole read back. A recording with no runs is written just as it was before the package
 had them, and tapes from then can be listed and take runs. Don't give a tape with runs to that older
 package, which takes a block with a run's start for a bad one.
+
+### Canceling a run
+```stet
+import lab/streamtape { CancelRefusal, Recorder }
+
+fn drop_false_run(edit recorder: Recorder) {
+  count = recorder.cancel_run() catch CancelRefusal(refusal) {
+    match refusal {
+      :no_run => Log.line("no run has begun")
+      :too_late => Log.line("run {recorder.current_run().number} has gone to the drive")
+    }
+
+    return
+  }
+
+  Log.line("dropped {count} readings")
+}
+```
+
+The run and its readings never reach the tape, and their room in the buffer is free again. The run before
+is current once more, and a second call cancels that one. The next run and the next reading get the
+numbers that were dropped. A refusal changes nothing, and a stopped recorder fails with `Stopped`.
+
+**It's too late once the drive has been given the block with the run's start,** which is before the run is
+safe. That only happens during `run_until` or `flush`, and never while the tape stands still.
+
+- **A stopped tape** is started by a flush, when the buffer is a quarter full (8 MiB by default), or when
+  the oldest reading or run in it has waited for `max_wait` (10 s), even one from before this run. The
+  first block is given at once, so don't count on the second that the tape takes to get going.
+- **A moving tape** takes the run's start as soon as it has written what came before, which may be within
+  milliseconds. That includes a tape that's padding a lull.
+
+What came before the run keeps its place in the queue. If the tape is moving, it writes all of that
+before it stops, with or without padding. If it has stood still, it goes on as if there had been no run.
 
 ### Choosing the buffer's size
 Use at least 8 blocks. No steady flow from 2 to 16 MB/s then stops the default drive once it's going,
@@ -200,6 +235,12 @@ claims, and format/tape.stet says what a tape means.
   its number and never allocates. It only refuses a name or a run that's past the limits, or if the
   buffer is full or the recorder has stopped, and then nothing changes. When `flush` returns, every run
   is safe.
+- **Canceling.** `cancel_run` drops the latest run's start and its readings, and nothing else, and
+  returns how many readings that was. They're then no longer the recorder's, so no tape that it leaves
+  has them. It never drops a safe run, never uses the drive and never allocates, and the time from which
+  a stopped tape's wait is counted stays the same for what's left. It only fails if the recorder has
+  stopped, the run is run 0 or it's too late, and then it says which, and nothing changes. It's never
+  too late unless the recorder has given the drive a block since the run began.
 - **Listing and reading runs,** provided that each catalog which the call finds is true. That a
   recorder's catalogs are true is only tested. `list_runs` then gives just the tape's runs, in order,
   each with its name, first reading and count. `read_run` visits just that run's readings, in order, and
@@ -216,7 +257,7 @@ claims, and format/tape.stet says what a tape means.
   tape for nothing else, and write nothing. No bytes can crash the code that checks a block.
 - **Appending.** A reading is only refused if it's too large, all the buffer's blocks are in use, or
   the recorder has stopped, and then the readings stay as they were. Otherwise it goes after the
-  others. No other call adds, drops or changes one.
+  others. No other call adds or changes one, and only `cancel_run` drops any.
 - **The buffer's** blocks hold just the unconfirmed entries, with no gap and no overlap. A closed one
   has the right checksum and count, splits into the entries that were stored in it, and confirms just
   those when it's released. `each_unconfirmed` visits just the readings among them, in
@@ -271,7 +312,11 @@ claims, and format/tape.stet says what a tape means.
   and that the buffer sizes above refuse nothing.
 - That a catalog is true, so that it leaves a reader just where reading would have. That's tried on
   generated tapes with flaws and cuts.
-- What `current_run` and `unsafe_runs` give, and that beginning runs doesn't stop a steady flow's tape.
+- What `current_run` and `unsafe_runs` give, and that beginning or canceling runs doesn't stop the tape
+  in a steady flow of 2 MB/s or more. In a slower one, a run's start may cost what one more reading would.
+- That a canceled run's room is free again, that a stopped tape doesn't start for it, and that what came
+  before it is confirmed no later than with no such run. That's tried on a drive whose changes of speed
+  take no time.
 - How long listing and reading a run take, and how much tape runs use (test/runs.sh, at full size).
 - That a recorder stays stopped after a failure, and that one which has been taken over, or is on
   the wrong drive, can't write. Generated runs try that on drives that are alike, copied or different.
@@ -280,4 +325,4 @@ claims, and format/tape.stet says what a tape means.
 
 The main promise is tested as well, from end to end on the simulated drive. The tests try every mix of
 flaws in five slots with a cut in and after each, and generated runs of flaws, cuts and new recordings
-against a plain list. Those also check the list of runs, and each run's readings.
+against a plain list. Those also cancel runs, and check the list of runs and each run's readings.
