@@ -82,10 +82,7 @@ pub proof fn last_run(entries: [Entry], start: Int) {
   claim readings_among(entries)
     == readings_among(entries[..start]) + readings_in_run(entries, run_count(entries))
 
-  if start < entries.size - 1 {
-    going_on(entries[..start + 1], entries[..entries.size - 1])
-    last_run(entries[..entries.size - 1], start)
-  }
+  if start < entries.size - 1 { last_run(entries[..entries.size - 1], start) }
 }
 
 pub proof fn joined(first: [Entry], second: [Entry]) {
