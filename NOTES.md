@@ -1,7 +1,9 @@
 # Notes
 
 ## Open questions about the spec
-None.
+- May rule 18 allow for a change of speed, which takes 20 ms on the default drive? A false run may speed
+  the tape up before it's canceled, with too little left ahead of it to make up that time. And after a
+  cancel, the tape still slows if it might otherwise run dry, as rule 9 needs. For now, both are allowed.
 
 ## Rules that must always hold
 1. Every reading that I was told is safe reads back once, in order and unchanged, whenever the power
@@ -58,9 +60,10 @@ None.
   write has a flaw, or the tape is still getting up to speed.
 - A stopped recorder fails to cancel with `Stopped`, even if there's no run or it's too late.
 - After a cancel, a tape that's moving writes all that came before the run, even if that takes a
-  part-filled block which no padding is left for.
+  part-filled block which no padding is left for. Until that's confirmed, it only slows if it might
+  otherwise run dry.
 - Until it's canceled, a run fills the buffer like any other, so it may start the tape or change its
-  speed. Canceling can't give back the time that a change of speed took, 20 ms on the default drive.
+  speed.
 - A catalog isn't padding, so a lull may run one slot in 127 past `padding_slots`.
 - An empty reading is a reading like any other.
 - A reading that was never confirmed may read back, if it reached the tape whole, along with all the

@@ -132,7 +132,9 @@ safe. That only happens during `run_until` or `flush`, and never while the tape 
   milliseconds. That includes a tape that's padding a lull.
 
 What came before the run keeps its place in the queue. If the tape is moving, it writes all of that
-before it stops, with or without padding. If it has stood still, it goes on as if there had been no run.
+before it stops, with or without padding, and only slows meanwhile if it might otherwise run dry. A change
+of speed that the run caused may still cost it 20 ms. If the tape has stood still, it goes on as if there
+had been no run.
 
 ### Choosing the buffer's size
 Use at least 8 blocks. No steady flow from 2 to 16 MB/s then stops the default drive once it's going,
@@ -274,7 +276,8 @@ claims, and format/tape.stet says what a tape means.
 - **The policy** always asks for a write if the buffer is full, or if the tape is moving and a
   finished block is waiting. A fuller buffer never gets a slower speed, and one that's half full gets
   the top. With 8 blocks or more, a repeat for want of a new block, or an empty block, is given the
-  slowest speed unless there's padding left for the slot after it.
+  slowest speed unless there's padding left for the slot after it. Told to hold its speed, as it is after
+  a cancel, it only slows for an empty buffer, or for one or two blocks when padding is running out.
 - **The simulated tape** copies blocks in and out exactly. Putting a whole block with no flaw in a
   slot leaves just that block there, and no other slot changes.
 
@@ -315,8 +318,8 @@ claims, and format/tape.stet says what a tape means.
 - What `current_run` and `unsafe_runs` give, and that beginning or canceling runs doesn't stop the tape
   in a steady flow of 2 MB/s or more. In a slower one, a run's start may cost what one more reading would.
 - That a canceled run's room is free again, that a stopped tape doesn't start for it, and that what came
-  before it is confirmed no later than with no such run. That's tried on a drive whose changes of speed
-  take no time.
+  before it is confirmed no later than with no such run. That's tried in a few cases on the default drive,
+  and in generated ones on a drive whose changes of speed take no time.
 - How long listing and reading a run take, and how much tape runs use (test/runs.sh, at full size).
 - That a recorder stays stopped after a failure, and that one which has been taken over, or is on
   the wrong drive, can't write. Generated runs try that on drives that are alike, copied or different.

@@ -101,7 +101,8 @@ pub unique type Recorder {
   reach: Size,
 
   // A moving tape doesn't stop short of this entry, where a canceled run began. The run may have
-  // got it going early, and what came before would then be left to wait for another start.
+  // got it going early, and what came before would then be left to wait for another start. Nor
+  // does it slow down for the room that the run has freed, since a change of speed takes time.
   owed: Size = 0,
 
   // The block under the write head, and the one before it, which is about to pass the read head.
@@ -711,9 +712,14 @@ fn Recorder.is_catalog_due(self) -> Bool {
 fn Recorder.choose_speed(edit self) {
   claim identical(self, Recorder { ..old self, speed: @speed })
 
-  is_running_out = @padding.is_running_out()
-  @speed =
-    policy.next_speed(@speed, @specs.top_speed, @buffer.blocks, @buffer.capacity(), is_running_out)
+  @speed = policy.next_speed(
+    @speed,
+    @specs.top_speed,
+    @buffer.blocks,
+    @buffer.capacity(),
+    @padding.is_running_out(),
+    should_hold: @buffer.released < @owed,
+  )
 }
 
 // Gives the next slot to a block. This comes before the write, since one that fails may still land.

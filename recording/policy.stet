@@ -70,19 +70,23 @@ pub fn Padding.spend_slot(edit self) { @allowance = max(@allowance - @block_size
 
 // The speeds share the first half of the buffer in equal bands. The tape speeds up as soon as the
 // buffer reaches a higher band, but only slows once it's half a band below, so that it doesn't
-// hunt.
+// hunt. With `should_hold`, it only slows if it might otherwise run dry.
 pub fn next_speed(
   current: Speed,
   top: Speed,
   blocks: Size,
   capacity: Capacity,
   is_padding_running_out: Bool = false,
+  should_hold: Bool = false,
 ) -> Speed {
   require blocks <= capacity
 
   claim result <= top
   claim if blocks * 2 >= capacity { result == top }
   claim if blocks == 0 { result == 0 }
+  claim if should_hold and (blocks > 2 or (blocks > 0 and not is_padding_running_out)) {
+    result >= min(current, top)
+  }
 
   // One block that's being checked and one that's being filled are no backlog, though in a small
   // buffer they reach a fast band. Once padding can't make up for that, the next block has to fill
@@ -91,7 +95,8 @@ pub fn next_speed(
   if is_padding_running_out and blocks <= 2 and blocks * 2 < capacity { return 0 }
 
   half_bands = blocks * 4 * top / capacity
-  Speed(min(Int(current).clamp(half_bands / 2, (half_bands + 1) / 2), top))
+  speed = Int(current).clamp(half_bands / 2, (half_bands + 1) / 2)
+  Speed(min(if should_hold and blocks > 0 { max(speed, current) } else { speed }, top))
 }
 
 // A fuller buffer never gets a slower speed.
@@ -102,21 +107,28 @@ pub proof fn fuller_is_never_slower(
   more: Size,
   capacity: Capacity,
   is_padding_running_out: Bool,
+  should_hold: Bool,
 ) {
   require less <= more <= capacity
 
-  claim next_speed(current, top, less, capacity, is_padding_running_out)
-    <= next_speed(current, top, more, capacity, is_padding_running_out)
+  claim next_speed(current, top, less, capacity, is_padding_running_out, should_hold)
+    <= next_speed(current, top, more, capacity, is_padding_running_out, should_hold)
 }
 
 // A repeat or a filler may leave nothing to write next. With 8 blocks or more, such a slot is
 // either written at the slowest speed, or else leaves enough padding for another.
-pub proof fn never_hurries_to_a_stop(now: Situation, padding: Padding, current: Speed, top: Speed) {
+pub proof fn never_hurries_to_a_stop(
+  now: Situation,
+  padding: Padding,
+  current: Speed,
+  top: Speed,
+  should_hold: Bool,
+) {
   require now.capacity >= 8
 
   spec step = next_step(now)
   claim if step is :write_filler or (now.oldest_is_pending and step is :write(0)) {
-    next_speed(current, top, now.blocks, now.capacity, padding.is_running_out()) == 0
+    next_speed(current, top, now.blocks, now.capacity, padding.is_running_out(), should_hold) == 0
       or padding.allowance - padding.block_size >= padding.block_size
   }
 }

@@ -51,3 +51,8 @@ test "a small buffer with no backlog only gets the slowest speed when padding is
   // Two blocks are half of this one.
   expect next_speed(3, 5, 2, 4, true) == 5
 }
+
+test "a speed that's held may rise, but only falls if the tape might run dry" {
+  expect List.filled_by(5, blocks => next_speed(4, 5, blocks, 8, false, true)) == [0, 4, 4, 4, 5]
+  expect List.filled_by(5, blocks => next_speed(4, 5, blocks, 8, true, true)) == [0, 0, 0, 4, 5]
+}

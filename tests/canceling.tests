@@ -166,6 +166,31 @@ test "a tape that a false run has started doesn't stop short of what came before
   expect Drive.stats.writes == writes
 }
 
+// Returns when some readings are all confirmed. Once they've waited for `age`, a false run with
+// this many readings lasts for 20 ms, or else there's no such run.
+fn time_confirmed(count: Size, age: Duration, false_readings: Size?) -> Duration {
+  with Drive = SimulatedDrive() {
+    var recorder = Recorder.start()
+    append_filled(edit recorder, count, size: 1000, byte: 1)
+    run_for(edit recorder, age)
+    if false_readings is some(junk) {
+      _ = recorder.begin_run("false")
+      append_filled(edit recorder, junk, size: 1000)
+      run_for(edit recorder, 20ms)
+      expect recorder.cancel_run() == junk
+    }
+
+    while recorder.confirmed() < count { run_for(edit recorder, 1ms) }
+    Drive.now()
+  }
+}
+
+test "a tape that a false run has sped up doesn't pause to slow down for what came before" {
+  (count, age) = each((400, 9990ms), (1000, 9990ms), (9000, 1100ms))
+  false_readings = each(3000, 20_000)
+  expect time_confirmed(count, age, false_readings) <= time_confirmed(count, age, none)
+}
+
 type Rig { tape: SimulatedDrive, recorder: Recorder }
 
 // Returns a rig that has had some readings and runs. Its tape may be stopped, starting or moving.

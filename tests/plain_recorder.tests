@@ -182,6 +182,7 @@ fn PlainRecorder.feed_drive(edit self, is_flushing: Bool) {
     @blocks.size,
     situation.capacity,
     @padding.is_running_out(),
+    should_hold: @canceled_at is some(end) and @blocks.any(each => each.sequence < end),
   )
   var header = Header { recording: @recording, sequence: @confirmed, confirmed: @confirmed }
   var bytes = List.filled(header_size, u8(0))
