@@ -223,13 +223,15 @@ as is ever in use at once.
   end of the data. Two label zones take turns, so a power cut can't lose the recording's number.
 
 ## What's proved
-**Every confirmed reading reads back once, in order and unchanged, whenever the power failed.** Take
-a recorder that has started or resumed, at any later moment, and any tape that its writes could have
-left. `read_back` then visits the recorder's readings from the first, with none repeated, skipped or
-changed, and nothing else: no torn block, and no leftover. It doesn't blame the tape, and if it
-returns, it has got at least as far as the last confirmed reading. `resume` finds the same readings,
-and the same then holds of the new recorder, through any number of power cuts. proved.stet has these
-claims, and format/tape.stet says what a tape means.
+All of this rests on the assumptions under "Where the proofs stop". An *entry* is a reading or a run's
+start, and to *blame the tape* is to fail with a `TapeError`.
+
+**Every confirmed reading reads back once, in order and unchanged, whenever the power failed.** Stop a
+recorder at any moment, and read its tape. `read_back` visits the recorder's readings from the first, with
+none repeated, skipped or changed, and nothing else: no torn block, and no leftover. It doesn't blame the
+tape, and if it returns, it has got at least as far as the last confirmed reading. `resume` finds the same
+readings, and the same then holds of the new recorder, through any number of power cuts. proved.stet has
+these claims, and format/tape.stet says what a tape means.
 
 - **Runs.** That tape also has the recorder's runs from the first, up to at least the last safe one,
   each under its name and in its place among the readings. `resume` carries on with just those. No
@@ -238,19 +240,19 @@ claims, and format/tape.stet says what a tape means.
   buffer is full or the recorder has stopped, and then nothing changes. When `flush` returns, every run
   is safe.
 - **Canceling.** `cancel_run` drops the latest run's start and its readings, and nothing else, and
-  returns how many readings that was. They're then no longer the recorder's, so no tape that it leaves
-  has them. It never drops a safe run, never uses the drive and never allocates, and the time from which
-  a stopped tape's wait is counted stays the same for what's left. It only fails if the recorder has
-  stopped, the run is run 0 or it's too late, and then it says which, and nothing changes. It's never
-  too late unless the recorder has given the drive a block since the run began.
-- **Listing and reading runs,** provided that each catalog which the call finds is true. That a
-  recorder's catalogs are true is only tested. `list_runs` then gives just the tape's runs, in order,
-  each with its name, first reading and count. `read_run` visits just that run's readings, in order, and
-  only says `NoSuchRun` of one that isn't listed. In turn, the runs' readings are those of a whole read
-  back, and on a tape that a recorder left, each is in the run that it was accepted in. Neither call
-  blames an undamaged tape, and neither writes, whatever the catalogs say.
-- **Starting.** If `start` returns, the tape has a new, empty recording, which that promise covers. If
-  it fails, the old recording is whole, or the new one is empty. A new label is never written over
+  returns how many readings that was. They never reach the tape. It never drops a safe run, uses the drive
+  or allocates, and it doesn't restart the wait of the oldest entry that's left. It only fails if the
+  recorder has stopped, the run is run 0 or it's too late, and then it says which, and nothing changes.
+  It's never too late unless the recorder has given the drive some block since the run began. Which block
+  makes it too late, and how soon that's given, are only tested.
+- **Listing and reading runs** never write. The rest is only proved if each catalog, as the call reads it,
+  agrees with the tape before it. Writing and reading catalogs are only tested, and one may not agree once
+  an earlier block has gone bad. If they agree, `list_runs` gives just the tape's runs, in order, each with
+  its name, first reading and count. `read_run` visits just that run's readings, in order, and only says
+  `NoSuchRun` of one that isn't listed. Read in turn, the runs give what a whole read back gives, with each
+  reading in the run that it was accepted in, and neither call blames an undamaged tape.
+- **Starting.** If `start` returns, the tape has a new, empty recording, which the main promise covers.
+  If it fails, the old recording is whole, or the new one is empty. A new label is never written over
   the one that was found, and has a higher number.
 - **Reading any tape,** even a damaged one. The label that's found is the newest. A block is read as
   data just when it's intact, has that label's number and starts at the next entry, up to the first
@@ -273,11 +275,11 @@ claims, and format/tape.stet says what a tape means.
 - **Reservations.** A recorder gives a drive no reservation but its own. Unless the drive has accepted
   that in the same call, nothing is confirmed, the tape isn't blamed, and `run_until` doesn't succeed.
   The simulated drive refuses a write or a wait with any but its current one, and is left unchanged.
-- **The policy** always asks for a write if the buffer is full, or if the tape is moving and a
-  finished block is waiting. A fuller buffer never gets a slower speed, and one that's half full gets
-  the top. With 8 blocks or more, a repeat for want of a new block, or an empty block, is given the
-  slowest speed unless there's padding left for the slot after it. Told to hold its speed, as it is after
-  a cancel, it only slows for an empty buffer, or for one or two blocks when padding is running out.
+- **The policy,** which chooses each write and its speed, always asks for a write if the buffer is full,
+  or if the tape is moving and a finished block is waiting. Other things being equal, a fuller buffer never
+  gets a slower speed. One that's half full gets the top. With 8 blocks or more, a slot that has nothing new
+  to take gets the slowest speed, unless there's padding left for the slot after it. If it's told to hold its
+  speed, it only slows for an empty buffer, or for one or two blocks when padding is running out.
 - **The simulated tape** copies blocks in and out exactly. Putting a whole block with no flaw in a
   slot leaves just that block there, and no other slot changes.
 
@@ -309,12 +311,15 @@ claims, and format/tape.stet says what a tape means.
 - That a torn block fails its checksum, even if its readings carry checksums of their own.
 - That good blocks do get confirmed, that up to 30 bad slots in a row are passed, and that `start`
   succeeds on a good tape.
-- That the recorder gives the policy the true state of its buffer and drive, and follows its answer.
-  So too how seldom the tape repositions, and how much of it padding takes.
+- That the recorder gives the policy the true state of its buffer and drive, tells it to hold its speed
+  after a cancel, and follows its answer. So too how seldom the tape repositions, and how much of it
+  padding takes.
+- When a stopped tape starts, and so how long there is to cancel a run. That it's only the block with the
+  run's start that makes it too late.
 - That a steady flow never stops the tape with 8 blocks or more, at generated rates, sizes and options,
   and that the buffer sizes above refuse nothing.
-- That a catalog is true, so that it leaves a reader just where reading would have. That's tried on
-  generated tapes with flaws and cuts.
+- That catalogs are written and read correctly, so that one leaves a reader just where reading would have.
+  That's tried on generated tapes with flaws and cuts.
 - What `current_run` and `unsafe_runs` give, and that beginning or canceling runs doesn't stop the tape
   in a steady flow of 2 MB/s or more. In a slower one, a run's start may cost what one more reading would.
 - That a canceled run's room is free again, that a stopped tape doesn't start for it, and that what came
@@ -329,3 +334,6 @@ claims, and format/tape.stet says what a tape means.
 The main promise is tested as well, from end to end on the simulated drive. The tests try every mix of
 flaws in five slots with a cut in and after each, and generated runs of flaws, cuts and new recordings
 against a plain list. Those also cancel runs, and check the list of runs and each run's readings.
+
+REVIEWS.md has cases in which three of these timings don't hold: when a stopped tape starts, how soon what
+came before a canceled run is confirmed, and how long listing or reading a run takes.
