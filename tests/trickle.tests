@@ -1,8 +1,9 @@
 // How much of the default drive's tape a trickle of readings takes.
 
-import streamtape { Options, Recorder }
+import random
+import streamtape { CancelRefusal, Options, Recorder, Refusal, RunRefusal }
 import ../drive { Drive }
-import ../simulator { SimulatedDrive }
+import ../simulator { Mechanics, SimulatedDrive }
 import ./helpers { listed, on_tape, run_for }
 
 with Drive = SimulatedDrive()
@@ -34,4 +35,60 @@ test "nor does a short wait, though each reading still starts it" {
   expect Drive.stats.writes <= 3000
   run_for(edit recorder, 3s)
   expect recorder.confirmed() == 30_000
+}
+
+// Begins a run with a few readings, lets it last for this long, and cancels it if it still can.
+fn chatter(edit recorder: Recorder, count: Size, time: Duration) {
+  _ = recorder.begin_run("false") catch RunRefusal(:too_many_runs(_)) { return }
+  for number in 0..count { recorder.append(ten_bytes(number)) }
+  if time > 0s { run_for(edit recorder, time) }
+  _ = recorder.cancel_run() catch CancelRefusal(:too_late) { 0 }
+}
+
+test "no trickle keeps the tape moving, or is left waiting" (seed: Int) {
+  var dice = random.new(seed)
+  options = Options {
+    buffer_blocks: dice.between(2, [4, 12, 64][dice.below(3)]),
+    max_wait: dice.below([1, 100, 2000, 12_000][dice.below(4)]) * 1ms,
+    padding_slots: u32([0, 1, 32, 1000][dice.below(4)]),
+  }
+
+  (interval, size) = (dice.between(5, 60) * 1ms, dice.below(41))
+  (chatters, false_time) = (dice.below(3), [0s, interval / 2][dice.below(2)])
+  var tape = SimulatedDrive(Mechanics { gap_time: [500us, 40ms][dice.below(2)] })
+  var recorder = with Drive = edit tape { Recorder.start(options) }
+  before = tape.stats
+  with Drive = edit tape {
+    // When each reading has to be confirmed by. It may just miss one start, and need the next.
+    var deadlines = List<Duration>()
+    for _ in 0..1000 {
+      {
+        recorder.append(List.filled(size, u8(1)))
+        for _ in 0..chatters { chatter(edit recorder, dice.below(2), false_time) }
+      } catch Refusal.buffer_full {}
+
+      deadlines.grow_to(recorder.accepted(), Drive.now() + options.max_wait + 2.5s)
+      run_for(edit recorder, interval)
+      expect deadlines.get(recorder.confirmed()) is not some(deadline) or Drive.now() <= deadline
+    }
+  }
+
+  // A start takes a few slots. Beyond those, the readings only pay for twice the tape that they
+  // fill.
+  starts = tape.stats.repositionings - before.repositionings
+  filled = (recorder.accepted() * (max(size, 10) + 4)).ceil_div(65_536)
+  expect tape.stats.writes - before.writes <= 5 * starts + 2 * filled
+}
+
+test "a reading isn't left waiting for a drive that takes an hour to stop"
+    with Drive = SimulatedDrive(Mechanics { gap_time: 1h }) {
+  max_wait = each(0s, 50ms, 10s)
+  var recorder = Recorder.start(Options { max_wait })
+  for number in 0..1000 {
+    recorder.append(ten_bytes(number))
+    run_for(edit recorder, 20ms)
+  }
+
+  run_for(edit recorder, max_wait + 1.5s)
+  expect recorder.confirmed() == 1000
 }
