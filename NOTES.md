@@ -39,6 +39,8 @@
     have. A stopped tape doesn't start for a run that has been canceled.
 19. Canceling never waits. It's too late once the run is safe, and never if the tape has stood still
     since the run began. A refusal says why, and changes nothing.
+20. A trickle never keeps the tape moving, whatever `max_wait` is and however often runs are canceled.
+    The tape may stop and start for it, and a stopped tape still starts once a reading has waited that long.
 
 ## Other rules
 - More than 30 bad slots in a row fail with `bad_stretch`. Resuming tries the same slots again, so a
@@ -60,8 +62,11 @@
   write has a flaw, or the tape is still getting up to speed.
 - A stopped recorder fails to cancel with `Stopped`, even if there's no run or it's too late.
 - After a cancel, a tape that's moving writes all that came before the run, even if that takes a
-  part-filled block which no padding is left for. Until that's confirmed, it only slows if it might
-  otherwise run dry.
+  part-filled block which no padding is left for. In a trickle, it may stop first, unless the run had
+  a block of its own when a write began. Until that's confirmed, it only slows if it might otherwise
+  run dry.
+- A reading that's due while a trickle's tape is stopping starts it again within 1 ms of the stop. A
+  drive that says it's still moving a second after its last write is taken to have stopped.
 - Until it's canceled, a run fills the buffer like any other, so it may start the tape or change its
   speed.
 - A catalog isn't padding, so a lull may run one slot in 127 past `padding_slots`.

@@ -77,6 +77,10 @@ A reading has to fit in one block, which leaves 65,500 bytes on the default driv
 buffer's size (512 blocks, or 32 MiB), how long a reading or a run may wait for a stopped tape (10 s),
 and how long a lull may be padded (32 slots).
 
+**A trickle never keeps the tape moving,** however short the wait is, and however many runs are canceled.
+The tape starts for it, writes a few slots and stops. With a wait of 0, that's about 3 slots a second on
+the default drive, so a longer wait still saves tape.
+
 ### Runs
 Runs count from 1, and each holds the readings accepted until the next begins. Any readings before the
 first are run 0, whose name is empty. After a resume, new readings join the last run on the tape, so
@@ -131,10 +135,10 @@ safe. That only happens during `run_until` or `flush`, and never while the tape 
 - **A moving tape** takes the run's start as soon as it has written what came before, which may be within
   milliseconds. That includes a tape that's padding a lull.
 
-What came before the run keeps its place in the queue. If the tape is moving, it writes all of that
-before it stops, with or without padding, and only slows meanwhile if it might otherwise run dry. A change
-of speed that the run caused may still cost it 20 ms. If the tape has stood still, it goes on as if there
-had been no run.
+What came before the run keeps its place in the queue. If the run may have started the tape or sped it up,
+the tape writes all of that before it stops, with or without padding, and only slows meanwhile if it might
+otherwise run dry. A change of speed that the run caused may still cost it 20 ms. If the tape has stood
+still, it goes on as if there had been no run.
 
 ### Choosing the buffer's size
 Use at least 8 blocks. No steady flow from 2 to 16 MB/s then stops the default drive once it's going,
@@ -210,6 +214,8 @@ as is ever in use at once.
   full. When the buffer runs dry, part-filled and empty blocks keep it moving for a while. If
   that padding is running out too, even a small buffer gets the slowest speed, so the next block can
   fill.
+- **Haste.** A part-filled block may also go to a moving tape if the oldest reading is due, or if it has
+  readings from before a canceled run. Each start pays for two slots of that, and data has to earn the rest.
 - **Blocks** carry a recording number, a sequence number and an XXH64 checksum. A reader takes the
   next one in sequence and skips the rest, so a bad block is written again along with the one that
   followed it.
@@ -314,6 +320,7 @@ these claims, and format/tape.stet says what a tape means.
 - That the recorder gives the policy the true state of its buffer and drive, tells it to hold its speed
   after a cancel, and follows its answer. So too how seldom the tape repositions, and how much of it
   padding takes.
+- That a trickle doesn't keep the tape moving and isn't left waiting, with generated options and false runs.
 - When a stopped tape starts, and so how long there is to cancel a run. That it's only the block with the
   run's start that makes it too late.
 - That a steady flow never stops the tape with 8 blocks or more, at generated rates, sizes and options,

@@ -17,7 +17,7 @@ import ./format/scan { End, is_being_read }
 import ./format/tape { Slots, contents, drive_could_leave, drive_holds, is_readable, is_sound }
 import ./recording/buffer { Buffer }
 import ./recording/journal { Journal, Progress }
-import ./recording/policy { Padding, Situation }
+import ./recording/policy { Haste, Padding, Situation }
 
 pub type Capacity = buffer.Capacity
 pub type Refusal = buffer.Refusal
@@ -68,7 +68,7 @@ pub data Options {
   buffer_blocks: Capacity = 512,
 
   // A stopped tape is started once a reading or a run has waited this long, however empty the
-  // buffer is.
+  // buffer is. However short it is, a trickle lets the tape stop again each time.
   max_wait: Duration = 10s,
 
   // The longest lull, in slots, that's padded to keep the tape moving. Padding has to be earned by
@@ -93,6 +93,7 @@ pub unique type Recorder {
   now: Duration,
   speed: Speed = 0,
   padding: Padding,
+  haste: Haste,
   next_slot: Size,
   last_good_slot: Size,
 
@@ -100,9 +101,13 @@ pub unique type Recorder {
   // the check failed, since that could have been a false alarm.
   reach: Size,
 
-  // A moving tape doesn't stop short of this entry, where a canceled run began. The run may have
-  // got it going early, and what came before would then be left to wait for another start. Nor
-  // does it slow down for the room that the run has freed, since a change of speed takes time.
+  // A moving tape doesn't stop short of this entry, since those before it were in finished blocks
+  // when a write began. A run that began by then may have got the tape going early. If it's
+  // canceled, what came before would otherwise be left to wait for another start.
+  committed: Size = 0,
+
+  // Where a canceled run began. A moving tape hurries what came before, and doesn't slow down for
+  // the room that the run has freed, since a change of speed takes time.
   owed: Size = 0,
 
   // The block under the write head, and the one before it, which is about to pass the read head.
@@ -302,6 +307,7 @@ fn Recorder.after(end: End, reservation: Reservation, options: Options) -> Recor
     page: room_for_a_block(),
     now: Drive.now(),
     padding: Padding(specs.block_size, options.padding_slots),
+    haste: Haste(specs.block_size),
     next_slot: end.last_good_slot + 1,
     last_good_slot: end.last_good_slot,
     reach: end.entries,
@@ -424,6 +430,7 @@ pub fn Recorder.cancel_run(edit self) -> Size fails CancelRefusal | Stopped {
   accepted = @accepted()
   @buffer.drop_latest_run()
   proof entry.last_run(were, @buffer.accepted)
+  @committed = min(@committed, @buffer.accepted)
   @owed = @buffer.accepted
   accepted - @accepted()
 }
@@ -604,7 +611,7 @@ fn Recorder.begin_slot(edit self, deadline: Duration, is_flushing: Bool) -> Dura
 
   @now = Drive.now()
   @feed_drive(is_flushing)
-  if @writing is none { min(deadline, @due_time()) } else { deadline }
+  if @writing is none { min(deadline, policy.wake_time(@now, @due_time())) } else { deadline }
 }
 
 fn Recorder.end_slot(edit self, echo_size: Size) {
@@ -617,6 +624,7 @@ fn Recorder.end_slot(edit self, echo_size: Size) {
   if @writing is none { panic("the drive ended a write that wasn't begun") }
   if @unchecked is some(written) { @check(written, echo_size) }
   @unchecked = @writing.take()
+  @haste.end_write(Drive.now())
 }
 
 fn Recorder.due_time(self) -> Duration {
@@ -636,13 +644,14 @@ fn Recorder.feed_drive(edit self, is_flushing: Bool) {
 
   is_streaming = Drive.is_streaming_at(@next_slot)
   if not is_streaming { @owed = 0 }
+  @haste.renew_if_stopped(is_streaming, @now)
   situation = Situation {
     capacity: @buffer.capacity(),
     blocks: @buffer.blocks,
     closed_blocks: @buffer.closed_blocks,
     is_streaming,
-    is_due: is_flushing or @now >= @due_time(),
-    may_pad: (@padding.is_allowed() or @buffer.sealed() < @owed) and @obstacle() is none,
+    is_due: is_flushing or (@now >= @due_time() and @haste.is_allowed()),
+    may_pad: @may_pad(),
     oldest_is_pending: not @is_retrying and @unchecked is some(written) and @is_oldest(written),
   }
 
@@ -655,13 +664,21 @@ fn Recorder.feed_drive(edit self, is_flushing: Bool) {
   }
 
   @choose_speed()
+  @committed = max(@committed, @buffer.first_in_newest())
   if @is_catalog_due() {
     // It only puts the next step off by a slot. It spends no padding, so it can't stop the tape.
     @write_catalog()
   } else {
     @padding.spend_slot()
+    @haste.spend_slot()
     if next is :write(index) { @write_block(index) } else { @write_filler() }
   }
+}
+
+fn Recorder.may_pad(self) -> Bool {
+  sealed = @buffer.sealed()
+  (@padding.is_allowed() or sealed < @committed or (sealed < @owed and @haste.is_allowed()))
+    and @obstacle() is none
 }
 
 fn Recorder.write_block(edit self, index: Size) {
@@ -775,6 +792,7 @@ fn Recorder.check(edit self, written: Header, echo_size: Size) {
   if is_oldest { @is_retrying = not is_good }
   if is_oldest and is_good {
     @padding.earn(echo_size - header_size)
+    @haste.earn(echo_size - header_size, @speed)
     @buffer.release_oldest()
   }
 

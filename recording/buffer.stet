@@ -242,6 +242,9 @@ pub fn Buffer.release_oldest(edit self) {
   @sealed_blocks = max(@sealed_blocks - 1, 0)
 }
 
+// The number of the newest block's first entry, or of the next to be accepted if there's no block.
+pub fn Buffer.first_in_newest(self) -> Size { @first_in(max(@blocks - 1, 0)) }
+
 // How many entries are in a block that has been sealed or released.
 pub fn Buffer.sealed(self) -> Size { @first_in(@sealed_blocks) }
 

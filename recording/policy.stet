@@ -68,6 +68,35 @@ pub fn Padding.earn(edit self, bytes: Size) { @allowance = min(@allowance + 2 * 
 // Data is written whether or not there's an allowance, and leaves no debt.
 pub fn Padding.spend_slot(edit self) { @allowance = max(@allowance - @block_size, 0) }
 
+// How much tape may be spent on part-filled blocks whose entries shouldn't wait, with or without
+// padding. A start brings two slots, and any more have to be earned, so a trickle can't keep the
+// tape moving.
+pub type Haste { budget: Padding, idle_since: Duration = 0s }
+  where budget.limit == 4 * budget.block_size
+
+pub fn Haste.new(block_size: BlockSize) -> Haste { Haste { budget: Padding(block_size, 4) } }
+
+pub fn Haste.is_allowed(self) -> Bool { @budget.is_allowed() }
+
+// A small buffer runs the tape fast even in a slow flow, which then fills less of each slot. So
+// bytes earn more at a higher speed.
+pub fn Haste.earn(edit self, bytes: Size, speed: Speed) { @budget.earn(bytes * (Int(speed) + 1)) }
+
+pub fn Haste.spend_slot(edit self) { @budget.spend_slot() }
+
+pub fn Haste.end_write(edit self, now: Duration) { @idle_since = now }
+
+// A drive may be slow to stop, or never do so. After a second with no write, it's taken to have.
+pub fn Haste.renew_if_stopped(edit self, is_streaming: Bool, now: Duration) {
+  if not is_streaming or now - @idle_since >= 1s { @budget.allowance = 2 * @budget.block_size }
+}
+
+// When a recorder that's resting should look again. If an entry is due already, the tape is being
+// left to stop, and only asking the drive tells when it has.
+pub fn wake_time(now: Duration, due_time: Duration) -> Duration {
+  if now < due_time { due_time } else { now + 1ms }
+}
+
 // The speeds share the first half of the buffer in equal bands. The tape speeds up as soon as the
 // buffer reaches a higher band, but only slows once it's half a band below, so that it doesn't
 // hunt. With `should_hold`, it only slows if it might otherwise run dry.

@@ -19,6 +19,9 @@ type Block {
   sequence: Size,
   opened: Duration,
   is_sent: Bool = false,
+
+  // A write has begun while there was a later block.
+  is_counted: Bool = false,
 }
 
 type PlainRecorder {
@@ -38,6 +41,10 @@ type PlainRecorder {
   now: Duration,
   speed: Speed = 0,
   padding: Padding,
+
+  // The bytes of tape that a hurry may take, and when the last write ended.
+  haste: Int = 0,
+  wrote_at: Duration = 0s,
   next_slot: Size,
   last_good_slot: Size,
   checked: List<Header> = [],
@@ -137,11 +144,16 @@ fn PlainRecorder.step(edit self, deadline: Duration, is_flushing: Bool) {
 
   @now = Drive.now()
   if @writing is none { @feed_drive(is_flushing) }
-  wake_time = if @writing is none { min(deadline, @due_time()) } else { deadline }
+  var wake_time = deadline
+  if @writing is none {
+    wake_time = min(deadline, if @now < @due_time() { @due_time() } else { @now + 1ms })
+  }
+
   var echo = List.filled(Drive.specs().block_size, u8(0))
   if Drive.wait(@reservation, wake_time, edit echo) is some(size) {
     if @unchecked is some(written) { @check(written, echo[..size]) }
     @unchecked = @writing.take()
+    @wrote_at = Drive.now()
   }
 
   @now = Drive.now()
@@ -155,15 +167,20 @@ fn PlainRecorder.due_time(self) -> Duration {
 
 fn PlainRecorder.feed_drive(edit self, is_flushing: Bool) {
   if not Drive.is_streaming_at(@next_slot) { @canceled_at = none }
-  is_finishing =
-    @canceled_at is some(end) and @blocks.any(each => each.sequence < end and not each.is_sent)
+  block_size = Drive.specs().block_size
+  if not Drive.is_streaming_at(@next_slot) or @now >= @wrote_at + 1s { @haste = 2 * block_size }
+  may_hurry = @haste >= block_size
+  is_finishing = @blocks.any(each => {
+    is_before_cancel = @canceled_at is some(end) and each.sequence < end
+    not each.is_sent and (each.is_counted or (is_before_cancel and may_hurry))
+  })
 
   situation = Situation {
     capacity: @options.buffer_blocks,
     blocks: @blocks.size,
     closed_blocks: @closed_blocks,
     is_streaming: Drive.is_streaming_at(@next_slot),
-    is_due: is_flushing or @now >= @due_time(),
+    is_due: is_flushing or (@now >= @due_time() and may_hurry),
     may_pad: (@padding.is_allowed() or is_finishing) and @obstacle() is none,
     oldest_is_pending: not @is_retrying and @unchecked is some(written) and @is_oldest(written),
   }
@@ -184,6 +201,7 @@ fn PlainRecorder.feed_drive(edit self, is_flushing: Bool) {
     @padding.is_running_out(),
     should_hold: @canceled_at is some(end) and @blocks.any(each => each.sequence < end),
   )
+  for index in 0..@blocks.size - 1 { @blocks[index].is_counted = true }
   var header = Header { recording: @recording, sequence: @confirmed, confirmed: @confirmed }
   var bytes = List.filled(header_size, u8(0))
   catalog = @catalog()
@@ -201,7 +219,10 @@ fn PlainRecorder.feed_drive(edit self, is_flushing: Bool) {
   @writing = header
   Drive.begin_write(@reservation, @next_slot, @speed, bytes)
   @next_slot += 1
-  if catalog is none { @padding.spend_slot() }
+  if catalog is none {
+    @padding.spend_slot()
+    @haste = max(@haste - block_size, 0)
+  }
 }
 
 // What follows the header of the next slot's catalog, if it's to have one.
@@ -238,6 +259,8 @@ fn PlainRecorder.check(edit self, written: Header, echo: [u8]) {
   if is_oldest { @is_retrying = not is_good }
   if is_oldest and is_good {
     @padding.earn(echo.size - header_size)
+    earned = 2 * (echo.size - header_size) * (Int(@speed) + 1)
+    @haste = min(@haste + earned, 4 * Drive.specs().block_size)
     @safe_runs += @blocks[0].runs
     @confirmed += @blocks.remove(0).offsets.size
     @closed_blocks -= 1

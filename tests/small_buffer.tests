@@ -1,7 +1,7 @@
 // Steady flows through small buffers, on the default drive with no flaws.
 
 import random
-import streamtape { Options, Recorder, Refusal }
+import streamtape { Capacity, Options, Recorder, Refusal }
 import ../drive { Drive }
 import ../simulator { SimulatedDrive }
 import ./helpers { run_for }
@@ -143,4 +143,24 @@ test "2 blocks for each MB/s refuse nothing once the tape is going, and 24 nothi
 
   recorder = Recorder.start(Options { buffer_blocks: 24 * megabytes })
   expect feed(edit recorder, flow, 3s) == Setbacks { repositionings: 1 }
+}
+
+// A rate, a buffer, a wait, how many readings there are for each false run, and the most writes.
+type Case = (Int, Capacity, Duration, Size?, Int)
+
+// A short wait and a chattering trigger hurry part-filled blocks to the tape, which these flows pay
+// for. The counts are what they'd take if there were no limit on that.
+test "a flow of 2 MB/s or more isn't taken for a trickle" {
+  (rate, buffer_blocks, max_wait, readings_per_false_run, writes) = each<Case>(
+    (2_000_000, 4, 0s, none, 989),
+    (2_000_000, 8, 0s, none, 171),
+    (3_000_000, 12, 20ms, none, 228),
+    (2_000_000, 4, 10s, 1, 993),
+    (2_100_000, 20, 200ms, 10, 175),
+  )
+
+  var recorder = Recorder.start(Options { buffer_blocks, max_wait, padding_slots: 0 })
+  flow = Flow { ..Flow.at(rate, size: 1000), readings_per_false_run }
+  expect feed(edit recorder, flow, 5s).repositionings == 1
+  expect Drive.stats.writes <= writes
 }
