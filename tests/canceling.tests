@@ -5,14 +5,11 @@ import streamtape { NoSuchRun, Options, Recorder, RunStart, Stopped }
 import ../drive { Drive }
 import ../simulator { Flaw, Mechanics, SimulatedDrive, Stats }
 import ./helpers {
-  append_some, bytes_of, in_run, listed, on_tape, readings, run_for, small, unconfirmed,
+  append_filled, append_some, bytes_of, in_run, listed, on_tape, readings, run_for, small,
+  unconfirmed,
 }
 
 with Drive = SimulatedDrive()
-
-fn append_filled(edit recorder: Recorder, count: Size, size: Size, byte: u8 = 0xff) {
-  for _ in 0..count { recorder.append(List.filled(size, byte)) }
-}
 
 test "a false run never starts the tape, and the next run gets its number" {
   var recorder = Recorder.start()

@@ -20,6 +20,10 @@ pub fn append_some(edit recorder: Recorder, count: Size, batch: Int = 0) {
   for _ in 0..count { recorder.append(reading(recorder.accepted(), batch)) }
 }
 
+pub fn append_filled(edit recorder: Recorder, count: Size, size: Size, byte: u8 = 0xff) {
+  for _ in 0..count { recorder.append(List.filled(size, byte)) }
+}
+
 pub fn run_for(edit recorder: Recorder, time: Duration) { recorder.run_until(Drive.now() + time) }
 
 pub fn on_tape() -> List<List<u8>> {
