@@ -15,6 +15,9 @@ pub data OwnDrive {
   slot: Size? = none,
   ends: Duration = 0s,
   writing: Size? = none,
+
+  // When each start of the tape was, and the block that it was for.
+  starts: List<(Duration, List<u8>)> = [],
 }
 
 pub OwnDrive is Drive {
@@ -40,6 +43,7 @@ pub OwnDrive is Drive {
 
   fn begin_write(edit self, reservation: Reservation, slot: Size, _speed: Speed, block: [u8]) {
     if @reservation != reservation { fail DriveError.reservation_lost }
+    if not @is_moving_at(slot) { @starts.push((@clock, copy block)) }
     @ends = @clock + @slot_time + if @is_moving_at(slot) { 0s } else { @start_time }
     @tape[slot] = copy block
     @slot = slot

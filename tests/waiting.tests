@@ -1,7 +1,9 @@
 // How long a reading or a run waits for a stopped tape, when time passes between calls.
 
-import streamtape { Recorder }
+import random
+import streamtape { CancelRefusal, Options, Recorder }
 import ../drive { Drive }
+import ../format/block
 import ../simulator { SimulatedDrive }
 import ./helpers { append_filled, listed, run_for }
 import ./own_drive { OwnDrive }
@@ -57,4 +59,48 @@ test "time that passes with no call doesn't count toward a later run's wait"
   append_filled(edit recorder, 10, size: 1000)
   run_for(edit recorder, 1ms)
   expect recorder.cancel_run() == 10
+}
+
+// When a reading or a run was accepted, and when the recorder was first let run after that.
+data Arrival { accepted: Duration, noticed: Duration? = none }
+
+fn entries_confirmed(recorder: Recorder) -> Int { recorder.confirmed() + recorder.safe_runs() }
+
+test "a stopped tape starts once its oldest entry has really waited, and not before" (seed: Int)
+    with Drive = OwnDrive { start_time: 100ms } {
+  var dice = random.new(seed)
+  max_wait = dice.below(3000) * 1ms
+  var recorder = Recorder.start(Options { max_wait, padding_slots: u32(dice.below(3)) })
+  var arrivals = List<Arrival>()
+  Drive.starts.clear()
+  for _ in 0..100 {
+    time = dice.below([20, 500, 4000][dice.below(3)]) * 1ms
+    match dice.below(12) {
+      0..=2 => append_filled(edit recorder, 1, size: dice.below(3000))
+      3 => _ = recorder.begin_run("a run")
+      4 => _ = recorder.cancel_run() catch CancelRefusal(_) { 0 }
+      5 => Drive.clock += time
+      6 => _ = listed()
+      else => {
+        begun = Drive.now()
+        for edit each in arrivals { each.noticed = each.noticed else begun }
+        run_for(edit recorder, time)
+
+        // It's confirmed soon after it's due, though the tape may first have to finish a start.
+        if arrivals.get(entries_confirmed(recorder))?.noticed is some(noticed) {
+          expect Drive.now() < max(noticed + max_wait, begun) + 400ms
+        }
+      }
+    }
+
+    entries = recorder.accepted() + recorder.current_run().number
+    arrivals.truncate(Size(entries))
+    arrivals.grow_to(Size(entries), Arrival { accepted: Drive.now() })
+
+    // A block's header says how many entries were confirmed, so the next was the oldest.
+    for (started, bytes) in replace(edit Drive.starts, []) {
+      header = block.open(bytes) else panic("the drive was given a bad block")
+      expect started >= arrivals[header.confirmed].accepted + max_wait
+    }
+  }
 }
