@@ -41,6 +41,8 @@
     since the run began. A refusal says why, and changes nothing.
 20. A trickle never keeps the tape moving, whatever `max_wait` is and however often runs are canceled.
     The tape may stop and start for it, and a stopped tape still starts once a reading has waited that long.
+21. No reading or run starts the tape for having waited before it really has. Its wait counts from when I
+    next let the recorder run.
 
 ## Other rules
 - More than 30 bad slots in a row fail with `bad_stretch`. Resuming tries the same slots again, so a

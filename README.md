@@ -77,6 +77,10 @@ A reading has to fit in one block, which leaves 65,500 bytes on the default driv
 buffer's size (512 blocks, or 32 MiB), how long a reading or a run may wait for a stopped tape (10 s),
 and how long a lull may be padded (32 slots).
 
+**A wait counts from your next call of `run_until`,** since `append` and `begin_run` don't look at the
+drive's clock. So time from before a reading or a run was accepted never counts, and nor does any that
+you spend reading the tape, or away, before you next let the recorder run.
+
 **A trickle never keeps the tape moving,** however short the wait is, and however many runs are canceled.
 The tape starts for it, writes a few slots and stops. With a wait of 0, that's about 3 slots a second on
 the default drive, so a longer wait still saves tape.
@@ -321,7 +325,7 @@ these claims, and format/tape.stet says what a tape means.
   after a cancel, and follows its answer. So too how seldom the tape repositions, and how much of it
   padding takes.
 - That a trickle doesn't keep the tape moving and isn't left waiting, with generated options and false runs.
-- When a stopped tape starts, and so how long there is to cancel a run. That it's only the block with the
+- When a stopped tape starts, and so how long there is to cancel a run, even after a gap between calls. That it's only the block with the
   run's start that makes it too late.
 - That a steady flow never stops the tape with 8 blocks or more, at generated rates, sizes and options,
   and that the buffer sizes above refuse nothing.

@@ -68,7 +68,8 @@ pub data Options {
   buffer_blocks: Capacity = 512,
 
   // A stopped tape is started once a reading or a run has waited this long, however empty the
-  // buffer is. However short it is, a trickle lets the tape stop again each time.
+  // buffer is. The wait begins at the next call of `run_until`. However short it is, a trickle lets
+  // the tape stop again each time.
   max_wait: Duration = 10s,
 
   // The longest lull, in slots, that's padded to keep the tape moving. Padding has to be earned by
@@ -357,7 +358,7 @@ pub fn Recorder.append(edit self, reading: [u8]) fails Refusal | Stopped {
     or header_size + block.entry_overhead + reading.size > @specs.block_size
 
   if @has_failed { fail Stopped {} }
-  @buffer.append(reading, @now)
+  @buffer.append(reading)
 }
 
 // Begins a run, which the readings accepted from now on will join, and returns its number. Like
@@ -386,7 +387,7 @@ pub fn Recorder.begin_run(edit self, name: Str) -> Size fails RunRefusal | Refus
   if name.size > longest { fail RunRefusal.name_too_long(longest) }
   if @buffer.accepted_runs >= max_runs { fail RunRefusal.too_many_runs(max_runs) }
 
-  @buffer.append(name.bytes, @now, :run_start)
+  @buffer.append(name.bytes, :run_start)
   @starts[@buffer.accepted_runs - 1] = Start(@accepted(), name.bytes)
   @buffer.accepted_runs
 }
@@ -440,6 +441,10 @@ pub fn Recorder.run_until(edit self, deadline: Duration)
     fails Stopped | drive.DriveError | layout.TapeError uses drive.Drive {
   // It only succeeds, or blames the tape, on a drive that has accepted its reservation.
   claim Drive.wait returned _ or (fails and not fails TapeError)
+
+  // `append` and `begin_run` can't ask the drive for the time, and any that was noted before them
+  // may be long past. So what they've added waits from now.
+  if @buffer.has_new_blocks() { @buffer.begin_waits(Drive.now()) }
 
   // A caller may come here after every reading, and then one step is nearly always enough.
   @step(deadline, is_flushing: false)

@@ -19,13 +19,13 @@ Refusal is Shown {
 }
 
 // A block is the buffer's memory from `start` to `end`. `runs` is how many had begun before its
-// first entry, and `opened` is when that came.
+// first entry, and `since` is when that entry's wait began, if it has.
 type Cell {
   start: Size = 0,
   end: Size = 0,
   sequence: Size = 0,
   runs: Size = 0,
-  opened: Duration = 0s,
+  since: Duration? = none,
 }
 
 // Blocks are numbered from the oldest, which is 0. All but the newest are closed, and take no more
@@ -142,7 +142,7 @@ pub fn Buffer.capacity(self) -> Size { @cells.size }
 
 pub fn Buffer.largest_reading(self) -> Size { @block_size - header_size - entry_overhead }
 
-pub fn Buffer.append(edit self, bytes: [u8], now: Duration, kind: Kind = :reading) fails Refusal {
+pub fn Buffer.append(edit self, bytes: [u8], kind: Kind = :reading) fails Refusal {
   proved require kind is :reading or block.can_be_stored(kind, bytes.size)
 
   claim never allocates
@@ -171,13 +171,27 @@ pub fn Buffer.append(edit self, bytes: [u8], now: Duration, kind: Kind = :readin
 
   claim every index in 0..old @closed_blocks { @entries_in(index) == (old self).entries_in(index) }
 
-  if entry_overhead + bytes.size > @limit - @cursor { @open_block(bytes.size, now) }
+  if entry_overhead + bytes.size > @limit - @cursor { @open_block(bytes.size) }
   @extend_newest(kind, bytes)
 }
 
-// When the oldest entry came, if there is one.
+// When the oldest entry's wait began, if there's an entry and it has.
 pub fn Buffer.waiting_since(self) -> Duration? {
-  if @blocks > 0 { @cells[@oldest].opened } else { none }
+  if @blocks > 0 { @cells[@oldest].since } else { none }
+}
+
+// Whether a block has been opened since the last call of `begin_waits`.
+pub fn Buffer.has_new_blocks(self) -> Bool {
+  @blocks > 0 and @cells[@position(@blocks - 1)].since is none
+}
+
+// Begins the wait of each such block.
+pub fn Buffer.begin_waits(edit self, now: Duration) {
+  for index in reverse 0..@blocks {
+    edit cell = @cells[@position(index)]
+    if cell.since is not none { return }
+    cell.since = now
+  }
 }
 
 // Closes a block and gets it ready to be written. Returns its header.
@@ -336,7 +350,7 @@ inline fn Buffer.extend_newest(edit self, kind: Kind, bytes: [u8]) {
 }
 
 // Makes room for an entry that the open block, if there is one, can't take.
-fn Buffer.open_block(edit self, reading_size: Size, now: Duration) {
+fn Buffer.open_block(edit self, reading_size: Size) {
   claim if fails {
     identical(self, old self) and (reading_size > @block_size - 36 or @blocks == @cells.size)
   } else {
@@ -361,13 +375,7 @@ fn Buffer.open_block(edit self, reading_size: Size, now: Duration) {
   }
 
   start = @vacant[@blocks]
-  @cells[@position(@blocks)] = Cell {
-    start,
-    sequence: @accepted,
-    runs: @accepted_runs,
-    opened: now,
-  }
-
+  @cells[@position(@blocks)] = Cell { start, sequence: @accepted, runs: @accepted_runs }
   @cursor = start + header_size
   @limit = start + @block_size
   @blocks += 1

@@ -17,7 +17,9 @@ type Block {
   offsets: List<Size> = [],
   runs: Size = 0,
   sequence: Size,
-  opened: Duration,
+
+  // When the recorder was first let run with this block in it.
+  since: Duration? = none,
   is_sent: Bool = false,
 
   // A write has begun while there was a later block.
@@ -117,7 +119,7 @@ fn PlainRecorder.append(edit self, reading: [u8], flag: u32 = 0) {
       or @blocks[@blocks.size - 1].bytes.size + 4 + reading.size > block_size {
     if @blocks.size == @options.buffer_blocks { fail Refusal.buffer_full }
     @closed_blocks = @blocks.size
-    @blocks.push(Block { bytes: List.filled(header_size, 0), sequence: @accepted, opened: @now })
+    @blocks.push(Block { bytes: List.filled(header_size, 0), sequence: @accepted })
   }
 
   edit newest = @blocks[@blocks.size - 1]
@@ -128,6 +130,7 @@ fn PlainRecorder.append(edit self, reading: [u8], flag: u32 = 0) {
 }
 
 fn PlainRecorder.run_until(edit self, deadline: Duration) {
+  for edit each in @blocks { each.since = each.since else Drive.now() }
   loop {
     @step(deadline, is_flushing: false)
     if @now >= deadline { return }
@@ -161,8 +164,8 @@ fn PlainRecorder.step(edit self, deadline: Duration, is_flushing: Bool) {
 }
 
 fn PlainRecorder.due_time(self) -> Duration {
-  oldest = @blocks.first() else return drive.no_deadline
-  oldest.opened + @options.max_wait
+  since = @blocks.first()?.since else return drive.no_deadline
+  since + @options.max_wait
 }
 
 fn PlainRecorder.feed_drive(edit self, is_flushing: Bool) {
