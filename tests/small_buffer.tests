@@ -145,6 +145,24 @@ test "2 blocks for each MB/s refuse nothing once the tape is going, and 24 nothi
   expect feed(edit recorder, flow, 3s) == Setbacks { repositionings: 1 }
 }
 
+// The buffers that README.md gives for a flow: once the tape is going, and from the first.
+fn recommended(bytes_per_second: Int) -> (Capacity, Capacity) {
+  (
+    max(8, (2 * bytes_per_second).ceil_div(1_000_000)),
+    max(2, (24 * bytes_per_second).ceil_div(1_000_000)),
+  )
+}
+
+test "README.md's buffer refuses nothing in a slow flow, once the tape is going" {
+  set_time_limit(120s)
+
+  (rate, size) = (each(2..=40) * 50_000, each(100, 1000, 2044))
+  flow = Flow { ..Flow.at(rate, size), readings_per_run: each<Size?>(none, 2_000_000 / size) }
+  var recorder = Recorder.start(Options { buffer_blocks: recommended(rate).0 })
+  _ = feed(edit recorder, flow, 5s)
+  expect feed(edit recorder, flow, 30s).refusals == 0
+}
+
 // A rate, a buffer, a wait, how many readings there are for each false run, and the most writes.
 type Case = (Int, Capacity, Duration, Size?, Int)
 
