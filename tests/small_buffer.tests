@@ -163,6 +163,30 @@ test "README.md's buffer refuses nothing in a slow flow, once the tape is going"
   expect feed(edit recorder, flow, 30s).refusals == 0
 }
 
+test "its buffers refuse nothing in any steady flow, whatever the runs and the options" (
+  seed: Int,
+) {
+  set_time_limit(120s)
+
+  // Flows around the slowest speed are the hardest, so they're drawn most often.
+  var dice = random.new(seed)
+  rate = dice.between(1000, [1_000_000, 2_200_000, 2_200_000, 15_000_000][dice.below(4)])
+  size = dice.between(if rate < 3_000_000 { 100 } else { 1000 }, 2048)
+  readings_per_run = if dice.chance(0.5) { dice.between(100_000, 2_000_000) / size } else { none }
+  flow = Flow { ..Flow.at(rate, size), readings_per_run }
+  (once_going, from_the_first) = recommended(rate)
+  is_from_the_first = dice.chance(0.5)
+  var recorder = Recorder.start(Options {
+    buffer_blocks: if is_from_the_first { from_the_first } else { once_going },
+    max_wait: [0s, 20ms, 10s, 10s][dice.below(4)],
+    padding_slots: u32([dice.below(4), 32][dice.below(2)]),
+  })
+
+  at_first = feed(edit recorder, flow, 2s).refusals
+  if is_from_the_first { expect at_first == 0 }
+  expect feed(edit recorder, flow, if rate < 2_000_000 { 10s } else { 1s }).refusals == 0
+}
+
 // A rate, a buffer, a wait, how many readings there are for each false run, and the most writes.
 type Case = (Int, Capacity, Duration, Size?, Int)
 
