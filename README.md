@@ -149,17 +149,19 @@ Use at least 8 blocks. No steady flow from 2 to 16 MB/s then stops the default d
 if its tape has no flaws. You can have as few as 2, but they may let it stop.
 
 A buffer also has to hold what comes while the drive isn't writing, or readings are refused. Getting
-going takes a second, and begins when the buffer is a quarter full. A change of speed takes 20 ms. So
-for a steady flow of up to 15 MB/s on the default drive:
+going takes a second, and begins when the buffer is a quarter full. A flow of under 2 MB/s may let the
+tape stop, and get going again, any number of times. A change of speed takes 20 ms. So a steady flow on the
+default drive, with or without runs, needs this many blocks:
 
-| To have no reading refused | Blocks for each MB/s | At 2.1 MB/s | At 15 MB/s |
-|-|-|-|-|
-| Once the tape is going | 2, and at least 8 in all | 8 | 30 |
-| From the first | 24 | 51 | 360 |
+| To have no reading refused | Under 2 MB/s, however slow | From 2 to 15 MB/s | At 2.1 MB/s | At 15 MB/s |
+|-|-|-|-|-|
+| Once the tape is going | 48 | 2 for each MB/s, and at least 8 | 8 | 30 |
+| From the first | 48 | 24 for each MB/s | 51 | 360 |
 
-That's for readings of 100 bytes to 2 KB. Others fill a block less well, so allow for the 4 bytes that
-each one adds, and for what's left empty when the next doesn't fit. Surges and flaws need more. A small
-buffer also uses more tape, since about half of it may go to padding.
+If your flow might be under 2 MB/s, take at least 48. The sizes are for readings of 100 bytes to 2 KB.
+Others fill a block less well, so allow for the 4 bytes that each one adds, and for what's left empty when
+the next doesn't fit. Surges and flaws need more. A small buffer also uses more tape, since about half of it
+may go to padding.
 
 ### More than one drive
 A recorder belongs to the drive that it started or resumed on. On any other, `run_until` and `flush`
@@ -328,7 +330,7 @@ these claims, and format/tape.stet says what a tape means.
 - When a stopped tape starts, and so how long there is to cancel a run, even after a gap between calls. That it's only the block with the
   run's start that makes it too late.
 - That a steady flow never stops the tape with 8 blocks or more, at generated rates, sizes and options,
-  and that the buffer sizes above refuse nothing.
+  and that the buffer sizes above refuse nothing, from 1 KB/s to 15 MB/s.
 - That catalogs are written and read correctly, so that one leaves a reader just where reading would have.
   That's tried on generated tapes with flaws and cuts.
 - What `current_run` and `unsafe_runs` give, and that beginning or canceling runs doesn't stop the tape

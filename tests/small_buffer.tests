@@ -133,7 +133,7 @@ test "nor does the slowest flow, however badly its readings fit a block" {
   expect never_stops(Flow.at(2_000_000, size), options)
 }
 
-// These are the sizes that README.md recommends.
+// These are the sizes that README.md recommends from 2 MB/s.
 test "2 blocks for each MB/s refuse nothing once the tape is going, and 24 nothing at all" {
   megabytes = each(2, 3, 4, 5, 7, 9, 11, 13, 15)
   flow = Flow { ..Flow.at(megabytes * 1_000_000, size: 1000), readings_per_run: each(none, 500) }
@@ -147,10 +147,8 @@ test "2 blocks for each MB/s refuse nothing once the tape is going, and 24 nothi
 
 // The buffers that README.md gives for a flow: once the tape is going, and from the first.
 fn recommended(bytes_per_second: Int) -> (Capacity, Capacity) {
-  (
-    max(8, (2 * bytes_per_second).ceil_div(1_000_000)),
-    max(2, (24 * bytes_per_second).ceil_div(1_000_000)),
-  )
+  if bytes_per_second < 2_000_000 { return (48, 48) }
+  (max(8, (2 * bytes_per_second).ceil_div(1_000_000)), (24 * bytes_per_second).ceil_div(1_000_000))
 }
 
 test "README.md's buffer refuses nothing in a slow flow, once the tape is going" {
