@@ -188,6 +188,46 @@ test "a tape that a false run has sped up doesn't pause to slow down for what ca
   expect time_confirmed(count, age, false_readings) <= time_confirmed(count, age, none)
 }
 
+// Leaves the tape writing 1,000 readings that came just before a false run, which started it. One
+// that's already confirmed came `age` before those. Returns when that was.
+fn start_falsely(edit recorder: Recorder, age: Duration) -> Duration {
+  first = Drive.now()
+  append_filled(edit recorder, 1, size: 1000, byte: 1)
+  run_for(edit recorder, age)
+  append_filled(edit recorder, 1000, size: 1000, byte: 1)
+  _ = recorder.begin_run("false")
+  append_filled(edit recorder, 9000, size: 1000)
+  run_for(edit recorder, 1050ms)
+  first
+}
+
+fn read_the_tape(is_whole: Bool) {
+  if is_whole { _ = on_tape() } else { _ = listed() }
+}
+
+test "reading the tape around a cancel doesn't hold up what came before the run" {
+  var recorder = Recorder.start()
+  first = start_falsely(edit recorder, age: 8s)
+  is_canceled_first = each(true, false)
+  if is_canceled_first { expect recorder.cancel_run() == 9000 }
+  read_the_tape(is_whole: each(false, true))
+  if not is_canceled_first { expect recorder.cancel_run() == 9000 }
+  recorder.run_until(first + 12.2s)
+  expect recorder.confirmed() == 1001
+}
+
+test "the tape then starts when it would have with no false run, and no sooner" {
+  var recorder = Recorder.start()
+  first = start_falsely(edit recorder, age: 1s)
+  expect recorder.cancel_run() == 9000
+  _ = listed()
+  writes = Drive.stats.writes
+  recorder.run_until(first + 9.99s)
+  expect Drive.stats.writes == writes
+  recorder.run_until(first + 11.5s)
+  expect recorder.confirmed() == 1001
+}
+
 type Rig { tape: SimulatedDrive, recorder: Recorder }
 
 // Returns a rig that has had some readings and runs. Its tape may be stopped, starting or moving.
