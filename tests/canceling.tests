@@ -232,18 +232,18 @@ type Rig { tape: SimulatedDrive, recorder: Recorder }
 
 // Returns a rig that has had some readings and runs. Its tape may be stopped, starting or moving.
 // A change of speed is free, since a run that's in the buffer may have caused one.
-fn Rig.new(seed: Int) -> Rig {
+fn Rig.new(seed: Int, scale: Int = 1) -> Rig {
   var dice = random.new(seed)
   var tape = SimulatedDrive(Mechanics { ..small, reposition_time: 100ms, speed_change_time: 0s })
   options = Options {
-    buffer_blocks: dice.between(2, 24),
-    max_wait: dice.below(2000) * 1ms,
+    buffer_blocks: dice.between(2, 24 * scale),
+    max_wait: dice.below(2000 * scale) * 1ms,
     padding_slots: u32([0, 1, 32][dice.below(3)]),
   }
 
   recorder = with Drive = edit tape { Recorder.start(options) }
   var rig = Rig { tape, recorder }
-  for _ in 0..dice.below(12) {
+  for _ in 0..dice.below(12 * scale) {
     if dice.chance(0.2) {
       _ = rig.recorder.begin_run("true") catch :buffer_full { 0 }
     }
@@ -306,5 +306,48 @@ test "what came before a canceled run is confirmed no later than it is with no s
 
     // A tape that never moved for the run shows no sign of it.
     if has_stood_still { expect rig.state() == twin.state() }
+  }
+}
+
+// Reads both tapes. If that takes the rig longer, its clock stays ahead by as much.
+fn read_both(edit rig: Rig, edit twin: Rig) {
+  twins_time = with Drive = edit twin.tape {
+    _ = listed()
+    Drive.now()
+  }
+
+  with Drive = edit rig.tape {
+    _ = listed()
+    if Drive.now() < twins_time { rig.recorder.run_until(twins_time) }
+  }
+}
+
+test "nor is it later if the tape is read, but for the extra time that reading takes" (seed: Int) {
+  // These rigs have room for a backlog, and a wait that can outlast a listing.
+  var rig = Rig(seed, scale: 5), twin = Rig(seed, scale: 5), dice = random.new(seed ^ 1)
+  earlier = rig.recorder.accepted()
+  _ = rig.recorder.begin_run("false") catch :buffer_full { return }
+  rig.offer(edit dice, dice.below(80), byte: 0xff)
+
+  // The tape may be read before the cancel or after it, and more readings may follow the cancel.
+  cancel_turn = dice.between(1, 3)
+  for turn in 0..300 {
+    if turn == cancel_turn {
+      _ = rig.recorder.cancel_run() catch :too_late { return }
+    }
+
+    if turn >= cancel_turn and dice.chance(0.02) {
+      var same_dice = copy dice
+      rig.offer(edit dice, 2, byte: 2)
+      twin.offer(edit same_dice, 2, byte: 2)
+    }
+
+    if 1 <= turn <= 5 and dice.chance(0.3) { read_both(edit rig, edit twin) }
+    time = if turn < cancel_turn { dice.below(200) * 1ms } else { dice.below(80) * 1ms }
+    rig.run_for(time)
+    twin.run_for(time)
+    if turn >= cancel_turn {
+      expect rig.recorder.confirmed() >= min(twin.recorder.confirmed(), earlier)
+    }
   }
 }
