@@ -67,6 +67,8 @@
   part-filled block which no padding is left for. In a trickle, it may stop first, unless the run had
   a block of its own when a write began. Until that's confirmed, it only slows if it might otherwise
   run dry.
+- If reading the tape stops it short of what came before a run that started it or changed its speed, it
+  starts again as README.md says, whether or not that run is canceled, since it still might be.
 - A reading that's due while a trickle's tape is stopping starts it again within 1 ms of the stop. A
   drive that says it's still moving a second after its last write is taken to have stopped.
 - Until it's canceled, a run fills the buffer like any other, so it may start the tape or change its

@@ -139,10 +139,14 @@ safe. That only happens during `run_until` or `flush`, and never while the tape 
 - **A moving tape** takes the run's start as soon as it has written what came before, which may be within
   milliseconds. That includes a tape that's padding a lull.
 
-What came before the run keeps its place in the queue. If the run may have started the tape or sped it up,
+What came before the run keeps its place in the queue. If the run has started the tape or changed its speed,
 the tape writes all of that before it stops, with or without padding, and only slows meanwhile if it might
 otherwise run dry. A change of speed that the run caused may still cost it 20 ms. If the tape has stood
 still, it goes on as if there had been no run.
+
+Reading the tape stops it, but doesn't leave what came before such a run to wait any longer. The tape starts
+again when it would if it had written nothing since it set out, counting any run that you haven't canceled.
+So that may be at once.
 
 ### Choosing the buffer's size
 Use at least 8 blocks. No steady flow from 2 to 16 MB/s then stops the default drive once it's going,
@@ -337,7 +341,7 @@ these claims, and format/tape.stet says what a tape means.
   in a steady flow of 2 MB/s or more. In a slower one, a run's start may cost what one more reading would.
 - That a canceled run's room is free again, that a stopped tape doesn't start for it, and that what came
   before it is confirmed no later than with no such run. That's tried in a few cases on the default drive,
-  and in generated ones on a drive whose changes of speed take no time.
+  and in generated ones, some of which read the tape, on a drive whose changes of speed take no time.
 - How long listing and reading a run take, and how much tape runs use (test/runs.sh, at full size).
 - That a recorder stays stopped after a failure, and that one which has been taken over, or is on
   the wrong drive, can't write. Generated runs try that on drives that are alike, copied or different.

@@ -16,6 +16,7 @@ import ./format/runs { Start, max_runs }
 import ./format/scan { End, is_being_read }
 import ./format/tape { Slots, contents, drive_could_leave, drive_holds, is_readable, is_sound }
 import ./recording/buffer { Buffer }
+import ./recording/head_start { HeadStart }
 import ./recording/journal { Journal, Progress }
 import ./recording/policy { Haste, Padding, Situation }
 
@@ -102,14 +103,10 @@ pub unique type Recorder {
   // the check failed, since that could have been a false alarm.
   reach: Size,
 
-  // A moving tape doesn't stop short of this entry, since those before it were in finished blocks
-  // when a write began. A run that began by then may have got the tape going early. If it's
-  // canceled, what came before would otherwise be left to wait for another start.
-  committed: Size = 0,
-
   // Where a canceled run began. A moving tape hurries what came before, and doesn't slow down for
   // the room that the run has freed, since a change of speed takes time.
   owed: Size = 0,
+  head_start: HeadStart = HeadStart(),
 
   // The block under the write head, and the one before it, which is about to pass the read head.
   writing: Header? = none,
@@ -431,7 +428,7 @@ pub fn Recorder.cancel_run(edit self) -> Size fails CancelRefusal | Stopped {
   accepted = @accepted()
   @buffer.drop_latest_run()
   proof entry.last_run(were, @buffer.accepted)
-  @committed = min(@committed, @buffer.accepted)
+  @head_start.note_cancel(@buffer)
   @owed = @buffer.accepted
   accepted - @accepted()
 }
@@ -615,8 +612,16 @@ fn Recorder.begin_slot(edit self, deadline: Duration, is_flushing: Bool) -> Dura
   claim @journal.echoes == old @journal.echoes
 
   @now = Drive.now()
-  @feed_drive(is_flushing)
-  if @writing is none { min(deadline, policy.wake_time(@now, @due_time())) } else { deadline }
+  is_streaming = Drive.is_streaming_at(@next_slot)
+  if not is_streaming {
+    @head_start.note_stop(@buffer)
+    @owed = min(@owed, @head_start.end)
+  }
+
+  @haste.renew_if_stopped(is_streaming, @now)
+  due_time = @due_time(is_streaming)
+  @feed_drive(is_streaming, is_due: is_flushing or (@now >= due_time and @haste.is_allowed()))
+  if @writing is none { min(deadline, policy.wake_time(@now, due_time)) } else { deadline }
 }
 
 fn Recorder.end_slot(edit self, echo_size: Size) {
@@ -632,12 +637,14 @@ fn Recorder.end_slot(edit self, echo_size: Size) {
   @haste.end_write(Drive.now())
 }
 
-fn Recorder.due_time(self) -> Duration {
+fn Recorder.due_time(self, is_streaming: Bool) -> Duration {
   since = @buffer.waiting_since() else return drive.no_deadline
-  since + @options.max_wait
+  own = since + @options.max_wait
+  if is_streaming { return own }
+  min(own, @head_start.due_time(@buffer, @options.max_wait, @now))
 }
 
-fn Recorder.feed_drive(edit self, is_flushing: Bool) {
+fn Recorder.feed_drive(edit self, is_streaming: Bool, is_due: Bool) {
   proved require @writing is none
 
   // It only writes the next slot, which is on the tape and near enough for a reader to find.
@@ -647,15 +654,12 @@ fn Recorder.feed_drive(edit self, is_flushing: Bool) {
 
   claim if succeeds { @next_slot == old @next_slot + Drive.begin_write.calls.size }
 
-  is_streaming = Drive.is_streaming_at(@next_slot)
-  if not is_streaming { @owed = 0 }
-  @haste.renew_if_stopped(is_streaming, @now)
   situation = Situation {
     capacity: @buffer.capacity(),
     blocks: @buffer.blocks,
     closed_blocks: @buffer.closed_blocks,
     is_streaming,
-    is_due: is_flushing or (@now >= @due_time() and @haste.is_allowed()),
+    is_due,
     may_pad: @may_pad(),
     oldest_is_pending: not @is_retrying and @unchecked is some(written) and @is_oldest(written),
   }
@@ -668,8 +672,8 @@ fn Recorder.feed_drive(edit self, is_flushing: Bool) {
     fail error
   }
 
-  @choose_speed()
-  @committed = max(@committed, @buffer.first_in_newest())
+  @choose_speed(is_started_by_fill: not is_streaming and not is_due)
+  @head_start.note_write(@buffer)
   if @is_catalog_due() {
     // It only puts the next step off by a slot. It spends no padding, so it can't stop the tape.
     @write_catalog()
@@ -682,7 +686,9 @@ fn Recorder.feed_drive(edit self, is_flushing: Bool) {
 
 fn Recorder.may_pad(self) -> Bool {
   sealed = @buffer.sealed()
-  (@padding.is_allowed() or sealed < @committed or (sealed < @owed and @haste.is_allowed()))
+  (@padding.is_allowed()
+      or sealed < @head_start.committed
+      or (sealed < @owed and @haste.is_allowed()))
     and @obstacle() is none
 }
 
@@ -731,17 +737,42 @@ fn Recorder.is_catalog_due(self) -> Bool {
     and catalog.size_for(@safe_runs()) <= @page.size
 }
 
-fn Recorder.choose_speed(edit self) {
-  claim identical(self, Recorder { ..old self, speed: @speed })
+// Also notes whether runs that were canceled, or still may be, have made a difference to this
+// write.
+fn Recorder.choose_speed(edit self, is_started_by_fill: Bool) {
+  claim identical(self, Recorder { ..old self, speed: @speed, head_start: @head_start })
 
-  @speed = policy.next_speed(
+  speed = @next_speed(@buffer.blocks, should_hold: @buffer.released < @owed)
+  certain_blocks = @buffer.blocks_before(@start_of_run(@buffer.sealed_runs() + 1))
+  is_early = is_started_by_fill
+    and certain_blocks < @buffer.blocks
+    and not policy.is_worth_a_start(certain_blocks - 1, @buffer.capacity())
+
+  if is_early or speed != @next_speed(certain_blocks, should_hold: false) {
+    latest = min(@start_of_run(@buffer.accepted_runs), @buffer.first_in_newest())
+    @head_start.note_gain(max(@owed, latest))
+  }
+
+  @speed = speed
+}
+
+fn Recorder.next_speed(self, blocks: Size, should_hold: Bool) -> Speed {
+  is_running_out = @padding.is_running_out()
+  policy.next_speed(
     @speed,
     @specs.top_speed,
-    @buffer.blocks,
+    blocks,
     @buffer.capacity(),
-    @padding.is_running_out(),
-    should_hold: @buffer.released < @owed,
+    is_running_out,
+    should_hold,
   )
+}
+
+// The number of the entry that a run begins with, or of the next one if the run is yet to begin.
+fn Recorder.start_of_run(self, number: Size) -> Size {
+  if number == 0 { return 0 }
+  if number > @buffer.accepted_runs { return @buffer.accepted }
+  @starts[number - 1].first_reading + number - 1
 }
 
 // Gives the next slot to a block. This comes before the write, since one that fails may still land.
@@ -798,6 +829,7 @@ fn Recorder.check(edit self, written: Header, echo_size: Size) {
   if is_oldest and is_good {
     @padding.earn(echo_size - header_size)
     @haste.earn(echo_size - header_size, @speed)
+    @head_start.note_release(@buffer)
     @buffer.release_oldest()
   }
 

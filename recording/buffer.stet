@@ -259,6 +259,19 @@ pub fn Buffer.release_oldest(edit self) {
 // The number of the newest block's first entry, or of the next to be accepted if there's no block.
 pub fn Buffer.first_in_newest(self) -> Size { @first_in(max(@blocks - 1, 0)) }
 
+// How many blocks begin before this entry.
+pub fn Buffer.blocks_before(self, entry_number: Size) -> Size {
+  claim result <= @blocks
+
+  var low: Size = 0, high = @blocks
+  while low < high {
+    middle = (low + high) / 2
+    if @first_in(middle) < entry_number { low = middle + 1 } else { high = middle }
+  }
+
+  low
+}
+
 // How many entries are in a block that has been sealed or released.
 pub fn Buffer.sealed(self) -> Size { @first_in(@sealed_blocks) }
 

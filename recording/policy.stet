@@ -34,9 +34,9 @@ pub fn next_step(now: Situation) -> Step {
   // No block is passed over, apart from one that has just been written.
   claim if result is :write(index) { index <= Int(now.oldest_is_pending) }
 
-  // Starting is costly, so it waits for a quarter of a buffer. The rest is for what comes
-  // meanwhile.
-  if not now.is_streaming and not now.is_due and now.closed_blocks * 4 < now.capacity {
+  if not now.is_streaming
+      and not now.is_due
+      and not is_worth_a_start(now.closed_blocks, now.capacity) {
     return :rest
   }
 
@@ -47,6 +47,11 @@ pub fn next_step(now: Situation) -> Step {
   // The oldest is only checked when another slot is written, and a repeat of it is the most useful.
   if writable > 0 { return :write(0) }
   if now.may_pad { :write_filler } else { :rest }
+}
+
+// Starting is costly, so it waits for a quarter of a buffer. The rest is for what comes meanwhile.
+pub fn is_worth_a_start(closed_blocks: Int, capacity: Size) -> Bool {
+  closed_blocks * 4 >= capacity
 }
 
 // How much tape may be spent to keep from stopping. Each slot costs its size, and each confirmed

@@ -190,13 +190,13 @@ test "a tape that a false run has sped up doesn't pause to slow down for what ca
 
 // Leaves the tape writing 1,000 readings that came just before a false run, which started it. One
 // that's already confirmed came `age` before those. Returns when that was.
-fn start_falsely(edit recorder: Recorder, age: Duration) -> Duration {
+fn start_falsely(edit recorder: Recorder, age: Duration, false_readings: Size = 9000) -> Duration {
   first = Drive.now()
   append_filled(edit recorder, 1, size: 1000, byte: 1)
   run_for(edit recorder, age)
   append_filled(edit recorder, 1000, size: 1000, byte: 1)
   _ = recorder.begin_run("false")
-  append_filled(edit recorder, 9000, size: 1000)
+  append_filled(edit recorder, false_readings, size: 1000)
   run_for(edit recorder, 1050ms)
   first
 }
@@ -226,6 +226,39 @@ test "the tape then starts when it would have with no false run, and no sooner" 
   expect Drive.stats.writes == writes
   recorder.run_until(first + 11.5s)
   expect recorder.confirmed() == 1001
+}
+
+test "nor does it wait for the cancel, if the run only just filled a quarter of the buffer" {
+  var recorder = Recorder.start()
+  first = start_falsely(edit recorder, age: 8s, false_readings: 7330)
+  _ = listed()
+  recorder.run_until(first + 12.2s)
+  expect recorder.confirmed() >= 1001
+}
+
+// Returns when a backlog is all confirmed, less the time of a listing that comes while it's
+// written.
+fn time_confirmed_around_a_listing(has_false_run: Bool) -> Duration {
+  with Drive = SimulatedDrive() {
+    var recorder = Recorder.start()
+    append_filled(edit recorder, 13_600, size: 1000, byte: 1)
+    run_for(edit recorder, 700ms)
+    if has_false_run {
+      _ = recorder.begin_run("false")
+      expect recorder.cancel_run() == 0
+    }
+
+    run_for(edit recorder, 900ms)
+    before = Drive.now()
+    _ = listed()
+    listing = Drive.now() - before
+    while recorder.confirmed() < 13_600 { run_for(edit recorder, 1ms) }
+    Drive.now() - listing
+  }
+}
+
+test "a speed that a cancel has held doesn't leave too little to start the tape after a listing" {
+  expect time_confirmed_around_a_listing(true) <= time_confirmed_around_a_listing(false)
 }
 
 type Rig { tape: SimulatedDrive, recorder: Recorder }
@@ -343,7 +376,7 @@ test "nor is it later if the tape is read, but for the extra time that reading t
     }
 
     if 1 <= turn <= 5 and dice.chance(0.3) { read_both(edit rig, edit twin) }
-    time = if turn < cancel_turn { dice.below(200) * 1ms } else { dice.below(80) * 1ms }
+    time = dice.below(if turn < cancel_turn { [200, 200, 5000][dice.below(3)] } else { 80 }) * 1ms
     rig.run_for(time)
     twin.run_for(time)
     if turn >= cancel_turn {

@@ -21,9 +21,6 @@ type Block {
   // When the recorder was first let run with this block in it.
   since: Duration? = none,
   is_sent: Bool = false,
-
-  // A write has begun while there was a later block.
-  is_counted: Bool = false,
 }
 
 type PlainRecorder {
@@ -55,6 +52,14 @@ type PlainRecorder {
 
   // Where the latest canceled run began, if the tape hasn't stood still since.
   canceled_at: Size? = none,
+
+  // How many entries came before a run that started the tape or changed its speed.
+  moved_at: Size = 0,
+
+  // How many entries have been in a block before the newest as a write began, and the blocks that
+  // have been confirmed since the tape last stood still with all of those confirmed.
+  counted: Size = 0,
+  gone: List<Block> = [],
   is_retrying: Bool = false,
   has_failed: Bool = false,
   failed_checks: Int = 0,
@@ -108,6 +113,8 @@ fn PlainRecorder.cancel_run(edit self) -> Size {
 
   @closed_blocks = @blocks.size - Int(@blocks.last()?.is_sent == false)
   @canceled_at = @accepted
+  @moved_at = min(@moved_at, @accepted)
+  @counted = min(@counted, @accepted)
   count
 }
 
@@ -164,18 +171,26 @@ fn PlainRecorder.step(edit self, deadline: Duration, is_flushing: Bool) {
 }
 
 fn PlainRecorder.due_time(self) -> Duration {
-  since = @blocks.first()?.since else return drive.no_deadline
+  // A stopped tape goes by the buffer as it would be if no run had moved the tape.
+  is_owed = @confirmed < @moved_at and not Drive.is_streaming_at(@next_slot)
+  if is_owed and 4 * (@gone.size + @closed_blocks) >= @options.buffer_blocks { return @now }
+  blocks = if is_owed { @gone + @blocks } else { copy @blocks }
+  since = blocks.filter_map(each => each.since).first() else return drive.no_deadline
   since + @options.max_wait
 }
 
 fn PlainRecorder.feed_drive(edit self, is_flushing: Bool) {
-  if not Drive.is_streaming_at(@next_slot) { @canceled_at = none }
+  if not Drive.is_streaming_at(@next_slot) {
+    @canceled_at = @canceled_at.map(end => min(end, @moved_at))
+    if @confirmed >= @counted { @gone.clear() }
+  }
+
   block_size = Drive.specs().block_size
   if not Drive.is_streaming_at(@next_slot) or @now >= @wrote_at + 1s { @haste = 2 * block_size }
   may_hurry = @haste >= block_size
   is_finishing = @blocks.any(each => {
     is_before_cancel = @canceled_at is some(end) and each.sequence < end
-    not each.is_sent and (each.is_counted or (is_before_cancel and may_hurry))
+    not each.is_sent and (each.sequence < @counted or (is_before_cancel and may_hurry))
   })
 
   situation = Situation {
@@ -196,15 +211,7 @@ fn PlainRecorder.feed_drive(edit self, is_flushing: Bool) {
     fail error
   }
 
-  @speed = policy.next_speed(
-    @speed,
-    Drive.specs().top_speed,
-    @blocks.size,
-    situation.capacity,
-    @padding.is_running_out(),
-    should_hold: @canceled_at is some(end) and @blocks.any(each => each.sequence < end),
-  )
-  for index in 0..@blocks.size - 1 { @blocks[index].is_counted = true }
+  @choose_speed(situation)
   var header = Header { recording: @recording, sequence: @confirmed, confirmed: @confirmed }
   var bytes = List.filled(header_size, u8(0))
   catalog = @catalog()
@@ -226,6 +233,26 @@ fn PlainRecorder.feed_drive(edit self, is_flushing: Bool) {
     @padding.spend_slot()
     @haste = max(@haste - block_size, 0)
   }
+}
+
+fn PlainRecorder.choose_speed(edit self, now: Situation) {
+  var starts = List<Size>()
+  for index, (first_reading, _) in @runs { starts.push(first_reading + index) }
+  sent_runs = @safe_runs + @blocks.filter(each => each.is_sent).sum(each => each.runs)
+  certain = @blocks.count(each => each.sequence < (starts.get(sent_runs) else @accepted))
+  should_hold = @canceled_at is some(end) and @blocks.any(each => each.sequence < end)
+
+  (top, is_running_out) = (Drive.specs().top_speed, @padding.is_running_out())
+  with_no_run = policy.next_speed(@speed, top, certain, now.capacity, is_running_out)
+  @speed = policy.next_speed(@speed, top, now.blocks, now.capacity, is_running_out, should_hold)
+
+  newest = @blocks.last()?.sequence else @accepted
+  would_start = now.is_due or certain == now.blocks or 4 * (certain - 1) >= now.capacity
+  if @speed != with_no_run or not (now.is_streaming or would_start) {
+    @moved_at = max(@moved_at, max(@canceled_at else 0, min(starts.last() else 0, newest)))
+  }
+
+  @counted = max(@counted, max(@moved_at, newest))
 }
 
 // What follows the header of the next slot's catalog, if it's to have one.
@@ -265,7 +292,8 @@ fn PlainRecorder.check(edit self, written: Header, echo: [u8]) {
     earned = 2 * (echo.size - header_size) * (Int(@speed) + 1)
     @haste = min(@haste + earned, 4 * Drive.specs().block_size)
     @safe_runs += @blocks[0].runs
-    @confirmed += @blocks.remove(0).offsets.size
+    @confirmed += @blocks[0].offsets.size
+    @gone.push(@blocks.remove(0))
     @closed_blocks -= 1
   }
 }
