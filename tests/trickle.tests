@@ -73,11 +73,12 @@ test "no trickle keeps the tape moving, or is left waiting" (seed: Int) {
     }
   }
 
-  // A start takes a few slots. Beyond those, the readings only pay for twice the tape that they
-  // fill.
+  // A start takes a few slots. Beyond those, the readings pay for twice the tape that they fill, or
+  // six times that in a buffer so small that two blocks get the top speed.
   starts = tape.stats.repositionings - before.repositionings
   filled = (recorder.accepted() * (max(size, 10) + 4)).ceil_div(65_536)
-  expect tape.stats.writes - before.writes <= 5 * starts + 2 * filled
+  paid = filled * if options.buffer_blocks <= 4 { 12 } else { 2 }
+  expect tape.stats.writes - before.writes <= 5 * starts + paid
 }
 
 test "a reading isn't left waiting for a drive that takes an hour to stop"
