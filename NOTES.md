@@ -1,9 +1,7 @@
 # Notes
 
 ## Open questions about the spec
-- May rule 18 allow for a change of speed, which takes 20 ms on the default drive? A false run may speed
-  the tape up before it's canceled, with too little left ahead of it to make up that time. And after a
-  cancel, the tape still slows if it might otherwise run dry, as rule 9 needs. For now, both are allowed.
+None.
 
 ## Rules that must always hold
 1. Every reading that I was told is safe reads back once, in order and unchanged, whenever the power
@@ -36,7 +34,9 @@
 17. A canceled run is never listed, and none of its readings ever reads back. Its number, its place
     in the limit on runs and its room in the buffer are free again.
 18. Whatever came before a canceled run is untouched, and waits for the tape no longer than it would
-    have. A stopped tape doesn't start for a run that has been canceled.
+    have, but for the changes of speed that the run caused or that keep the tape from running dry, and
+    what flaws cost it. That holds even if I read the tape, apart from any extra time that the reading
+    takes. A stopped tape doesn't start for a run that has been canceled.
 19. Canceling never waits. It's too late once the run is safe, and never if the tape has stood still
     since the run began. A refusal says why, and changes nothing.
 20. A trickle never keeps the tape moving, whatever `max_wait` is and however often runs are canceled.

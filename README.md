@@ -141,8 +141,8 @@ safe. That only happens during `run_until` or `flush`, and never while the tape 
 
 What came before the run keeps its place in the queue. If the run has started the tape or changed its speed,
 the tape writes all of that before it stops, with or without padding, and only slows meanwhile if it might
-otherwise run dry. A change of speed that the run caused may still cost it 20 ms. If the tape has stood
-still, it goes on as if there had been no run.
+otherwise run dry. It may still be later by the changes of speed that the run caused, or that keep the tape
+from running dry, and by what flaws cost it. If the tape has stood still, it goes on as if there had been no run.
 
 Reading the tape stops it, but doesn't leave what came before such a run to wait any longer. The tape starts
 again when it would if it had written nothing since it set out, counting any run that you haven't canceled.

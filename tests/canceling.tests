@@ -364,6 +364,7 @@ test "nor is it later if the tape is read, but for the extra time that reading t
 
   // The tape may be read before the cancel or after it, and more readings may follow the cancel.
   cancel_turn = dice.between(1, 3)
+  var allowance = 128ms
   for turn in 0..300 {
     if turn == cancel_turn {
       _ = rig.recorder.cancel_run() catch :too_late { return }
@@ -379,8 +380,11 @@ test "nor is it later if the tape is read, but for the extra time that reading t
     time = dice.below(if turn < cancel_turn { [200, 200, 5000][dice.below(3)] } else { 80 }) * 1ms
     rig.run_for(time)
     twin.run_for(time)
-    if turn >= cancel_turn {
-      expect rig.recorder.confirmed() >= min(twin.recorder.confirmed(), earlier)
-    }
+    if turn < cancel_turn { continue }
+
+    // With less left, the rig may slow to keep from running dry. That can cost it two slow slots.
+    expected = min(twin.recorder.confirmed(), earlier)
+    if rig.recorder.confirmed() < expected { rig.run_for(replace(edit allowance, 0s)) }
+    expect rig.recorder.confirmed() >= expected
   }
 }
