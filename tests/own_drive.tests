@@ -1,5 +1,6 @@
 // A drive such as a caller might write, from drive.stet and README.md alone.
 
+import streamtape { Recorder }
 import ../drive { Drive, DriveError, Reservation, Specs, Speed }
 
 // Add to its clock to let time pass with no call.
@@ -7,7 +8,13 @@ pub data OwnDrive {
   start_time: Duration = 1s,
   slot_time: Duration = 30ms,
   gap_time: Duration = 1ms,
+
+  // drive.stet lets `wait` return at once if there's no write.
+  waits_when_idle: Bool = true,
   clock: Duration = 0s,
+
+  // How many waits in a row have neither moved the clock nor ended a write.
+  empty_waits: Int = 0,
   tape: Map<Int, List<u8>> = Map(),
   reservation: Reservation? = none,
 
@@ -55,10 +62,14 @@ pub OwnDrive is Drive {
     if @writing is some(slot) and @ends <= max(@clock, deadline) {
       @clock = max(@clock, @ends)
       @writing = none
+      @empty_waits = 0
       return @copy_out(slot - 1, edit echo)
     }
 
-    @clock = max(@clock, deadline)
+    before = @clock
+    if @writing is not none or @waits_when_idle { @clock = max(@clock, deadline) }
+    @empty_waits = if @clock > before { 0 } else { @empty_waits + 1 }
+    if @empty_waits > 1000 { panic("the recorder is going round and round") }
     none
   }
 }
@@ -71,4 +82,15 @@ fn OwnDrive.copy_out(self, slot: Int, edit into: [u8]) -> Size {
   block = @tape.get(slot) else return 0
   into[..block.size].copy_from(block)
   block.size
+}
+
+test "the recorder doesn't hang on a drive whose clock only moves while it waits"
+    with Drive = OwnDrive { waits_when_idle: false } {
+  var recorder = Recorder.start()
+  recorder.append("x")
+  recorder.flush()
+  expect recorder.confirmed() == 1
+  deadline = Drive.now() + 1ms
+  recorder.run_until(deadline)
+  expect Drive.now() == deadline
 }
