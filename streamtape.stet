@@ -611,6 +611,9 @@ fn Recorder.begin_slot(edit self, deadline: Duration, is_flushing: Bool) -> Dura
 
   claim @journal.echoes == old @journal.echoes
 
+  // It never asks for a wait that's over already, unless the caller's is, so it can't spin.
+  claim if succeeds { result > @now or result == deadline }
+
   @now = Drive.now()
   is_streaming = Drive.is_streaming_at(@next_slot)
   if not is_streaming {

@@ -1,7 +1,9 @@
 // A drive such as a caller might write, from drive.stet and README.md alone.
 
-import streamtape { Recorder }
+import random
+import streamtape { CancelRefusal, Options, Recorder, Refusal }
 import ../drive { Drive, DriveError, Reservation, Specs, Speed }
+import ./helpers { on_tape }
 
 // Add to its clock to let time pass with no call.
 pub data OwnDrive {
@@ -93,4 +95,43 @@ test "the recorder doesn't hang on a drive whose clock only moves while it waits
   deadline = Drive.now() + 1ms
   recorder.run_until(deadline)
   expect Drive.now() == deadline
+}
+
+// Its writes may take no time, and it may say that it's never moving, or that it never stops.
+test "every call returns, on any drive that does what's asked" (seed: Int) {
+  var dice = random.new(seed)
+  own = OwnDrive {
+    start_time: [0s, 1s][dice.below(2)],
+    slot_time: [0s, 1us, 30ms][dice.below(3)],
+    gap_time: [-1s, 0s, 1ms, 1h][dice.below(4)],
+    waits_when_idle: dice.chance(0.5),
+  }
+
+  with Drive = take own {
+    var recorder = Recorder.start(Options {
+      buffer_blocks: dice.between(2, 12),
+      max_wait: [-1s, 0s, 20ms, 10s, drive.no_deadline][dice.below(5)],
+      padding_slots: u32(dice.below(4)),
+    })
+
+    for _ in 0..60 {
+      {
+        match dice.below(12) {
+          0..=3 => recorder.append(List.filled(dice.below([20, 4000][dice.below(2)]), u8(1)))
+          4 => _ = recorder.begin_run("a run")
+          5 => _ = recorder.cancel_run() catch CancelRefusal(_) { 0 }
+          6 => _ = on_tape()
+          7 => recorder.flush()
+          else => {
+            deadline = Drive.now() + dice.between(-1, [2, 100, 3000][dice.below(3)]) * 1ms
+            recorder.run_until(deadline)
+            expect Drive.now() >= deadline
+          }
+        }
+      } catch Refusal.buffer_full {}
+    }
+
+    recorder.flush()
+    expect on_tape().size == recorder.accepted()
+  }
 }
