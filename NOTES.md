@@ -43,6 +43,7 @@ None.
     The tape may stop and start for it, and a stopped tape still starts once a reading has waited that long.
 21. No reading or run starts the tape for having waited before it really has. Its wait counts from when I
     next let the recorder run.
+22. A drive that does all that drive.stet and README.md ask never hangs the recorder.
 
 ## Other rules
 - More than 30 bad slots in a row fail with `bad_stretch`. Resuming tries the same slots again, so a

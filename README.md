@@ -185,6 +185,11 @@ away, so yours has to do these:
   wait for. Unless it's the current one, fail with `reservation_lost` and change nothing.
 - Let `is_streaming_at` be asked about any slot, since a stray recorder may come from a longer tape.
 
+The recorder also lets time pass by calling `wait`, and may hang on a drive that doesn't do these:
+- **Wait until the deadline, even with no write to wait for.** Only return none once `now()` has reached it.
+  If your clock only moves while you wait, move it on to the deadline.
+- End every write that's begun, or fail. Never turn the clock back.
+
 ## The demo
     stet build demo/main.stet -o tmp/demo
     tmp/demo
@@ -315,7 +320,8 @@ these claims, and format/tape.stet says what a tape means.
   equal rests on their random numbers, which match about one time in 2^63.
 - **A reading counts as visited** when it gets to `block.hand_over`, whose one line calls your
   function. That nothing else calls it is only tested.
-- **They don't say that a call returns.** It may still fail with the drive, wait forever or panic.
+- **They don't say that a call returns.** It may still fail with the drive, wait forever or panic. That it
+  returns on a drive which does what's asked is only tested.
 
 ## What's checked at run time
 - A recorder panics if the drive ends a write that wasn't begun. The proofs rely on that check.
@@ -352,5 +358,5 @@ The main promise is tested as well, from end to end on the simulated drive. The 
 flaws in five slots with a cut in and after each, and generated runs of flaws, cuts and new recordings
 against a plain list. Those also cancel runs, and check the list of runs and each run's readings.
 
-REVIEWS.md has cases in which three of these timings don't hold: when a stopped tape starts, how soon what
-came before a canceled run is confirmed, and how long listing or reading a run takes.
+REVIEWS.md has cases in which two of these figures don't hold. Listing or reading a run takes up to 83 s if
+the drive hasn't just been restarted, and runs that are each flushed twice cost a little over 2% more tape.

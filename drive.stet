@@ -46,7 +46,7 @@ DriveError is Shown {
 pub port Drive {
   specs() readonly -> Specs
 
-  // The drive's clock.
+  // The drive's clock. It never goes back. It may run by itself, or only while a caller waits.
   now() readonly -> Duration
 
   // Whether a write to this slot, begun now, would find the tape already moving there.
@@ -63,7 +63,10 @@ pub port Drive {
   // Copies a block and starts to write it. The write before it has to have been waited for.
   begin_write(reservation: Reservation, slot: Size, speed: Speed, block: [u8]) fails DriveError
 
-  // Waits for the write to end, or returns none if the deadline comes first or there's no write.
+  // Waits for the write to end, as every write has to, or returns none if the deadline comes first.
+  // With no write, it has to wait for the deadline too. So it only returns none once `now()` has
+  // reached that, and a recorder relies on it to let time pass.
+  //
   // The echo is what the read head saw in the slot before the one that was written, and the result
   // is its size.
   wait(reservation: Reservation, deadline: Duration, edit echo: [u8]) -> Size? fails DriveError

@@ -10,9 +10,6 @@ pub data OwnDrive {
   start_time: Duration = 1s,
   slot_time: Duration = 30ms,
   gap_time: Duration = 1ms,
-
-  // drive.stet lets `wait` return at once if there's no write.
-  waits_when_idle: Bool = true,
   clock: Duration = 0s,
 
   // How many waits in a row have neither moved the clock nor ended a write.
@@ -68,9 +65,8 @@ pub OwnDrive is Drive {
       return @copy_out(slot - 1, edit echo)
     }
 
-    before = @clock
-    if @writing is not none or @waits_when_idle { @clock = max(@clock, deadline) }
-    @empty_waits = if @clock > before { 0 } else { @empty_waits + 1 }
+    @empty_waits = if deadline > @clock { 0 } else { @empty_waits + 1 }
+    @clock = max(@clock, deadline)
     if @empty_waits > 1000 { panic("the recorder is going round and round") }
     none
   }
@@ -87,7 +83,7 @@ fn OwnDrive.copy_out(self, slot: Int, edit into: [u8]) -> Size {
 }
 
 test "the recorder doesn't hang on a drive whose clock only moves while it waits"
-    with Drive = OwnDrive { waits_when_idle: false } {
+    with Drive = OwnDrive {} {
   var recorder = Recorder.start()
   recorder.append("x")
   recorder.flush()
@@ -104,7 +100,6 @@ test "every call returns, on any drive that does what's asked" (seed: Int) {
     start_time: [0s, 1s][dice.below(2)],
     slot_time: [0s, 1us, 30ms][dice.below(3)],
     gap_time: [-1s, 0s, 1ms, 1h][dice.below(4)],
-    waits_when_idle: dice.chance(0.5),
   }
 
   with Drive = take own {
