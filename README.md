@@ -82,8 +82,8 @@ drive's clock. So time from before a reading or a run was accepted never counts,
 you spend reading the tape, or away, before you next let the recorder run.
 
 **A trickle never keeps the tape moving,** however short the wait is, and however many runs are canceled.
-The tape starts for it, writes a few slots and stops. With a wait of 0, that's about 3 slots a second on
-the default drive, so a longer wait still saves tape.
+The tape starts for it, writes a few slots and stops. With a wait of 0, that's at least 3 slots for each
+start, or about 10,000 an hour on the default drive, so a longer wait still saves tape.
 
 ### Runs
 Runs count from 1, and each holds the readings accepted until the next begins. Any readings before the
@@ -135,14 +135,16 @@ safe. That only happens during `run_until` or `flush`, and never while the tape 
 
 - **A stopped tape** is started by a flush, when the buffer is a quarter full (8 MiB by default), or when
   the oldest reading or run in it has waited for `max_wait` (10 s), even one from before this run. The
-  first block is given at once, so don't count on the second that the tape takes to get going.
+  first block is given at once, so don't count on the second that the tape takes to get going. One that was
+  stopped by reading it may start sooner, as below.
 - **A moving tape** takes the run's start as soon as it has written what came before, which may be within
   milliseconds. That includes a tape that's padding a lull.
 
 What came before the run keeps its place in the queue. If the run has started the tape or changed its speed,
 the tape writes all of that before it stops, with or without padding, and only slows meanwhile if it might
 otherwise run dry. It may still be later by the changes of speed that the run caused, or that keep the tape
-from running dry, and by what flaws cost it. If the tape has stood still, it goes on as if there had been no run.
+from running dry, and by what flaws cost it. If the tape has stood still, it goes on as if there had been
+no run.
 
 Reading the tape stops it, but doesn't leave what came before such a run to wait any longer. The tape starts
 again when it would if it had written nothing since it set out, counting any run that you haven't canceled.
@@ -337,8 +339,8 @@ these claims, and format/tape.stet says what a tape means.
   after a cancel, and follows its answer. So too how seldom the tape repositions, and how much of it
   padding takes.
 - That a trickle doesn't keep the tape moving and isn't left waiting, with generated options and false runs.
-- When a stopped tape starts, and so how long there is to cancel a run, even after a gap between calls. That it's only the block with the
-  run's start that makes it too late.
+- When a stopped tape starts, and so how long there is to cancel a run, even after a gap between calls.
+  That it's only the block with the run's start that makes it too late.
 - That a steady flow never stops the tape with 8 blocks or more, at generated rates, sizes and options,
   and that the buffer sizes above refuse nothing, from 1 KB/s to 15 MB/s.
 - That catalogs are written and read correctly, so that one leaves a reader just where reading would have.

@@ -682,7 +682,7 @@ fn Recorder.feed_drive(edit self, is_streaming: Bool, is_due: Bool) {
     @write_catalog()
   } else {
     @padding.spend_slot()
-    @haste.spend_slot()
+    @haste.spend_slot(@speed)
     if next is :write(index) { @write_block(index) } else { @write_filler() }
   }
 }
@@ -831,7 +831,7 @@ fn Recorder.check(edit self, written: Header, echo_size: Size) {
   if is_oldest { @is_retrying = not is_good }
   if is_oldest and is_good {
     @padding.earn(echo_size - header_size)
-    @haste.earn(echo_size - header_size, @speed)
+    @haste.earn(echo_size - header_size)
     @head_start.note_release(@buffer)
     @buffer.release_oldest()
   }

@@ -76,7 +76,7 @@ pub fn Padding.spend_slot(edit self) { @allowance = max(@allowance - @block_size
 // How much tape may be spent on part-filled blocks whose entries shouldn't wait, with or without
 // padding. A start brings two slots, and any more have to be earned, so a trickle can't keep the
 // tape moving.
-pub type Haste { budget: Padding, idle_since: Duration = 0s }
+pub type Haste { budget: Padding, idle_since: Duration = 0s, speeds: [Speed; 2] = [0, 0] }
   where budget.limit == 4 * budget.block_size
 
 pub fn Haste.new(block_size: BlockSize) -> Haste { Haste { budget: Padding(block_size, 4) } }
@@ -84,10 +84,15 @@ pub fn Haste.new(block_size: BlockSize) -> Haste { Haste { budget: Padding(block
 pub fn Haste.is_allowed(self) -> Bool { @budget.is_allowed() }
 
 // A small buffer runs the tape fast even in a slow flow, which then fills less of each slot. So
-// bytes earn more at a higher speed.
-pub fn Haste.earn(edit self, bytes: Size, speed: Speed) { @budget.earn(bytes * (Int(speed) + 1)) }
+// bytes earn more at a higher speed, if both of the last two slots had it.
+pub fn Haste.earn(edit self, bytes: Size) {
+  @budget.earn(bytes * (Int(min(@speeds[0], @speeds[1])) + 1))
+}
 
-pub fn Haste.spend_slot(edit self) { @budget.spend_slot() }
+pub fn Haste.spend_slot(edit self, speed: Speed) {
+  @budget.spend_slot()
+  @speeds = [@speeds[1], speed]
+}
 
 pub fn Haste.end_write(edit self, now: Duration) { @idle_since = now }
 

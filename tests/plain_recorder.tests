@@ -44,6 +44,9 @@ type PlainRecorder {
   // The bytes of tape that a hurry may take, and when the last write ended.
   haste: Int = 0,
   wrote_at: Duration = 0s,
+
+  // The speed of each slot so far, apart from catalogs.
+  speeds: List<Speed> = [],
   next_slot: Size,
   last_good_slot: Size,
   checked: List<Header> = [],
@@ -232,6 +235,7 @@ fn PlainRecorder.feed_drive(edit self, is_flushing: Bool) {
   if catalog is none {
     @padding.spend_slot()
     @haste = max(@haste - block_size, 0)
+    @speeds.push(@speed)
   }
 }
 
@@ -289,7 +293,8 @@ fn PlainRecorder.check(edit self, written: Header, echo: [u8]) {
   if is_oldest { @is_retrying = not is_good }
   if is_oldest and is_good {
     @padding.earn(echo.size - header_size)
-    earned = 2 * (echo.size - header_size) * (Int(@speed) + 1)
+    speed = if @speeds.size < 2 { 0 } else { @speeds.last_items(2).min() else 0 }
+    earned = 2 * (echo.size - header_size) * (Int(speed) + 1)
     @haste = min(@haste + earned, 4 * Drive.specs().block_size)
     @safe_runs += @blocks[0].runs
     @confirmed += @blocks[0].offsets.size

@@ -81,6 +81,23 @@ test "no trickle keeps the tape moving, or is left waiting" (seed: Int) {
   expect tape.stats.writes - before.writes <= 5 * starts + paid
 }
 
+test "nor does a tenth of the slowest speed, in a buffer so small that the speed keeps changing" {
+  options = Options { buffer_blocks: each(2, 3, 4, 8), max_wait: each(0s, 50ms, 10s) }
+  has_chatter = each(false, true)
+  var recorder = Recorder.start(options)
+  for _ in 0..3000 {
+    {
+      recorder.append([u8(1); 4000])
+      if has_chatter { chatter(edit recorder, 0, 0s) }
+    } catch Refusal.buffer_full {}
+
+    run_for(edit recorder, 20ms)
+  }
+
+  // A tape that kept moving would take 1,830 slots or more, and the readings fill 183.
+  expect Drive.stats.writes <= 4 * 183
+}
+
 test "a reading isn't left waiting for a drive that takes an hour to stop"
     with Drive = SimulatedDrive(Mechanics { gap_time: 1h }) {
   max_wait = each(0s, 50ms, 10s)
