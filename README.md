@@ -73,7 +73,8 @@ fn main() {
 | `list_runs()` | Lists the runs on the tape, each with its number, name, first reading and count of readings. |
 | `read_run(number, visit)` | Visits each reading of one run, or fails with `NoSuchRun`. |
 
-A reading has to fit in one block, which leaves 65,500 bytes on the default drive. `Options` sets the
+A reading may be empty, and has to fit in one block, which leaves 65,500 bytes on the default drive.
+`Options` sets the
 buffer's size (512 blocks, or 32 MiB), how long a reading or a run may wait for a stopped tape (10 s),
 and how long a lull may be padded (32 slots).
 
@@ -97,13 +98,15 @@ look at `current_run()`: one that wasn't safe may have been lost.
   each run. The default block has room for all 800. Any tape after that point, or before the first run,
   is read in full.
 
-| 1,900 MB in 200 runs, on the default drive | Tape time |
+| 1,900 MB in 200 runs, on the default drive just restarted | Tape time |
 |-|-|
 | Listing, or reading run 200 | 58 s |
 | Reading run 100 | 36 s |
 | Reading run 1 | 2 s |
 
-That recording takes about 1% more tape than it would with no runs. At worst, either call takes 12 s
+From the end of the data, listing takes 83 s and run 1 takes 31 s. A steady recording takes about 1% more
+tape than it would with no runs, and one with a flush at both ends of each run a little over 2%. At worst,
+either call takes 12 s
 longer than a whole read back. A recording with no runs is written just as it was before the package
 had them, and tapes from then can be listed and take runs. Don't give a tape with runs to that older
 package, which takes a block with a run's start for a bad one.
@@ -359,6 +362,3 @@ these claims, and format/tape.stet says what a tape means.
 The main promise is tested as well, from end to end on the simulated drive. The tests try every mix of
 flaws in five slots with a cut in and after each, and generated runs of flaws, cuts and new recordings
 against a plain list. Those also cancel runs, and check the list of runs and each run's readings.
-
-REVIEWS.md has cases in which two of these figures don't hold. Listing or reading a run takes up to 83 s if
-the drive hasn't just been restarted, and runs that are each flushed twice cost a little over 2% more tape.
