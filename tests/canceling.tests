@@ -94,6 +94,27 @@ test "a canceled run's room in the buffer is free again" {
   expect listed() == [(0, "", 0, 520)] and on_tape() == List.filled(520, List.filled(1000, u8(1)))
 }
 
+test "a resumed recorder can cancel a run that filled its buffer, but not the safe one before" {
+  var first = Recorder.start()
+  _ = first.begin_run("a")
+  append_filled(edit first, 10, size: 1000)
+  first.flush()
+  Drive.restart()
+
+  var second = Recorder.resume(Options { buffer_blocks: 8 })
+  _ = second.begin_run("b")
+  for _ in 0..600 {
+    append_filled(edit second, 1, size: 1000) catch :buffer_full {}
+  }
+
+  expect second.accepted() == 10 + 520
+  expect second.cancel_run() == 520
+  expect second.cancel_run() fails :too_late
+  append_filled(edit second, 5, size: 1000)
+  second.flush()
+  expect listed() == [(1, "a", 0, 15)]
+}
+
 test "a canceled run doesn't count toward the limit" {
   var recorder = Recorder.start()
   for _ in 0..800 { _ = recorder.begin_run("a run") }
@@ -190,12 +211,17 @@ test "a tape that a false run has sped up doesn't pause to slow down for what ca
 
 // Leaves the tape writing 1,000 readings that came just before a false run, which started it. One
 // that's already confirmed came `age` before those. Returns when that was.
-fn start_falsely(edit recorder: Recorder, age: Duration, false_readings: Size = 9000) -> Duration {
+fn start_falsely(
+  edit recorder: Recorder,
+  age: Duration,
+  false_readings: Size = 9000,
+  name: Str = "false",
+) -> Duration {
   first = Drive.now()
   append_filled(edit recorder, 1, size: 1000, byte: 1)
   run_for(edit recorder, age)
   append_filled(edit recorder, 1000, size: 1000, byte: 1)
-  _ = recorder.begin_run("false")
+  _ = recorder.begin_run(name)
   append_filled(edit recorder, false_readings, size: 1000)
   run_for(edit recorder, 1050ms)
   first
@@ -234,6 +260,16 @@ test "nor does it wait for the cancel, if the run only just filled a quarter of 
   _ = listed()
   recorder.run_until(first + 12.2s)
   expect recorder.confirmed() >= 1001
+}
+
+test "a listing doesn't hold up what came before a run that started the tape and is kept" {
+  var recorder = Recorder.start()
+  first = start_falsely(edit recorder, age: 8s, name: "real")
+  _ = listed()
+  recorder.run_until(first + 12.2s)
+  expect recorder.confirmed() >= 1001
+  recorder.flush()
+  expect listed() == [(0, "", 0, 1001), (1, "real", 1001, 9000)]
 }
 
 // Returns when a backlog is all confirmed, less the time of a listing that comes while it's

@@ -4,7 +4,7 @@
 import streamtape { Options, Recorder }
 import ../drive { Drive }
 import ../simulator { Faults, Mechanics, SimulatedDrive }
-import ./helpers { in_run, listed, on_tape, reading }
+import ./helpers { in_run, listed, on_tape, reading, time_of }
 
 with Drive = SimulatedDrive(Mechanics { block_size: 512, speeds: [125_000] })
 
@@ -25,30 +25,30 @@ fn record(counts: [Int]) {
   recorder.flush()
 }
 
-// Times a call from the start of the tape.
-fn time_of(call: fn()) -> Duration {
+fn time_from_slot_0(call: fn()) -> Duration {
   var scratch = [u8(0); 512]
   _ = Drive.read(0, edit scratch)
-  start = Drive.now()
-  call()
-  Drive.now() - start
+  time_of(call)
 }
 
 // Checks what each call gives, and that it's within 15 s of a whole read back. Returns the time of
 // the slowest.
 fn check(counts: [Int]) -> Duration {
   var all = List<List<u8>>(), expected = List<(Int, Text, Int, Int)>(), first = 0, slowest = 0s
-  whole = time_of(() => all = on_tape())
+  whole = time_from_slot_0(() => all = on_tape())
   for number, count in counts {
     if number == 0 and count == 0 { continue }
     expected.push((number, if number == 0 { "" } else { "run {number}" }, first, count))
-    slowest = max(slowest, time_of(() => expect in_run(number) == all[first..first + count]))
+    slowest =
+      max(slowest, time_from_slot_0(() => expect in_run(number) == all[first..first + count]))
     first += count
   }
 
-  slowest = max(slowest, time_of(() => expect listed() == expected))
-  slowest =
-    max(slowest, time_of(() => expect in_run(counts.size) fails streamtape.NoSuchRun { .. }))
+  slowest = max(slowest, time_from_slot_0(() => expect listed() == expected))
+  slowest = max(
+    slowest,
+    time_from_slot_0(() => expect in_run(counts.size) fails streamtape.NoSuchRun { .. }),
+  )
   expect first == all.size and slowest <= whole + 15s
   slowest
 }
@@ -84,8 +84,8 @@ test "the slowest length of tape takes under 65 s, even with flaws"
   // The data ends just before where the twelfth hop lands, which leaves the most to read.
   record([0, 28_900, 150, 150])
   expect not Drive.block_at(30_300).is_empty() and Drive.block_at(30_607).is_empty()
-  expect time_of(() => expect listed().size == 3) <= 65s
-  expect time_of(() => expect in_run(3).size == 150) <= 65s
+  expect time_from_slot_0(() => expect listed().size == 3) <= 65s
+  expect time_from_slot_0(() => expect in_run(3).size == 150) <= 65s
 }
 
 test "a hop doesn't skip a bad block of the run that's being read" {

@@ -26,6 +26,12 @@ pub fn append_filled(edit recorder: Recorder, count: Size, size: Size, byte: u8 
 
 pub fn run_for(edit recorder: Recorder, time: Duration) { recorder.run_until(Drive.now() + time) }
 
+pub fn time_of(call: fn()) -> Duration {
+  start = Drive.now()
+  call()
+  Drive.now() - start
+}
+
 pub fn on_tape() -> List<List<u8>> {
   var found = List<List<u8>>()
   count = streamtape.read_back(each => found.push(copy each))

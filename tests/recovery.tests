@@ -3,7 +3,9 @@ import streamtape { Options, Recorder, Stopped }
 import tasks
 import ../drive { Drive, Reservation }
 import ../simulator { Mechanics, SimulatedDrive }
-import ./helpers { append_some, on_tape, reading, readings, run_for, small, unconfirmed }
+import ./helpers {
+  append_filled, append_some, on_tape, reading, readings, run_for, small, unconfirmed,
+}
 
 with Drive = SimulatedDrive(small)
 
@@ -65,6 +67,21 @@ test "a recording with a hole isn't resumed, so what follows the hole isn't writ
   recorder.flush()
   Drive.spoil(66)
   expect Recorder.resume(options) fails :missing(4)
+}
+
+test "a lasting scratch of 32 slots ends the tape, even after a resume"
+    with Drive = SimulatedDrive() {
+  var first = Recorder.start()
+  for slot in 100..=131 { Drive.set_flaw(slot, :garbled) }
+  append_filled(edit first, 6500, size: 1000)
+  expect first.flush() fails :bad_stretch(100)
+  expect first.confirmed() == 2340
+
+  var second = Recorder.resume()
+  expect second.confirmed() == 2340
+  append_filled(edit second, 1, size: 1000)
+  expect second.flush() fails :bad_stretch(100)
+  expect on_tape().size == 2340
 }
 
 test "what a full tape had no room for can still be had"

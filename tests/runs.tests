@@ -4,7 +4,8 @@ import streamtape { NoSuchRun, Options, Recorder, RunStart, Stopped }
 import ../drive { Drive }
 import ../simulator { Mechanics, SimulatedDrive }
 import ./helpers {
-  append_some, bytes_of, in_run, listed, on_tape, readings, run_for, small, unconfirmed,
+  append_filled, append_some, bytes_of, in_run, listed, on_tape, readings, run_for, small,
+  unconfirmed,
 }
 
 with Drive = SimulatedDrive()
@@ -163,6 +164,32 @@ test "listing and reading in the middle of a recording write nothing, and don't 
   expect Drive.stats.writes == writes
   recorder.flush()
   expect in_run(1) == readings(300)
+}
+
+data Enough {}
+
+fn fail_at_the_fourth(edit visits: Int) {
+  visits += 1
+  if visits == 4 { fail Enough {} }
+}
+
+test "a visitor's failure ends the reading, and doesn't upset the recording" {
+  var recorder = Recorder.start()
+  _ = recorder.begin_run("a")
+  append_filled(edit recorder, 10, size: 1000)
+  recorder.flush()
+
+  var visits = 0
+  if each(true, false) {
+    expect streamtape.read_back(_ => fail_at_the_fourth(edit visits)) fails Enough {}
+  } else {
+    expect streamtape.read_run(1, _ => fail_at_the_fourth(edit visits)) fails Enough {}
+  }
+
+  expect visits == 4
+  append_filled(edit recorder, 5, size: 1000)
+  recorder.flush()
+  expect listed() == [(1, "a", 0, 15)]
 }
 
 test "reading a run stops at a block that has gone bad" with Drive = SimulatedDrive(small) {

@@ -5,7 +5,7 @@ import streamtape { CancelRefusal, Options, Recorder }
 import ../drive { Drive }
 import ../format/block
 import ../simulator { SimulatedDrive }
-import ./helpers { append_filled, listed, run_for }
+import ./helpers { append_filled, listed, run_for, time_of }
 import ./own_drive { OwnDrive }
 
 with Drive = SimulatedDrive()
@@ -49,6 +49,24 @@ test "so has a reading, and no more" {
   expect Drive.stats.writes == writes
   run_for(edit recorder, 2.1s)
   expect recorder.confirmed() == 150_001
+}
+
+test "a listing between a reading and the next run_until doesn't count toward its wait" {
+  var recorder = with_a_long_run()
+  writes = Drive.stats.writes
+  append_filled(edit recorder, 1, size: 1000)
+  expect time_of(() => _ = listed()) > 20s
+  run_for(edit recorder, 9.9s)
+  expect Drive.stats.writes == writes
+  run_for(edit recorder, 2.1s)
+  expect recorder.confirmed() == 150_001
+}
+
+test "a read back waits for the tape to wind back, unless the drive has been restarted" {
+  _ = with_a_long_run()
+  expect 13.4s <= time_of(() => _ = streamtape.read_back(_ => {})) <= 13.7s
+  Drive.restart()
+  expect 11s <= time_of(() => _ = streamtape.read_back(_ => {})) <= 11.2s
 }
 
 test "time that passes with no call doesn't count toward a later run's wait"
