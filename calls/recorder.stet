@@ -167,7 +167,6 @@ pub fn Recorder.cancel_run(edit self) -> Size fails CancelRefusal | Stopped {
   @buffer.drop_latest_run()
   proof entry.last_run(were, @buffer.accepted)
   @head_start.note_cancel(@buffer)
-  @owed = @buffer.accepted
   accepted - @accepted()
 }
 

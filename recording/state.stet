@@ -20,17 +20,13 @@ pub unique type Recorder {
   speed: Speed = 0,
   padding: Padding,
   haste: Haste,
+  head_start: HeadStart = HeadStart(),
   next_slot: Size,
   last_good_slot: Size,
 
   // The furthest entry that any checked block went up to. A reader may have got that far even if
   // the check failed, since that could have been a false alarm.
   reach: Size,
-
-  // Where a canceled run began. A moving tape hurries what came before, and doesn't slow down for
-  // the room that the run has freed, since a change of speed takes time.
-  owed: Size = 0,
-  head_start: HeadStart = HeadStart(),
 
   // The block under the write head, and the one before it, which is about to pass the read head.
   writing: Header? = none,

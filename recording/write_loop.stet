@@ -37,11 +37,7 @@ fn Recorder.begin_slot(edit self, deadline: Duration, is_flushing: Bool) -> Dura
 
   @now = Drive.now()
   is_streaming = Drive.is_streaming_at(@next_slot)
-  if not is_streaming {
-    @head_start.note_stop(@buffer)
-    @owed = min(@owed, @head_start.end)
-  }
-
+  if not is_streaming { @head_start.note_stop(@buffer) }
   @haste.renew_if_stopped(is_streaming, @now)
   due_time = @due_time(is_streaming)
   @feed_drive(is_streaming, is_due: is_flushing or (@now >= due_time and @haste.is_allowed()))
@@ -65,7 +61,7 @@ fn Recorder.due_time(self, is_streaming: Bool) -> Duration {
   since = @buffer.waiting_since() else return drive.no_deadline
   own = since + @options.max_wait
   if is_streaming { return own }
-  min(own, @head_start.due_time(@buffer, @options.max_wait, @now))
+  min(own, @head_start.restart_time(@buffer, @options.max_wait, @now))
 }
 
 fn Recorder.feed_drive(edit self, is_streaming: Bool, is_due: Bool) {
@@ -96,8 +92,7 @@ fn Recorder.feed_drive(edit self, is_streaming: Bool, is_due: Bool) {
     fail error
   }
 
-  @choose_speed(is_started_by_fill: not is_streaming and not is_due)
-  @head_start.note_write(@buffer)
+  @choose_speed(situation)
   if @is_catalog_due() {
     // It only puts the next step off by a slot. It spends no padding, so it can't stop the tape.
     @write_catalog()
@@ -109,10 +104,7 @@ fn Recorder.feed_drive(edit self, is_streaming: Bool, is_due: Bool) {
 }
 
 fn Recorder.may_pad(self) -> Bool {
-  sealed = @buffer.sealed()
-  (@padding.is_allowed()
-      or sealed < @head_start.committed
-      or (sealed < @owed and @haste.is_allowed()))
+  (@padding.is_allowed() or @head_start.should_go_on(@buffer, has_haste: @haste.is_allowed()))
     and @obstacle() is none
 }
 
@@ -161,42 +153,23 @@ fn Recorder.is_catalog_due(self) -> Bool {
     and catalog.size_for(@safe_runs()) <= @page.size
 }
 
-// Also notes whether runs that were canceled, or still may be, have made a difference to this
-// write.
-fn Recorder.choose_speed(edit self, is_started_by_fill: Bool) {
+// Sets the speed for the write that's about to begin.
+fn Recorder.choose_speed(edit self, situation: Situation) {
   claim identical(self, Recorder { ..old self, speed: @speed, head_start: @head_start })
 
-  speed = @next_speed(@buffer.blocks, should_hold: @buffer.released < @owed)
-  certain_blocks = @buffer.blocks_before(@start_of_run(@buffer.sealed_runs() + 1))
-  is_early = is_started_by_fill
-    and certain_blocks < @buffer.blocks
-    and not policy.is_worth_a_start(certain_blocks - 1, @buffer.capacity())
-
-  if is_early or speed != @next_speed(certain_blocks, should_hold: false) {
-    latest = min(@start_of_run(@buffer.accepted_runs), @buffer.first_in_newest())
-    @head_start.note_gain(max(@owed, latest))
-  }
-
-  @speed = speed
-}
-
-fn Recorder.next_speed(self, blocks: Size, should_hold: Bool) -> Speed {
-  is_running_out = @padding.is_running_out()
-  policy.next_speed(
-    @speed,
-    @specs.top_speed,
-    blocks,
-    @buffer.capacity(),
-    is_running_out,
-    should_hold,
+  (previous_speed, top_speed) = (@speed, @specs.top_speed)
+  is_padding_running_out = @padding.is_running_out()
+  @speed = policy.next_speed(
+    previous_speed,
+    top_speed,
+    situation.blocks,
+    situation.capacity,
+    is_padding_running_out,
+    @head_start.should_hold_speed(@buffer),
   )
-}
 
-// The number of the entry that a run begins with, or of the next one if the run is yet to begin.
-fn Recorder.start_of_run(self, number: Size) -> Size {
-  if number == 0 { return 0 }
-  if number > @buffer.accepted_runs { return @buffer.accepted }
-  @starts[number - 1].first_reading + number - 1
+  write = Write { situation, speed: @speed, previous_speed, top_speed, is_padding_running_out }
+  @head_start.note_write(write, @buffer, @starts)
 }
 
 // Gives the next slot to a block. This comes before the write, since one that fails may still land.
