@@ -27,9 +27,11 @@ import ./format/runs { Start, max_runs }
 import ./format/scan { End, is_being_read }
 import ./format/tape { Slots, contents, drive_could_leave, drive_holds, is_readable, is_sound }
 import ./recording/buffer { Buffer }
+import ./recording/haste { Haste }
 import ./recording/head_start { HeadStart, Write }
 import ./recording/journal { Journal, Progress }
-import ./recording/policy { Haste, Padding, Situation }
+import ./recording/recent_writes { RecentWrites }
+import ./recording/policy { Padding, Situation }
 
 part calls/recorder, calls/reading, recording/state, recording/write_loop
 

@@ -9,10 +9,13 @@ pub data Situation {
   closed_blocks: Size,
   is_streaming: Bool,
 
-  // The oldest reading mustn't wait any longer.
+  // The oldest entry is to be written now, for a flush or because its wait is up. A wait only
+  // counts while there's haste to spend, so this is false for one that's up as a trickle's tape is
+  // stopping.
   is_due: Bool,
 
-  // Tape may be spent on part-filled and empty blocks, to keep from stopping.
+  // A moving tape may take a part-filled or an empty block, to keep from stopping. That's so while
+  // there's padding left. With none left, it's still so while head_start.stet has the tape go on.
   may_pad: Bool,
 
   // The oldest block is in the slot that was just written, and is expected to pass its check.
@@ -25,7 +28,7 @@ pub type Step = write(Size) | write_filler | rest
 pub fn next_step(now: Situation) -> Step {
   claim if result is :write(index) { index < now.blocks }
 
-  // A full buffer, or a reading that's due, always gets the tape moving.
+  // A full buffer, or an entry that's to be written now, always gets the tape moving.
   claim if now.blocks == now.capacity or (now.is_due and now.blocks > 0) { result is :write(_) }
 
   // A moving tape doesn't stop, or get a filler, while a finished block is waiting.
@@ -72,34 +75,6 @@ pub fn Padding.earn(edit self, bytes: Size) { @allowance = min(@allowance + 2 * 
 
 // Data is written whether or not there's an allowance, and leaves no debt.
 pub fn Padding.spend_slot(edit self) { @allowance = max(@allowance - @block_size, 0) }
-
-// How much tape may be spent on part-filled blocks whose entries shouldn't wait, with or without
-// padding. A start brings two slots, and any more have to be earned, so a trickle can't keep the
-// tape moving.
-pub type Haste { budget: Padding, idle_since: Duration = 0s, speeds: [Speed; 2] = [0, 0] }
-  where budget.limit == 4 * budget.block_size
-
-pub fn Haste.new(block_size: BlockSize) -> Haste { Haste { budget: Padding(block_size, 4) } }
-
-pub fn Haste.is_allowed(self) -> Bool { @budget.is_allowed() }
-
-// A small buffer runs the tape fast even in a slow flow, which then fills less of each slot. So
-// bytes earn more at a higher speed, if both of the last two slots had it.
-pub fn Haste.earn(edit self, bytes: Size) {
-  @budget.earn(bytes * (Int(min(@speeds[0], @speeds[1])) + 1))
-}
-
-pub fn Haste.spend_slot(edit self, speed: Speed) {
-  @budget.spend_slot()
-  @speeds = [@speeds[1], speed]
-}
-
-pub fn Haste.end_write(edit self, now: Duration) { @idle_since = now }
-
-// A drive may be slow to stop, or never do so. After a second with no write, it's taken to have.
-pub fn Haste.renew_if_stopped(edit self, is_streaming: Bool, now: Duration) {
-  if not is_streaming or now - @idle_since >= 1s { @budget.allowance = 2 * @budget.block_size }
-}
 
 // When a recorder that's resting should look again. If an entry is due already, the tape is being
 // left to stop, and only asking the drive tells when it has.

@@ -18,6 +18,7 @@ pub unique type Recorder {
   page: List<u8>,
   now: Duration,
   speed: Speed = 0,
+  recent_writes: RecentWrites = RecentWrites(),
   padding: Padding,
   haste: Haste,
   head_start: HeadStart = HeadStart(),

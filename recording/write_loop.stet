@@ -38,7 +38,7 @@ fn Recorder.begin_slot(edit self, deadline: Duration, is_flushing: Bool) -> Dura
   @now = Drive.now()
   is_streaming = Drive.is_streaming_at(@next_slot)
   if not is_streaming { @head_start.note_stop(@buffer) }
-  @haste.renew_if_stopped(is_streaming, @now)
+  if @recent_writes.has_stopped(is_streaming, @now) { @haste.renew() }
   due_time = @due_time(is_streaming)
   @feed_drive(is_streaming, is_due: is_flushing or (@now >= due_time and @haste.is_allowed()))
   if @writing is none { min(deadline, policy.wake_time(@now, due_time)) } else { deadline }
@@ -54,7 +54,7 @@ fn Recorder.end_slot(edit self, echo_size: Size) {
   if @writing is none { panic("the drive ended a write that wasn't begun") }
   if @unchecked is some(written) { @check(written, echo_size) }
   @unchecked = @writing.take()
-  @haste.end_write(Drive.now())
+  @recent_writes.note_end_of_write(Drive.now())
 }
 
 fn Recorder.due_time(self, is_streaming: Bool) -> Duration {
@@ -98,7 +98,8 @@ fn Recorder.feed_drive(edit self, is_streaming: Bool, is_due: Bool) {
     @write_catalog()
   } else {
     @padding.spend_slot()
-    @haste.spend_slot(@speed)
+    @haste.spend_slot()
+    @recent_writes.note_slot(@speed)
     if next is :write(index) { @write_block(index) } else { @write_filler() }
   }
 }
@@ -225,7 +226,7 @@ fn Recorder.check(edit self, written: Header, echo_size: Size) {
   if is_oldest { @is_retrying = not is_good }
   if is_oldest and is_good {
     @padding.earn(echo_size - header_size)
-    @haste.earn(echo_size - header_size)
+    @haste.earn(echo_size - header_size, @recent_writes.sustained_speed())
     @head_start.note_release(@buffer)
     @buffer.release_oldest()
   }
