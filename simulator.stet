@@ -5,7 +5,7 @@ pub module
 
 import random
 import ./drive { BlockSize, Drive, DriveError, Reservation, Specs, Speed }
-import ./simulation/cell { Cell }
+import ./simulation/block_memory { BlockMemory }
 import ./simulation/copying
 
 pub type BytesPerSecond = Int where it > 0
@@ -55,14 +55,14 @@ type Write = idle | under_way(slot: Size, Motion) | finished(slot: Size)
 pub type SimulatedDrive {
   mechanics: Mechanics,
   pub readonly stats: Stats = Stats {},
-  tape: Map<Int, Cell> = Map(),
+  tape: Map<Int, BlockMemory> = Map(),
   clock: Duration = 0s,
   motion: Motion? = none,
   write: Write = :idle,
-  latched: Cell = Cell(),
+  latched: BlockMemory = BlockMemory(),
 
   // The memory that the next block will be latched in. It's warmed while this one is written.
-  spare: Cell = Cell(),
+  spare: BlockMemory = BlockMemory(),
   reservation: Reservation? = none,
   flaw_chance: Chance,
   rng: random.Rng,
@@ -269,7 +269,7 @@ fn SimulatedDrive.put_on_tape(edit self, slot: Size, size: Size) {
   }
 
   // The slot's old memory is used again, for the block after next.
-  swap(edit @tape.get_or_insert(slot, Cell()), edit @latched)
+  swap(edit @tape.get_or_insert(slot, BlockMemory()), edit @latched)
   swap(edit @latched, edit @spare)
 }
 

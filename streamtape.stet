@@ -24,11 +24,11 @@ import ./format/entry { Entry, max_name_size, readings_among, readings_in_run, r
 import ./format/label
 import ./format/layout { max_gap }
 import ./format/runs { Start, max_runs }
-import ./format/scan { End, is_being_read }
+import ./format/scan { End, is_read_with_true_catalogs }
 import ./format/tape { Slots, contents, drive_could_leave, drive_holds, is_readable, is_sound }
 import ./recording/buffer { Buffer }
 import ./recording/haste { Haste }
-import ./recording/head_start { HeadStart, Write }
+import ./recording/head_start { HeadStart, PlannedWrite }
 import ./recording/journal { Journal, Progress }
 import ./recording/recent_writes { RecentWrites }
 import ./recording/policy { Padding, Situation }

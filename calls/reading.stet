@@ -35,14 +35,14 @@ pub fn read_back<E>(visit: fn([u8]) fails E) -> Size fails E | drive.DriveError 
 // Lists the runs of the tape's current recording, in order. Run 0 is only there if it has readings.
 pub fn list_runs() -> List<Run> fails drive.DriveError | layout.TapeError uses drive.Drive {
   claim every slots: Slots {
-    if succeeds and is_being_read(slots) {
+    if succeeds and is_read_with_true_catalogs(slots) {
       entries = contents(slots).entries
       runs.lists_first(result, run_count(entries) + 1, entries)
     }
   }
 
   claim every slots: Slots {
-    if fails TapeError and is_being_read(slots) { not is_readable(slots) }
+    if fails TapeError and is_read_with_true_catalogs(slots) { not is_readable(slots) }
   }
 
   claim never uses Drive.begin_write
@@ -59,14 +59,14 @@ pub fn read_run<E>(number: Int, visit: fn([u8]) fails E) -> Size
   // Each reading that's visited is the run's next one, and none is left out.
   claim before block.hand_over(reading, _) {
     every slots: Slots {
-      if is_being_read(slots) {
+      if is_read_with_true_catalogs(slots) {
         readings_in_run(contents(slots).entries, number).get(block.hand_over.calls.size) == reading
       }
     }
   }
 
   claim every slots: Slots {
-    if succeeds and is_being_read(slots) {
+    if succeeds and is_read_with_true_catalogs(slots) {
       runs.has_run(contents(slots).entries, number)
         and result == readings_in_run(contents(slots).entries, number).size
         and result == block.hand_over.calls.size
@@ -74,7 +74,7 @@ pub fn read_run<E>(number: Int, visit: fn([u8]) fails E) -> Size
   }
 
   claim every slots: Slots {
-    if is_being_read(slots) {
+    if is_read_with_true_catalogs(slots) {
       (not fails NoSuchRun or not runs.has_run(contents(slots).entries, number))
         and (not fails TapeError or not is_readable(slots))
     }
@@ -85,7 +85,7 @@ pub fn read_run<E>(number: Int, visit: fn([u8]) fails E) -> Size
   var scratch = room_for_a_block()
   end = scan.through_run(number, edit scratch, visit)
   prove every slots: Slots {
-    if is_being_read(slots) {
+    if is_read_with_true_catalogs(slots) {
       (taken, all) = (end.taken(slots), contents(slots).entries)
       runs.are_those_of(end.starts, end.entries - end.starts.size, end.so_far(slots))
         and readings_in_run(taken, number) == readings_in_run(all, number)

@@ -66,12 +66,14 @@ pub fn Recorder.confirmed(self) -> Size { @buffer.released - @buffer.released_ru
 pub fn Recorder.safe_runs(self) -> Size { @buffer.released_runs }
 
 // The run that the next reading will join.
-pub fn Recorder.current_run(self) -> RunStart { runs.start_of(@buffer.accepted_runs, @starts) }
+pub fn Recorder.current_run(self) -> RunStart {
+  runs.describe_start(@buffer.accepted_runs, @starts)
+}
 
 // The runs that were begun but aren't safe, in order. This still works after a failure.
 pub fn Recorder.unsafe_runs(self) -> List<RunStart> {
   first = @safe_runs() + 1
-  List.filled_by(@buffer.accepted_runs - @safe_runs(), i => runs.start_of(first + i, @starts))
+  List.filled_by(@buffer.accepted_runs - @safe_runs(), i => runs.describe_start(first + i, @starts))
 }
 
 // How many of the buffer's blocks are in use.
@@ -117,7 +119,7 @@ pub fn Recorder.begin_run(edit self, name: Str) -> Size fails RunRefusal | Refus
     or run_count(@entries()) >= 800
 
   if @has_failed { fail Stopped {} }
-  longest = min(max_name_size, @buffer.largest_reading())
+  longest = min(max_name_size, @buffer.largest_entry())
   if name.is_empty() { fail RunRefusal.empty_name }
   if name.size > longest { fail RunRefusal.name_too_long(longest) }
   if @buffer.accepted_runs >= max_runs { fail RunRefusal.too_many_runs(max_runs) }

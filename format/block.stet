@@ -123,7 +123,7 @@ pub inline fn put_entry(edit space: [u8], kind: Kind, bytes: [u8]) {
   claim space.load_le32(0) == word_for(kind, bytes.size) and space[entry_overhead..] == bytes
 
   space.store_le32(0, u32(if kind is :reading { bytes.size } else { run_start_flag + bytes.size }))
-  bulk.copy_reading(edit space[entry_overhead..], bytes)
+  bulk.copy_entry(edit space[entry_overhead..], bytes)
 }
 
 // These read the word that an entry begins with. If it's flagged, its size has to be a name's.

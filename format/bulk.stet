@@ -19,8 +19,8 @@ pub simd fn is_same(first: [u8], second: [u8]) -> Bool {
 }
 
 // A plain copy picks its method by the size, which the processor can't predict if sizes vary. So a
-// short reading is always copied in eight pieces, which overlap as much as they have to.
-pub inline fn copy_reading(edit to: [u8], from: [u8]) {
+// short entry is always copied in eight pieces, which overlap as much as they have to.
+pub inline fn copy_entry(edit to: [u8], from: [u8]) {
   require to.size == from.size
 
   claim to == from

@@ -41,7 +41,7 @@ pub data RunStart { number: Size, name: Text, first_reading: Size }
 pub data Run { number: Size, name: Text, first_reading: Size, count: Size }
 
 // `starts` begins with run 1's.
-pub fn start_of(number: Size, starts: [Start]) -> RunStart {
+pub fn describe_start(number: Size, starts: [Start]) -> RunStart {
   start = if number == 0 { Start {} } else { starts[number - 1] }
   RunStart { number, name: start.name().utf8_lossy(), first_reading: start.first_reading }
 }
@@ -63,7 +63,7 @@ pub fn find(number: Int, starts: [Start], readings: Size) -> Run? {
   claim result is not none or number <= 0 or number > starts.size
 
   if number < 0 or number > starts.size { return none }
-  RunStart { name, first_reading, .. } = start_of(number, starts)
+  RunStart { name, first_reading, .. } = describe_start(number, starts)
   count = (starts.get(number)?.first_reading else readings) - first_reading
   if number == 0 and count == 0 { none } else { Run { number, name, first_reading, count } }
 }

@@ -122,14 +122,14 @@ pub fn each_reading<E>(edit scratch: [u8], visit: fn([u8]) fails E) -> End {
 pub fn through_run<E>(run: Int, edit scratch: [u8], visit: fn([u8]) fails E) -> End {
   claim before block.hand_over(reading, _) {
     every slots: Slots {
-      if is_being_read(slots) {
+      if is_read_with_true_catalogs(slots) {
         readings_in_run(contents(slots).entries, run).get(block.hand_over.calls.size) == reading
       }
     }
   }
 
   claim every slots: Slots {
-    if is_being_read(slots) {
+    if is_read_with_true_catalogs(slots) {
       if succeeds {
         block.hand_over.calls.size == readings_in_run(contents(slots).entries, run).size
           and (result.starts.size > run or result.is_end_of(slots))
@@ -143,7 +143,7 @@ pub fn through_run<E>(run: Int, edit scratch: [u8], visit: fn([u8]) fails E) -> 
   var end = beginning(edit scratch), has_hopped = false
   while end.starts.size <= run {
     invariant every slots: Slots {
-      if is_being_read(slots) {
+      if is_read_with_true_catalogs(slots) {
         end.is_part_of(slots)
           and block.hand_over.calls.size == readings_in_run(end.taken(slots), run).size
       }
@@ -159,7 +159,7 @@ pub fn through_run<E>(run: Int, edit scratch: [u8], visit: fn([u8]) fails E) -> 
     spec earlier = end
     size = end.read_on(edit scratch) else break
     prove every slots: Slots {
-      if is_being_read(slots) {
+      if is_read_with_true_catalogs(slots) {
         readings_in_run(end.taken(slots), run)
             == readings_in_run(earlier.taken(slots), run)
               + readings_in_run(block.entries_of(scratch[..size]), run - earlier_runs)
@@ -172,7 +172,7 @@ pub fn through_run<E>(run: Int, edit scratch: [u8], visit: fn([u8]) fails E) -> 
     }
 
     prove every slots: Slots {
-      if is_being_read(slots) {
+      if is_read_with_true_catalogs(slots) {
         here = readings_in_run(block.entries_of(scratch[..size]), run - earlier_runs)
         all = readings_in_run(contents(slots).entries, run)
         block.hand_over.calls.size == readings_in_run(earlier.taken(slots), run).size
@@ -188,7 +188,7 @@ pub fn through_run<E>(run: Int, edit scratch: [u8], visit: fn([u8]) fails E) -> 
   }
 
   prove every slots: Slots {
-    if is_being_read(slots) {
+    if is_read_with_true_catalogs(slots) {
       readings_in_run(end.taken(slots), run) == readings_in_run(contents(slots).entries, run)
     }
   } by {
@@ -204,12 +204,12 @@ fn End.hop_toward(edit self, run: Int, edit scratch: [u8]) {
 
   claim @starts.size < run
   claim every slots: Slots {
-    if is_being_read(slots) and (old self).is_part_of(slots) { @is_part_of(slots) }
+    if is_read_with_true_catalogs(slots) and (old self).is_part_of(slots) { @is_part_of(slots) }
   }
 
   loop {
     invariant every slots: Slots {
-      if is_being_read(slots) and (old self).is_part_of(slots) { @is_part_of(slots) }
+      if is_read_with_true_catalogs(slots) and (old self).is_part_of(slots) { @is_part_of(slots) }
     }
 
     slot = (@last_good_slot + hop_size).round_up(catalog.interval)
@@ -380,7 +380,7 @@ pub spec fn End.has_read_all(self) -> Bool {
 
 // Whether this is the tape that's being read, and each catalog that was found on it said just what
 // reading up to there would have. That a recorder writes no other kind is only tested.
-pub spec fn is_being_read(slots: [[u8]]) -> Bool {
+pub spec fn is_read_with_true_catalogs(slots: [[u8]]) -> Bool {
   drive_holds(slots) and every find_catalog(_, _, _) returned found {
     found is not some(end) or end.is_part_of(slots)
   }

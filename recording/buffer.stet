@@ -20,7 +20,7 @@ Refusal is Shown {
 
 // A block is the buffer's memory from `start` to `end`. `runs` is how many had begun before its
 // first entry, and `since` is when that entry's wait began, if it has.
-type Cell {
+type Descriptor {
   start: Size = 0,
   end: Size = 0,
   sequence: Size = 0,
@@ -35,15 +35,15 @@ pub type Buffer {
   pub readonly block_size: BlockSize,
   pub readonly recording: u32,
   memory: List<u8>,
-  cells: List<Cell>,
+  ring: List<Descriptor>,
 
   // From index `blocks` on, these are the starts of the unused parts of the memory. The one that
   // was freed last comes first, since it's still in the processor's cache. It also means that the
   // system never has to provide more of the memory than has been needed at once.
   vacant: List<Size>,
 
-  // The open block ends at `cursor`, which its cell doesn't follow, and may grow up to `limit`.
-  // If there's no open block, they're equal.
+  // The open block ends at `cursor`, which its descriptor doesn't follow, and may grow up to
+  // `limit`. If there's no open block, they're equal.
   cursor: Size = 0,
   limit: Size = 0,
   oldest: Size = 0,
@@ -62,8 +62,8 @@ pub type Buffer {
   // Every entry of the recording so far, including those that have left the buffer.
   pub readonly entries: ProofOnly<List<Entry>>,
 }
-  claim 2 <= @cells.size <= 1 << 32 and @oldest < @cells.size
-  claim @sealed_blocks <= @closed_blocks <= @blocks <= min(@closed_blocks + 1, @cells.size)
+  claim 2 <= @ring.size <= 1 << 32 and @oldest < @ring.size
+  claim @sealed_blocks <= @closed_blocks <= @blocks <= min(@closed_blocks + 1, @ring.size)
 
   // Its blocks hold the entries from `released` up to `accepted`, with no gap and no overlap.
   claim @released == @sequence_at(0) and @accepted == @entries.size
@@ -78,18 +78,18 @@ pub type Buffer {
   claim every index in 0..@blocks { @counts_its_runs(index) }
 
   // Each block, and each vacancy, has a part of the memory to itself.
-  claim @vacant.size == @cells.size
-  claim every index in 0..@cells.size { @start_of(index) + @block_size <= @memory.size }
-  claim every first in 0..@cells.size, second in 0..@cells.size {
-    first == second or (@start_of(first) - @start_of(second)).abs() >= @block_size
+  claim @vacant.size == @ring.size
+  claim every index in 0..@ring.size { @start_offset(index) + @block_size <= @memory.size }
+  claim every first in 0..@ring.size, second in 0..@ring.size {
+    first == second or (@start_offset(first) - @start_offset(second)).abs() >= @block_size
   }
 
   claim every index in 0..@blocks {
-    header_size <= @end_of(index) - @start_of(index) <= @block_size
+    header_size <= @end_offset(index) - @start_offset(index) <= @block_size
   }
 
   claim @limit
-    == if @closed_blocks < @blocks { @start_of(@closed_blocks) + @block_size } else { @cursor }
+    == if @closed_blocks < @blocks { @start_offset(@closed_blocks) + @block_size } else { @cursor }
 
   // Each block's bytes are just its own entries, in order and unchanged.
   claim every index in 0..@blocks { @holds_its_entries(index) }
@@ -99,7 +99,7 @@ pub type Buffer {
 
   // Its memory is fixed.
   claim every pub method {
-    @cells.size == old @cells.size
+    @ring.size == old @ring.size
       and @block_size == old @block_size
       and @memory.size == old @memory.size
   }
@@ -126,7 +126,7 @@ pub fn Buffer.new(
     block_size,
     recording,
     memory: List.filled(capacity * block_size, u8(0)),
-    cells: List.filled(capacity, Cell {}),
+    ring: List.filled(capacity, Descriptor {}),
     vacant: List.filled_by(capacity, place => place * block_size),
     released: first,
     accepted: first,
@@ -138,9 +138,10 @@ pub fn Buffer.new(
 
 fn no_entries() -> ProofOnly<List<Entry>> { proof_only([]) }
 
-pub fn Buffer.capacity(self) -> Size { @cells.size }
+pub fn Buffer.capacity(self) -> Size { @ring.size }
 
-pub fn Buffer.largest_reading(self) -> Size { @block_size - header_size - entry_overhead }
+// The most bytes that a reading or a run's name can have, if it's to fit in a block.
+pub fn Buffer.largest_entry(self) -> Size { @block_size - header_size - entry_overhead }
 
 pub fn Buffer.append(edit self, bytes: [u8], kind: Kind = :reading) fails Refusal {
   proved require kind is :reading or block.can_be_stored(kind, bytes.size)
@@ -149,7 +150,7 @@ pub fn Buffer.append(edit self, bytes: [u8], kind: Kind = :reading) fails Refusa
 
   // An entry is only refused if it's too large or every block is in use, and then nothing changes.
   claim if fails {
-    identical(self, old self) and (bytes.size > @block_size - 36 or @blocks == @cells.size)
+    identical(self, old self) and (bytes.size > @block_size - 36 or @blocks == @ring.size)
   }
 
   // Otherwise it goes after all the others, and they stay as they were.
@@ -177,20 +178,20 @@ pub fn Buffer.append(edit self, bytes: [u8], kind: Kind = :reading) fails Refusa
 
 // When the oldest entry's wait began, if there's an entry and it has.
 pub fn Buffer.waiting_since(self) -> Duration? {
-  if @blocks > 0 { @cells[@oldest].since } else { none }
+  if @blocks > 0 { @ring[@oldest].since } else { none }
 }
 
 // Whether a block has been opened since the last call of `begin_waits`.
 pub fn Buffer.has_new_blocks(self) -> Bool {
-  @blocks > 0 and @cells[@position(@blocks - 1)].since is none
+  @blocks > 0 and @ring[@position(@blocks - 1)].since is none
 }
 
 // Begins the wait of each such block.
 pub fn Buffer.begin_waits(edit self, now: Duration) {
   for index in reverse 0..@blocks {
-    edit cell = @cells[@position(index)]
-    if cell.since is not none { return }
-    cell.since = now
+    edit descriptor = @ring[@position(index)]
+    if descriptor.since is not none { return }
+    descriptor.since = now
   }
 }
 
@@ -226,8 +227,8 @@ pub fn Buffer.block(self, index: Size) -> [u8] {
 
   claim result == @bytes_of(index)
 
-  cell = @cells[@position(index)]
-  @memory[cell.start..if index < @closed_blocks { cell.end } else { @cursor }]
+  descriptor = @ring[@position(index)]
+  @memory[descriptor.start..if index < @closed_blocks { descriptor.end } else { @cursor }]
 }
 
 // Forgets the oldest block, which is now safe on the tape.
@@ -249,7 +250,7 @@ pub fn Buffer.release_oldest(edit self) {
   (released, released_runs) = (@first_in(1), @runs_before(1))
   @released = released
   @released_runs = released_runs
-  @vacant[@blocks - 1] = @cells[@oldest].start
+  @vacant[@blocks - 1] = @ring[@oldest].start
   @oldest = second
   @blocks -= 1
   @closed_blocks -= 1
@@ -318,17 +319,17 @@ pub fn Buffer.drop_latest_run(edit self) {
 
 fn Buffer.position(self, index: Size) -> Size {
   at = @oldest + index
-  if at < @cells.size { at } else { at - @cells.size }
+  if at < @ring.size { at } else { at - @ring.size }
 }
 
 // The number of a block's first entry, or of the next to be accepted if there's no such block.
 fn Buffer.first_in(self, index: Size) -> Size {
-  if index < @blocks { @cells[@position(index)].sequence } else { @accepted }
+  if index < @blocks { @ring[@position(index)].sequence } else { @accepted }
 }
 
 // How many runs began before a block's first entry, or so far if there's no such block.
 fn Buffer.runs_before(self, index: Size) -> Size {
-  if index < @blocks { @cells[@position(index)].runs } else { @accepted_runs }
+  if index < @blocks { @ring[@position(index)].runs } else { @accepted_runs }
 }
 
 fn Buffer.header_of(self, index: Size, confirmed: Size) -> Header {
@@ -355,29 +356,32 @@ inline fn Buffer.extend_newest(edit self, kind: Kind, bytes: [u8]) {
   proof {
     was = old self
     block.splits_back(was.entries_in(newest), kind, bytes, @entries_in(newest))
-    prove every index in 0..newest { was.end_of(index) <= start or end <= was.start_of(index) }
     prove every index in 0..newest {
-      @memory[was.start_of(index) + header_size..was.end_of(index)] == was.entries_in(index)
+      was.end_offset(index) <= start or end <= was.start_offset(index)
+    }
+
+    prove every index in 0..newest {
+      @memory[was.start_offset(index) + header_size..was.end_offset(index)] == was.entries_in(index)
     }
   }
 }
 
 // Makes room for an entry that the open block, if there is one, can't take.
-fn Buffer.open_block(edit self, reading_size: Size) {
+fn Buffer.open_block(edit self, entry_size: Size) {
   claim if fails {
-    identical(self, old self) and (reading_size > @block_size - 36 or @blocks == @cells.size)
+    identical(self, old self) and (entry_size > @block_size - 36 or @blocks == @ring.size)
   } else {
     @blocks == old @blocks + 1
       and @closed_blocks == old @blocks
       and @entries_in(old @blocks).is_empty()
-      and entry_overhead + reading_size <= @limit - @cursor
+      and entry_overhead + entry_size <= @limit - @cursor
       and every index in 0..old @blocks { @entries_in(index) == (old self).entries_in(index) }
   }
 
   claim every number: Size { not (old self).is_boundary(number) or @is_boundary(number) }
 
-  if reading_size > @largest_reading() { fail Refusal.too_large(@largest_reading()) }
-  if @blocks == @cells.size { fail Refusal.buffer_full }
+  if entry_size > @largest_entry() { fail Refusal.too_large(@largest_entry()) }
+  if @blocks == @ring.size { fail Refusal.buffer_full }
 
   // The checksum is quickest to work out now, while the block is in the processor's cache. It's
   // nearly always written just as the block before it becomes the oldest, so it gets the header
@@ -388,7 +392,7 @@ fn Buffer.open_block(edit self, reading_size: Size) {
   }
 
   start = @vacant[@blocks]
-  @cells[@position(@blocks)] = Cell { start, sequence: @accepted, runs: @accepted_runs }
+  @ring[@position(@blocks)] = Descriptor { start, sequence: @accepted, runs: @accepted_runs }
   @cursor = start + header_size
   @limit = start + @block_size
   @blocks += 1
@@ -403,8 +407,8 @@ fn Buffer.drop_newest(edit self) {
   claim @accepted_runs == (old self).runs_before(@blocks)
 
   newest = @blocks - 1
-  dropped = @cells[@position(newest)]
-  previous = @cells[@position(max(newest - 1, 0))]
+  dropped = @ring[@position(newest)]
+  previous = @ring[@position(max(newest - 1, 0))]
   @vacant[newest] = dropped.start
   @accepted = dropped.sequence
   @accepted_runs = dropped.runs
@@ -429,13 +433,13 @@ fn Buffer.cut_newest(edit self, place: Place, runs: Size) {
   claim @accepted == (old self).sequence_at(@blocks - 1) + place.index
   claim @accepted_runs == (old self).runs_before(@blocks - 1) + runs
 
-  cell = @cells[@position(@blocks - 1)]
-  @accepted = cell.sequence + place.index
-  @accepted_runs = cell.runs + runs
+  descriptor = @ring[@position(@blocks - 1)]
+  @accepted = descriptor.sequence + place.index
+  @accepted_runs = descriptor.runs + runs
   @entries = proof_only(@entries[..@accepted])
   @closed_blocks = @blocks - 1
-  @cursor = cell.start + header_size + place.offset
-  @limit = cell.start + @block_size
+  @cursor = descriptor.start + header_size + place.offset
+  @limit = descriptor.start + @block_size
 }
 
 fn Buffer.reseal(edit self, index: Size, header: Header) {
@@ -446,12 +450,14 @@ fn Buffer.reseal(edit self, index: Size, header: Header) {
   claim block.has_header(@bytes_of(index), header)
   claim every each in 0..@blocks { @entries_in(each) == (old self).entries_in(each) }
 
-  cell = @cells[@position(index)]
+  descriptor = @ring[@position(index)]
   prove every each in 0..@blocks {
-    each == index or @end_of(each) <= @start_of(index) or @end_of(index) <= @start_of(each)
+    each == index
+      or @end_offset(each) <= @start_offset(index)
+      or @end_offset(index) <= @start_offset(each)
   }
 
-  seal_within(edit @memory, cell.start, cell.end, header)
+  seal_within(edit @memory, descriptor.start, descriptor.end, header)
 }
 
 fn Buffer.close_newest(edit self, header: Header) {
@@ -461,9 +467,9 @@ fn Buffer.close_newest(edit self, header: Header) {
   claim block.has_header(@bytes_of(old @closed_blocks), header)
   claim every each in 0..@blocks { @entries_in(each) == (old self).entries_in(each) }
 
-  edit cell = @cells[@position(@closed_blocks)]
-  cell.end = @cursor
-  seal_within(edit @memory, cell.start, cell.end, header)
+  edit descriptor = @ring[@position(@closed_blocks)]
+  descriptor.end = @cursor
+  seal_within(edit @memory, descriptor.start, descriptor.end, header)
   @limit = @cursor
   @closed_blocks += 1
 
@@ -472,7 +478,7 @@ fn Buffer.close_newest(edit self, header: Header) {
     was = old self
     prove every each in 0..=@blocks { @sequence_at(each) == was.sequence_at(each) }
     prove every each in 0..@blocks {
-      @start_of(each) == was.start_of(each) and @end_of(each) == was.end_of(each)
+      @start_offset(each) == was.start_offset(each) and @end_offset(each) == was.end_offset(each)
     }
 
     prove every each in 0..@blocks { @entries_in(each) == was.entries_in(each) }
@@ -492,13 +498,13 @@ fn seal_within(edit memory: [u8], start: Size, end: Size, header: Header) {
 }
 
 spec fn Buffer.place_of(self, index: Int) -> Int {
-  if @oldest + index < @cells.size { @oldest + index } else { @oldest + index - @cells.size }
+  if @oldest + index < @ring.size { @oldest + index } else { @oldest + index - @ring.size }
 }
 
 // The number of a block's first entry, or of the next one to be accepted if there's no such
 // block.
 pub spec fn Buffer.sequence_at(self, index: Int) -> Int {
-  if index < @blocks { @cells[@place_of(index)].sequence } else { @accepted }
+  if index < @blocks { @ring[@place_of(index)].sequence } else { @accepted }
 }
 
 spec fn Buffer.holds_its_entries(self, index: Int) -> Bool {
@@ -507,7 +513,7 @@ spec fn Buffer.holds_its_entries(self, index: Int) -> Bool {
 }
 
 spec fn Buffer.counts_its_runs(self, index: Int) -> Bool {
-  @cells[@place_of(index)].runs == run_count(@entries[..@sequence_at(index)])
+  @ring[@place_of(index)].runs == run_count(@entries[..@sequence_at(index)])
 }
 
 // Whether all that has happened to a buffer is that it has lost entries from its end, none of which
@@ -528,17 +534,19 @@ pub spec fn Buffer.is_boundary(self, number: Int) -> Bool {
   number <= @released or any index in 0..=@sealed_blocks { @sequence_at(index) == number }
 }
 
-pub spec fn Buffer.bytes_of(self, index: Int) -> [u8] { @memory[@start_of(index)..@end_of(index)] }
+pub spec fn Buffer.bytes_of(self, index: Int) -> [u8] {
+  @memory[@start_offset(index)..@end_offset(index)]
+}
 
 // The bytes of a block that follow its header.
 pub spec fn Buffer.entries_in(self, index: Int) -> [u8] {
-  @memory[@start_of(index) + header_size..@end_of(index)]
+  @memory[@start_offset(index) + header_size..@end_offset(index)]
 }
 
-spec fn Buffer.start_of(self, index: Int) -> Int {
-  if index < @blocks { @cells[@place_of(index)].start } else { @vacant[index] }
+spec fn Buffer.start_offset(self, index: Int) -> Int {
+  if index < @blocks { @ring[@place_of(index)].start } else { @vacant[index] }
 }
 
-spec fn Buffer.end_of(self, index: Int) -> Int {
-  if index < @closed_blocks { @cells[@place_of(index)].end } else { @cursor }
+spec fn Buffer.end_offset(self, index: Int) -> Int {
+  if index < @closed_blocks { @ring[@place_of(index)].end } else { @cursor }
 }

@@ -39,7 +39,7 @@ pub type HeadStart {
 }
 
 // A write that's about to begin, and what the policy went by in choosing it and its speed.
-pub data Write {
+pub data PlannedWrite {
   situation: Situation,
   speed: Speed,
   previous_speed: Speed,
@@ -69,7 +69,7 @@ pub fn HeadStart.restart_time(self, buffer: Buffer, max_wait: Duration, now: Dur
 }
 
 // Call this before the write's block is sealed. `starts` has the start of each run so far.
-pub fn HeadStart.note_write(edit self, write: Write, buffer: Buffer, starts: [Start]) {
+pub fn HeadStart.note_write(edit self, write: PlannedWrite, buffer: Buffer, starts: [Start]) {
   newest = buffer.first_in_newest()
   if write.is_swayed_by_a_run(buffer, starts) {
     latest_run = first_entry_of_run(buffer.accepted_runs, buffer, starts)
@@ -103,7 +103,7 @@ pub fn HeadStart.note_stop(edit self, buffer: Buffer) {
 
 // Whether the tape would have stayed still, or taken another speed, but for runs that were canceled
 // or still may be.
-fn Write.is_swayed_by_a_run(self, buffer: Buffer, starts: [Start]) -> Bool {
+fn PlannedWrite.is_swayed_by_a_run(self, buffer: Buffer, starts: [Start]) -> Bool {
   first_in_doubt = first_entry_of_run(buffer.sealed_runs() + 1, buffer, starts)
   certain_blocks = buffer.blocks_before(first_in_doubt)
 

@@ -51,7 +51,7 @@ pub type Journal {
   // No block ends among the entries that a later one confirms. If one did, a reader that had taken
   // it would skip the later one.
   claim every index in 0..@echoes.size, earlier in 0..index {
-    is_outside(end_of(@sent[earlier]), @progress[index], @progress[index + 1])
+    is_outside(entry_after(@sent[earlier]), @progress[index], @progress[index + 1])
   }
 
 pub fn Journal.new(
@@ -83,7 +83,7 @@ pub fn Journal.note_check(edit self, echo: ProofOnly<List<u8>>, progress: Progre
   proved require @echoes.size < @sent.size
   proved require is_fair_step(@latest(), progress, @sent[@echoes.size], @first_slot + @echoes.size)
   proved require progress == @latest() or is_block_of(echo, @recording)
-  proved require every bytes in @sent { is_outside(end_of(bytes), @latest(), progress) }
+  proved require every bytes in @sent { is_outside(entry_after(bytes), @latest(), progress) }
 
   @echoes = proof_only(@echoes + [echo])
   @progress = proof_only(@progress + [progress])
@@ -133,8 +133,8 @@ pub spec fn Journal.is_true_to(self, entries: [Entry]) -> Bool {
 }
 
 pub spec fn is_stretch_of(bytes: [u8], entries: [Entry]) -> Bool {
-  end_of(bytes) <= entries.size
-    and block.entries_of(bytes) == entries[start_of(bytes)..end_of(bytes)]
+  entry_after(bytes) <= entries.size
+    and block.entries_of(bytes) == entries[first_entry_of(bytes)..entry_after(bytes)]
 }
 
 pub spec fn is_fit_to_send(bytes: [u8], recording: Int, slot: Int, progress: Progress) -> Bool {
@@ -147,7 +147,7 @@ pub spec fn is_fit_to_send(bytes: [u8], recording: Int, slot: Int, progress: Pro
 spec fn is_fair_step(from: Progress, to: Progress, bytes: [u8], slot: Int) -> Bool {
   (to.last_good_slot == from.last_good_slot or to.last_good_slot == slot)
     and (to.confirmed == from.confirmed
-      or (from.confirmed == start_of(bytes) and to.confirmed == end_of(bytes)))
+      or (from.confirmed == first_entry_of(bytes) and to.confirmed == entry_after(bytes)))
 }
 
 spec fn is_outside(number: Int, from: Progress, to: Progress) -> Bool {
@@ -155,10 +155,10 @@ spec fn is_outside(number: Int, from: Progress, to: Progress) -> Bool {
 }
 
 // The number of a block's first entry, and of the one after its last.
-pub spec fn start_of(bytes: [u8]) -> Int {
+pub spec fn first_entry_of(bytes: [u8]) -> Int {
   if bytes.size < 32 { 0 } else { bytes.load_le64(16) }
 }
 
-pub spec fn end_of(bytes: [u8]) -> Int {
+pub spec fn entry_after(bytes: [u8]) -> Int {
   if bytes.size < 32 { 0 } else { bytes.load_le64(16) + bytes.load_le32(12) }
 }

@@ -42,7 +42,7 @@ pub unique type Recorder {
 }
   // Each block that it has sent holds its entries, under their own numbers.
   claim @journal.is_true_to(@buffer.entries) and @journal.found.size <= @buffer.released
-  claim every bytes in @journal.sent { @buffer.is_boundary(journal.end_of(bytes)) }
+  claim every bytes in @journal.sent { @buffer.is_boundary(journal.entry_after(bytes)) }
 
   // Its buffer is the one that was asked for.
   claim @buffer.capacity() == @options.buffer_blocks and @buffer.block_size == @specs.block_size

@@ -169,7 +169,14 @@ fn Recorder.choose_speed(edit self, situation: Situation) {
     @head_start.should_hold_speed(@buffer),
   )
 
-  write = Write { situation, speed: @speed, previous_speed, top_speed, is_padding_running_out }
+  write = PlannedWrite {
+    situation,
+    speed: @speed,
+    previous_speed,
+    top_speed,
+    is_padding_running_out,
+  }
+
   @head_start.note_write(write, @buffer, @starts)
 }
 
@@ -178,7 +185,7 @@ fn Recorder.take_slot(edit self, header: Header, bytes: ProofOnly<List<u8>>) -> 
   proved require @writing is none and block.has_header(bytes, header)
   proved require journal.is_fit_to_send(bytes, @recording, @next_slot, @journal.latest())
   proved require journal.is_stretch_of(bytes, @buffer.entries)
-  proved require @buffer.is_boundary(journal.end_of(bytes))
+  proved require @buffer.is_boundary(journal.entry_after(bytes))
 
   claim result == old @next_slot and @journal.sent == old @journal.sent + [bytes]
 

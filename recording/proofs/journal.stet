@@ -43,7 +43,7 @@ spec fn Journal.is_kept_up_with(self, entries: [Entry], slots: [[u8]], end: Int)
     and read.entries.size >= known.confirmed
     and read.last_good_slot >= known.last_good_slot
     and (read.entries.size == known.confirmed
-      or any index in 0..min(passed, @sent.size) { end_of(@sent[index]) == read.entries.size })
+      or any index in 0..min(passed, @sent.size) { entry_after(@sent[index]) == read.entries.size })
     and every slot in read.last_good_slot + 1..end { recording_in(slots, slot) < @recording }
 }
 

@@ -4,15 +4,15 @@ import ../format/bulk { line_size }
 import ./copying
 
 // The first `warmed` bytes have been asked into the cache since the block was stored.
-pub type Cell { room: List<u8> = [], pub readonly size: Size = 0, warmed: Int = 0 }
+pub type BlockMemory { room: List<u8> = [], pub readonly size: Size = 0, warmed: Int = 0 }
   where size <= room.size
 
-pub fn Cell.new() -> Cell { Cell {} }
+pub fn BlockMemory.new() -> BlockMemory { BlockMemory {} }
 
-pub fn Cell.block(self) -> edit [u8] { @room[..@size] }
+pub fn BlockMemory.block(self) -> edit [u8] { @room[..@size] }
 
 // Replaces the block. `largest` is the most that a slot holds.
-pub fn Cell.store(edit self, block: [u8], largest: Size) {
+pub fn BlockMemory.store(edit self, block: [u8], largest: Size) {
   require block.size <= largest
 
   claim @block() == block
@@ -24,12 +24,12 @@ pub fn Cell.store(edit self, block: [u8], largest: Size) {
     @size = block.size
     @warmed = 0
   } else {
-    self = Cell { room: copying.to_new(block, room_size), size: block.size }
+    self = BlockMemory { room: copying.to_new(block, room_size), size: block.size }
   }
 }
 
 // Asks for a little more of the memory to be brought into the cache, ready for the next `store`.
-pub inline fn Cell.warm(edit self) {
+pub inline fn BlockMemory.warm(edit self) {
   at = @warmed
   if at < @room.size {
     @room.prefetch(at)
