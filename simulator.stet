@@ -94,7 +94,8 @@ pub fn SimulatedDrive.spoil(edit self, slot: Size) {
 // Cuts the power once the clock has moved on by this much. A block that's under the head is torn.
 pub fn SimulatedDrive.cut_power_after(edit self, delay: Delay) { @power_cut_time = @clock + delay }
 
-// Turns the power off, if it's still on, and then on again. The tape is left where it stopped.
+// Turns the power off, if it's still on, and then on again. The tape is then at its start, as if it
+// had been rewound in no time.
 pub fn SimulatedDrive.restart(edit self) {
   @lose_power()
   @reservation = none
