@@ -1,9 +1,10 @@
-// Records, cancels, lists and reads runs at full size on the default drive, and fails if any is
-// wrong. It prints the tape times, which don't depend on the machine.
+// The program that test/runs.sh builds and runs. It records, cancels, lists and reads runs at full
+// size on the default drive, and fails if any is wrong. It prints the tape times, which don't
+// depend on the machine.
 
 import streamtape { NoSuchRun, Recorder, Refusal, Run }
-import ../drive { Drive, DriveError }
-import ../simulator { Faults, SimulatedDrive }
+import ../../drive { Drive, DriveError }
+import ../../simulator { Faults, SimulatedDrive }
 
 data Wrong { what: Text }
 
