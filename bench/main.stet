@@ -4,6 +4,7 @@
 import cli
 import random
 import streamtape { Recorder, Refusal }
+import ../demo/mismatch { Mismatch }
 import ../demo/tunnel { Tunnel }
 import ../drive { BlockSize, Drive, DriveError }
 import ../simulator { Faults, Mechanics, SimulatedDrive }
@@ -48,12 +49,6 @@ fn Capture.record_until(edit self, edit recorder: Recorder, bytes: Int) {
     @bytes += reading.size
     recorder.run_until(Drive.now() + @tunnel.time_to_next(reading.size))
   }
-}
-
-data Mismatch { reading: Int }
-
-Mismatch is Shown {
-  fn text(self) -> Text { "reading {@reading} didn't read back as it was recorded" }
 }
 
 // Makes one recording, and returns how many readings it has.

@@ -5,6 +5,7 @@ import cli
 import streamtape { Recorder, Refusal, RunStart }
 import ../drive { Drive }
 import ../simulator { Faults, Mechanics, SimulatedDrive }
+import ./mismatch { Mismatch }
 import ./tunnel { Tunnel, largest_reading, make_reading }
 
 // Records made-up wind tunnel runs on a simulated tape, and reads them back.
@@ -22,12 +23,6 @@ data Totals {
   failed_checks: Int = 0,
   most_blocks: Int = 0,
   runs: List<RunStart> = [],
-}
-
-data Mismatch { reading: Int }
-
-Mismatch is Shown {
-  fn text(self) -> Text { "reading {@reading} didn't read back as it was recorded" }
 }
 
 data RunMismatch { number: Int }
@@ -99,16 +94,20 @@ fn record(edit tape: SimulatedDrive, settings: Settings) -> Totals {
   totals
 }
 
+// Checks readings in turn against what the tunnel made. `next` is the number of the one to come.
+type Checker { next: Int, expected: [u8; largest_reading] = [0; largest_reading] }
+
+fn Checker.check(edit self, reading: [u8]) {
+  size = make_reading(@next, edit @expected)
+  if reading != @expected[..size] { fail Mismatch { reading: @next } }
+  @next += 1
+}
+
 // Reads the tape, and fails unless it has exactly the readings that were confirmed.
 fn verify(confirmed: Int) {
-  var expected = [u8(0); largest_reading], number = 0
-  _ = streamtape.read_back(reading => {
-    size = make_reading(number, edit expected)
-    if reading != expected[..size] { fail Mismatch { reading: number } }
-    number += 1
-  })
-
-  if number != confirmed { fail Mismatch { reading: min(number, confirmed) } }
+  var checker = Checker { next: 0 }
+  _ = streamtape.read_back(reading => checker.check(reading))
+  if checker.next != confirmed { fail Mismatch { reading: min(checker.next, confirmed) } }
 }
 
 // Prints the tape's runs, and fails unless each has the name and the readings that it was given.
@@ -123,16 +122,11 @@ fn verify_runs(totals: Totals) {
       "  {run.number}. {run.name}: {run.count.with_commas()} readings from {run.first_reading.with_commas()}"
     )
 
-    var expected = [u8(0); largest_reading], number = run.first_reading
-    count = streamtape.read_run(run.number, reading => {
-      size = make_reading(number, edit expected)
-      if reading != expected[..size] { fail Mismatch { reading: number } }
-      number += 1
-    })
-
+    var checker = Checker { next: run.first_reading }
+    count = streamtape.read_run(run.number, reading => checker.check(reading))
     start = RunStart { number: run.number, name: run.name, first_reading: run.first_reading }
     end = totals.runs.get(index + 1)?.first_reading else totals.confirmed
-    if start != totals.runs[index] or number != end or count != run.count {
+    if start != totals.runs[index] or checker.next != end or count != run.count {
       fail RunMismatch { number: run.number }
     }
   }
