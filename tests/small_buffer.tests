@@ -1,81 +1,34 @@
 // Steady flows through small buffers, on the default drive with no flaws.
 
 import random
-import streamtape { Capacity, Options, Recorder, Refusal }
+import streamtape { Capacity, Options, Recorder }
 import ../drive { Drive }
 import ../simulator { SimulatedDrive }
-import ./helpers { run_for }
+import ./flow { Flow, feed, offer }
 
 with Drive = SimulatedDrive()
-
-// A reading of this size comes at each interval. A run may begin after every so many, and so may
-// one that's canceled at once.
-data Flow {
-  size: Size,
-  interval: Duration,
-  readings_per_run: Size? = none,
-  readings_per_false_run: Size? = none,
-}
-
-data Setbacks { repositionings: Int = 0, refusals: Int = 0 }
-
-// Each reading starts with its number.
-fn feed(edit recorder: Recorder, flow: Flow, time: Duration) -> Setbacks {
-  var reading = List.filled(flow.size, u8(0)), refusals = 0
-  (repositionings, end) = (Drive.stats.repositionings, Drive.now() + time)
-  while Drive.now() < end {
-    if flow.readings_per_run is some(count)
-        and recorder.accepted() >= recorder.current_run().number * count {
-      _ = recorder.begin_run("a run") catch Refusal.buffer_full {
-        refusals += 1
-        0
-      }
-    }
-
-    if flow.readings_per_false_run is some(count) and recorder.accepted() % count == 0 {
-      {
-        _ = recorder.begin_run("a false run")
-        _ = recorder.cancel_run()
-      } catch Refusal.buffer_full {
-        refusals += 1
-      }
-    }
-
-    reading.store_le64(0, u64(recorder.accepted()))
-    recorder.append(reading) catch Refusal.buffer_full { refusals += 1 }
-    run_for(edit recorder, flow.interval)
-  }
-
-  Setbacks { repositionings: Drive.stats.repositionings - repositionings, refusals }
-}
 
 test "a small buffer keeps up with a slow flow, once the tape is going" {
   (buffer_blocks, interval) = each((8, 476us), (12, 400us), (8, 200us))
   flow = Flow { size: 1000, interval }
   var recorder = Recorder.start(Options { buffer_blocks })
-  _ = feed(edit recorder, flow, 5s)
-  expect feed(edit recorder, flow, 30s) == Setbacks {}
+  _ = offer(edit recorder, flow, 5s)
+  expect feed(edit recorder, flow, 30s).repositionings == 0
 
   recorder.flush()
-  var expected = List.filled(flow.size, u8(0)), number: u64 = 0
+  var number: Size = 0
   count = streamtape.read_back(reading => {
-    expected.store_le64(0, number)
-    expect reading == expected[..]
+    expect reading == flow.reading(number)
     number += 1
   })
 
   expect count == recorder.accepted()
 }
 
-// The interval is rounded down, so the flow is never slower than was asked for.
-fn Flow.at(bytes_per_second: Int, size: Size) -> Flow {
-  Flow { size, interval: size * 1_000_000 / bytes_per_second * 1us }
-}
-
 // The one repositioning is what gets the tape going.
 fn never_stops(flow: Flow, options: Options) -> Bool {
   var recorder = Recorder.start(options)
-  feed(edit recorder, flow, 4s).repositionings == 1
+  offer(edit recorder, flow, 4s).repositionings == 1
 }
 
 test "with 8 blocks or more, no steady flow that the speeds cover stops the tape" (seed: Int) {
@@ -138,11 +91,11 @@ test "2 blocks for each MB/s refuse nothing once the tape is going, and 24 nothi
   megabytes = each(2, 3, 4, 5, 7, 9, 11, 13, 15)
   flow = Flow { ..Flow.at(megabytes * 1_000_000, size: 1000), readings_per_run: each(none, 500) }
   var recorder = Recorder.start(Options { buffer_blocks: max(8, 2 * megabytes) })
-  _ = feed(edit recorder, flow, 2s)
-  expect feed(edit recorder, flow, 3s) == Setbacks {}
+  _ = offer(edit recorder, flow, 2s)
+  expect feed(edit recorder, flow, 3s).repositionings == 0
 
   recorder = Recorder.start(Options { buffer_blocks: 24 * megabytes })
-  expect feed(edit recorder, flow, 3s) == Setbacks { repositionings: 1 }
+  expect feed(edit recorder, flow, 3s).repositionings == 1
 }
 
 // The buffers that README.md gives for a flow: once the tape is going, and from the first.
@@ -157,8 +110,8 @@ test "README.md's buffer refuses nothing in a slow flow, once the tape is going"
   (rate, size) = (each(2..=40) * 50_000, each(100, 1000, 2044))
   flow = Flow { ..Flow.at(rate, size), readings_per_run: each<Size?>(none, 2_000_000 / size) }
   var recorder = Recorder.start(Options { buffer_blocks: recommended(rate).0 })
-  _ = feed(edit recorder, flow, 5s)
-  expect feed(edit recorder, flow, 30s).refusals == 0
+  _ = offer(edit recorder, flow, 5s)
+  expect offer(edit recorder, flow, 30s).refusals == 0
 }
 
 test "its buffers refuse nothing in any steady flow, whatever the runs and the options" (
@@ -180,9 +133,9 @@ test "its buffers refuse nothing in any steady flow, whatever the runs and the o
     padding_slots: u32([dice.below(4), 32][dice.below(2)]),
   })
 
-  at_first = feed(edit recorder, flow, 2s).refusals
+  at_first = offer(edit recorder, flow, 2s).refusals
   if is_from_the_first { expect at_first == 0 }
-  expect feed(edit recorder, flow, if rate < 2_000_000 { 10s } else { 1s }).refusals == 0
+  expect offer(edit recorder, flow, if rate < 2_000_000 { 10s } else { 1s }).refusals == 0
 }
 
 // A rate, a buffer, a wait, how many readings there are for each false run, and the most writes.
@@ -201,6 +154,6 @@ test "a flow of 2 MB/s or more isn't taken for a trickle" {
 
   var recorder = Recorder.start(Options { buffer_blocks, max_wait, padding_slots: 0 })
   flow = Flow { ..Flow.at(rate, size: 1000), readings_per_false_run }
-  expect feed(edit recorder, flow, 5s).repositionings == 1
+  expect offer(edit recorder, flow, 5s).repositionings == 1
   expect Drive.stats.writes <= writes
 }

@@ -2,7 +2,8 @@
 
 import streamtape { Options, Recorder }
 import ../drive { Drive }
-import ../simulator { Mechanics, SimulatedDrive, Stats }
+import ../simulator { Mechanics, SimulatedDrive }
+import ./flow { Flow, Outcome, feed }
 import ./helpers { run_for }
 
 // A block holds ten readings, and the speeds are 100, 200, 400 and 800 readings a second.
@@ -11,25 +12,16 @@ const options = Options { buffer_blocks: 200, padding_slots: 20 }
 
 with Drive = SimulatedDrive(mechanics)
 
-// Appends readings at a steady rate, and returns what the drive did meanwhile.
-fn feed(edit recorder: Recorder, per_second: Int, seconds: Int) -> Stats {
-  before = Drive.stats
-  for _ in 0..per_second * seconds {
-    recorder.append([u8(0); 96])
-    run_for(edit recorder, 1s / per_second)
-  }
-
-  Stats {
-    writes: Drive.stats.writes - before.writes,
-    repositionings: Drive.stats.repositionings - before.repositionings,
-    speed_changes: Drive.stats.speed_changes - before.speed_changes,
-  }
+// The interval is rounded, so the time goes by the count of readings.
+fn feed_at(edit recorder: Recorder, per_second: Int, seconds: Int) -> Outcome {
+  flow = Flow { size: 96, interval: 1s / per_second }
+  feed(edit recorder, flow, flow.interval * per_second * seconds)
 }
 
 test "a steady rate never stops the tape, whichever speeds it's between" {
   rate = each(60, 100, 150, 300, 550, 750)
   var recorder = Recorder.start(options)
-  stats = feed(edit recorder, rate, seconds: 60)
+  stats = feed_at(edit recorder, rate, seconds: 60)
   expect stats.repositionings == 1
 
   // Half a band is 16 blocks or more. At worst the buffer crosses it at 20 blocks a second, which
@@ -40,16 +32,16 @@ test "a steady rate never stops the tape, whichever speeds it's between" {
 test "a short lull is padded, and a long one stops the tape" {
   (lull, stops) = each((1.5s, 0), (5s, 1))
   var recorder = Recorder.start(options)
-  _ = feed(edit recorder, 80, seconds: 60)
+  _ = feed_at(edit recorder, 80, seconds: 60)
   run_for(edit recorder, lull)
   expect recorder.confirmed() == recorder.accepted()
-  expect feed(edit recorder, 80, seconds: 20).repositionings == stops
+  expect feed_at(edit recorder, 80, seconds: 20).repositionings == stops
 }
 
 test "a lull takes no more padding than was asked for" {
   padding_slots = each(u32(0), u32(5), u32(20))
   var recorder = Recorder.start(Options { ..options, padding_slots })
-  _ = feed(edit recorder, 300, seconds: 10)
+  _ = feed_at(edit recorder, 300, seconds: 10)
   recorder.flush()
   writes = Drive.stats.writes
   run_for(edit recorder, 1h)
@@ -58,7 +50,7 @@ test "a lull takes no more padding than was asked for" {
 
 test "a trickle doesn't run through the tape" {
   var recorder = Recorder.start(options)
-  stats = feed(edit recorder, 2, seconds: 600)
+  stats = feed_at(edit recorder, 2, seconds: 600)
 
   // The readings would fill 120 blocks, and the slowest speed would cover 6,000 slots.
   expect stats.writes <= 3 * 120 and stats.repositionings <= 60
@@ -68,7 +60,7 @@ test "a trickle doesn't run through the tape" {
 test "padding that reaches the end of the tape isn't a failure"
     with Drive = SimulatedDrive(Mechanics { ..mechanics, slots: 64 + 25 }) {
   var recorder = Recorder.start(options)
-  _ = feed(edit recorder, 200, seconds: 1)
+  _ = feed_at(edit recorder, 200, seconds: 1)
   run_for(edit recorder, 1h)
   expect recorder.confirmed() == 200 and not Drive.block_at(64 + 24).is_empty()
 }

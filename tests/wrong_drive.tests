@@ -4,6 +4,7 @@ import random
 import streamtape { Options, Recorder, Stopped }
 import ../drive { Drive, DriveError }
 import ../simulator { Mechanics, SimulatedDrive, Stats }
+import ./flow { Flow, feed }
 import ./helpers { append_some, on_tape, reading, readings, run_for, small, unconfirmed }
 
 fn slots_of(tape: SimulatedDrive) -> List<List<u8>> {
@@ -49,31 +50,20 @@ test "a blank drive that's been restarted doesn't take another's recorder" {
   expect c.stats.writes == 0
 }
 
-fn large_reading(number: Int, batch: Int) -> List<u8> {
-  reading(number, batch) + List.filled(988, u8(0))
-}
-
-// Appends 1,000 bytes every 200 µs for 5 s.
-fn stream(edit recorder: Recorder, batch: Int) {
-  for number in 0..25_000 {
-    recorder.append(large_reading(number, batch))
-    run_for(edit recorder, 200us)
-  }
-}
-
 test "a recorder doesn't take the echo of another drive's moving tape" {
   var a = SimulatedDrive(), b = SimulatedDrive()
   var stray = with Drive = edit a { Recorder.start() }
   var owner = with Drive = edit b { Recorder.start() }
-  with Drive = edit a { stream(edit stray, batch: 1) }
-  with Drive = edit b { stream(edit owner, batch: 2) }
+  flow = Flow { size: 1000, interval: 200us, batch: 2 }
+  _ = with Drive = edit a { feed(edit stray, Flow { ..flow, batch: 1 }, 5s) }
+  _ = with Drive = edit b { feed(edit owner, flow, 5s) }
 
   confirmed = stray.confirmed()
   with Drive = edit b {
     expect run_for(edit stray, 1s) fails :reservation_lost
     expect stray.confirmed() == confirmed > 0
     owner.flush()
-    expect on_tape() == List.filled_by(25_000, number => large_reading(number, batch: 2))
+    expect on_tape() == List.filled_by(25_000, number => flow.reading(number))
   }
 }
 
