@@ -25,6 +25,19 @@ test "a small buffer keeps up with a slow flow, once the tape is going" {
   expect count == recorder.accepted()
 }
 
+// The smallest buffers are the hardest, so they're drawn most often.
+fn any_small_buffer(edit dice: random.Rng) -> Capacity {
+  dice.between(8, [10, 20, 64][dice.below(3)])
+}
+
+fn any_options(buffer_blocks: Capacity, edit dice: random.Rng) -> Options {
+  Options {
+    buffer_blocks,
+    max_wait: [0s, 20ms, 10s, 10s][dice.below(4)],
+    padding_slots: u32([dice.below(4), 32][dice.below(2)]),
+  }
+}
+
 // The one repositioning is what gets the tape going.
 fn never_stops(flow: Flow, options: Options) -> Bool {
   var recorder = Recorder.start(options)
@@ -34,16 +47,11 @@ fn never_stops(flow: Flow, options: Options) -> Bool {
 test "with 8 blocks or more, no steady flow that the speeds cover stops the tape" (seed: Int) {
   set_time_limit(120s)
 
-  // Slow flows and small buffers are the hardest, so they're drawn most often.
+  // Slow flows are the hardest, so they're drawn most often.
   var dice = random.new(seed)
   rate = dice.between(2_000_000, [3_000_000, 5_000_000, 16_000_000][dice.below(3)])
   size = dice.between(100, [2000, 65_500][dice.below(2)])
-  options = Options {
-    buffer_blocks: dice.between(8, [10, 20, 64][dice.below(3)]),
-    max_wait: [0s, 20ms, 10s, 10s][dice.below(4)],
-    padding_slots: u32([dice.below(4), 32][dice.below(2)]),
-  }
-
+  options = any_options(any_small_buffer(edit dice), edit dice)
   expect never_stops(Flow.at(rate, size), options)
 }
 
@@ -53,11 +61,7 @@ test "nor does beginning runs, or writing their catalogs" (seed: Int) {
   var dice = random.new(seed)
   rate = dice.between(2_000_000, [2_100_000, 3_000_000, 6_000_000][dice.below(3)])
   size = dice.between(1000, [2000, 65_500][dice.below(2)])
-  options = Options {
-    buffer_blocks: dice.between(8, [10, 20, 64][dice.below(3)]),
-    max_wait: [0s, 20ms, 10s, 10s][dice.below(4)],
-    padding_slots: u32([dice.below(4), 32][dice.below(2)]),
-  }
+  options = any_options(any_small_buffer(edit dice), edit dice)
 
   // The first catalog is due in slot 127, about 2 s after the slowest flow gets the tape going.
   readings_per_run = dice.between(40_000, 2_000_000).ceil_div(size)
@@ -70,11 +74,7 @@ test "nor does canceling runs" (seed: Int) {
   var dice = random.new(seed)
   rate = dice.between(2_000_000, [2_100_000, 3_000_000][dice.below(2)])
   size = dice.between(1000, [2000, 65_500][dice.below(2)])
-  options = Options {
-    buffer_blocks: dice.between(8, 20),
-    padding_slots: u32([dice.below(4), 32][dice.below(2)]),
-  }
-
+  options = Options { ..any_options(dice.between(8, 20), edit dice), max_wait: 10s }
   readings_per_false_run = dice.between(1, 500_000).ceil_div(size)
   expect never_stops(Flow { ..Flow.at(rate, size), readings_per_false_run }, options)
 }
@@ -86,22 +86,22 @@ test "nor does the slowest flow, however badly its readings fit a block" {
   expect never_stops(Flow.at(2_000_000, size), options)
 }
 
-// These are the sizes that README.md recommends from 2 MB/s.
-test "2 blocks for each MB/s refuse nothing once the tape is going, and 24 nothing at all" {
-  megabytes = each(2, 3, 4, 5, 7, 9, 11, 13, 15)
-  flow = Flow { ..Flow.at(megabytes * 1_000_000, size: 1000), readings_per_run: each(none, 500) }
-  var recorder = Recorder.start(Options { buffer_blocks: max(8, 2 * megabytes) })
-  _ = offer(edit recorder, flow, 2s)
-  expect feed(edit recorder, flow, 3s).repositionings == 0
-
-  recorder = Recorder.start(Options { buffer_blocks: 24 * megabytes })
-  expect feed(edit recorder, flow, 3s).repositionings == 1
-}
-
 // The buffers that README.md gives for a flow: once the tape is going, and from the first.
 fn recommended(bytes_per_second: Int) -> (Capacity, Capacity) {
   if bytes_per_second < 2_000_000 { return (48, 48) }
   (max(8, (2 * bytes_per_second).ceil_div(1_000_000)), (24 * bytes_per_second).ceil_div(1_000_000))
+}
+
+test "README.md's buffers refuse nothing from 2 to 15 MB/s, and keep the tape moving" {
+  rate = each(2, 3, 4, 5, 7, 9, 11, 13, 15) * 1_000_000
+  flow = Flow { ..Flow.at(rate, size: 1000), readings_per_run: each(none, 500) }
+  (once_going, from_the_first) = recommended(rate)
+  var recorder = Recorder.start(Options { buffer_blocks: once_going })
+  _ = offer(edit recorder, flow, 2s)
+  expect feed(edit recorder, flow, 3s).repositionings == 0
+
+  recorder = Recorder.start(Options { buffer_blocks: from_the_first })
+  expect feed(edit recorder, flow, 3s).repositionings == 1
 }
 
 test "README.md's buffer refuses nothing in a slow flow, once the tape is going" {
@@ -127,11 +127,8 @@ test "its buffers refuse nothing in any steady flow, whatever the runs and the o
   flow = Flow { ..Flow.at(rate, size), readings_per_run }
   (once_going, from_the_first) = recommended(rate)
   is_from_the_first = dice.chance(0.5)
-  var recorder = Recorder.start(Options {
-    buffer_blocks: if is_from_the_first { from_the_first } else { once_going },
-    max_wait: [0s, 20ms, 10s, 10s][dice.below(4)],
-    padding_slots: u32([dice.below(4), 32][dice.below(2)]),
-  })
+  buffer_blocks = if is_from_the_first { from_the_first } else { once_going }
+  var recorder = Recorder.start(any_options(buffer_blocks, edit dice))
 
   at_first = offer(edit recorder, flow, 2s).refusals
   if is_from_the_first { expect at_first == 0 }
