@@ -134,23 +134,3 @@ test "its buffers refuse nothing in any steady flow, whatever the runs and the o
   if is_from_the_first { expect at_first == 0 }
   expect offer(edit recorder, flow, if rate < 2_000_000 { 10s } else { 1s }).refusals == 0
 }
-
-// A rate, a buffer, a wait, how many readings there are for each false run, and the most writes.
-type Case = (Int, Capacity, Duration, Size?, Int)
-
-// A short wait and a chattering trigger hurry part-filled blocks to the tape, which these flows pay
-// for. The counts are what they'd take if there were no limit on that.
-test "a flow of 2 MB/s or more isn't taken for a trickle" {
-  (rate, buffer_blocks, max_wait, readings_per_false_run, writes) = each<Case>(
-    (2_000_000, 4, 0s, none, 989),
-    (2_000_000, 8, 0s, none, 171),
-    (3_000_000, 12, 20ms, none, 228),
-    (2_000_000, 4, 10s, 1, 993),
-    (2_100_000, 20, 200ms, 10, 175),
-  )
-
-  var recorder = Recorder.start(Options { buffer_blocks, max_wait, padding_slots: 0 })
-  flow = Flow { ..Flow.at(rate, size: 1000), readings_per_false_run }
-  expect offer(edit recorder, flow, 5s).repositionings == 1
-  expect Drive.stats.writes <= writes
-}

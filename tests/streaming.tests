@@ -7,13 +7,13 @@ import ./flow { Flow, Outcome, feed }
 import ./helpers { run_for }
 
 // A block holds ten readings, and the speeds are 100, 200, 400 and 800 readings a second.
-const mechanics = Mechanics { block_size: 1032, speeds: [10_320, 20_640, 41_280, 82_560] }
-const options = Options { buffer_blocks: 200, padding_slots: 20 }
+pub const mechanics = Mechanics { block_size: 1032, speeds: [10_320, 20_640, 41_280, 82_560] }
+pub const options = Options { buffer_blocks: 200, padding_slots: 20 }
 
 with Drive = SimulatedDrive(mechanics)
 
 // The interval is rounded, so the time goes by the count of readings.
-fn feed_at(edit recorder: Recorder, per_second: Int, seconds: Int) -> Outcome {
+pub fn feed_at(edit recorder: Recorder, per_second: Int, seconds: Int) -> Outcome {
   flow = Flow { size: 96, interval: 1s / per_second }
   feed(edit recorder, flow, flow.interval * per_second * seconds)
 }
@@ -46,15 +46,6 @@ test "a lull takes no more padding than was asked for" {
   writes = Drive.stats.writes
   run_for(edit recorder, 1h)
   expect Drive.stats.writes - writes == padding_slots
-}
-
-test "a trickle doesn't run through the tape" {
-  var recorder = Recorder.start(options)
-  stats = feed_at(edit recorder, 2, seconds: 600)
-
-  // The readings would fill 120 blocks, and the slowest speed would cover 6,000 slots.
-  expect stats.writes <= 3 * 120 and stats.repositionings <= 60
-  expect recorder.accepted() - recorder.confirmed() <= 2 * 12
 }
 
 test "padding that reaches the end of the tape isn't a failure"

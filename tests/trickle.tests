@@ -1,14 +1,25 @@
-// How much of the default drive's tape a trickle of readings takes.
+// How much tape a trickle of readings takes, and what counts as one.
 
 import random
-import streamtape { CancelRefusal, Options, Recorder, Refusal, RunRefusal }
+import streamtape { CancelRefusal, Capacity, Options, Recorder, Refusal, RunRefusal }
 import ../drive { Drive }
 import ../simulator { Mechanics, SimulatedDrive }
+import ./flow { Flow, offer }
 import ./helpers { listed, on_tape, run_for }
+import ./streaming
 
 with Drive = SimulatedDrive()
 
 fn ten_bytes(number: Int) -> List<u8> { number.zero_pad(10).into_bytes() }
+
+test "a trickle doesn't run through the tape" with Drive = SimulatedDrive(streaming.mechanics) {
+  var recorder = Recorder.start(streaming.options)
+  stats = streaming.feed_at(edit recorder, 2, seconds: 600)
+
+  // The readings would fill 120 blocks, and the slowest speed would cover 6,000 slots.
+  expect stats.writes <= 3 * 120 and stats.repositionings <= 60
+  expect recorder.accepted() - recorder.confirmed() <= 2 * 12
+}
 
 test "a trigger that chatters doesn't keep the tape moving" {
   var recorder = Recorder.start()
@@ -109,4 +120,24 @@ test "a reading isn't left waiting for a drive that takes an hour to stop"
 
   run_for(edit recorder, max_wait + 1.5s)
   expect recorder.confirmed() == 1000
+}
+
+// A rate, a buffer, a wait, how many readings there are for each false run, and the most writes.
+type Case = (Int, Capacity, Duration, Size?, Int)
+
+// A short wait and a chattering trigger hurry part-filled blocks to the tape, which these flows pay
+// for. The counts are what they'd take if there were no limit on that.
+test "a flow of 2 MB/s or more isn't taken for a trickle" {
+  (rate, buffer_blocks, max_wait, readings_per_false_run, writes) = each<Case>(
+    (2_000_000, 4, 0s, none, 989),
+    (2_000_000, 8, 0s, none, 171),
+    (3_000_000, 12, 20ms, none, 228),
+    (2_000_000, 4, 10s, 1, 993),
+    (2_100_000, 20, 200ms, 10, 175),
+  )
+
+  var recorder = Recorder.start(Options { buffer_blocks, max_wait, padding_slots: 0 })
+  flow = Flow { ..Flow.at(rate, size: 1000), readings_per_false_run }
+  expect offer(edit recorder, flow, 5s).repositionings == 1
+  expect Drive.stats.writes <= writes
 }
