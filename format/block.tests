@@ -18,7 +18,7 @@ fn sample() -> List<u8> {
   sealed(Header { recording: 7, count: 2, sequence: 258, confirmed: 256 }, [[0xaa, 0xbb], []])
 }
 
-test "the layout, worked by hand" {
+test "a block's layout is the one worked by hand" {
   expect sample().load_le64(0) == 0xa103_32dc_c032_9a25
   expect sample()[8..16] == [7, 0, 0, 0, 2, 0, 0, 0]
   expect sample()[16..32] == [2, 1, 0, 0, 0, 0, 0, 0, 0, 1, 0, 0, 0, 0, 0, 0]

@@ -6,7 +6,7 @@ fn made(starts: [Start]) -> List<u8> {
   bytes
 }
 
-test "the layout, worked by hand" {
+test "a catalog's layout is the one worked by hand" {
   expect made([Start(258, "ab")])[header_size..]
     == [0xff, 0xff, 0xff, 0xff, 2, 1, 0, 0, 0, 0, 0, 0, 2, 'a', 'b'] + List.filled(62, u8(0))
 }
@@ -21,7 +21,7 @@ test "a catalog is an intact block with no readings, and gives back its starts" 
   block.each_reading(bytes, _ => panic("a catalog has no readings"))
 }
 
-test "no other block is a catalog, and a catalog can't claim to have entries" {
+test "an ordinary block isn't a catalog, and a catalog can't claim to have entries" {
   expect starts_in(block.empty(header)) is none
   var bytes = made([Start(0, "a")])
   block.seal(edit bytes, Header { ..header, count: 1 })

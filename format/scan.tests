@@ -166,6 +166,6 @@ test "a catalog leaves a reader just where reading would have, whatever the flaw
   _ = check_catalogs(seed)
 }
 
-test "those tapes have catalogs" {
+test "the tapes that catalogs are tested on have some" {
   expect [1, 2, 3, 4, 5].sum(seed => check_catalogs(seed)) >= 10
 }

@@ -24,7 +24,7 @@ test "a reading may fill a block, but no more" {
   expect buffer.append([u8(1); 28]) succeeds
 }
 
-test "it knows how long its oldest reading has waited" {
+test "a buffer knows how long its oldest reading has waited" {
   var buffer = Buffer(64, 2, recording: 9, first: 0)
   expect buffer.waiting_since() is none
   for second in 1..=3 {

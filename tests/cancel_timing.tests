@@ -98,7 +98,7 @@ test "reading the tape around a cancel doesn't hold up what came before the run"
   expect recorder.confirmed() == 1001
 }
 
-test "the tape then starts when it would have with no false run, and no sooner" {
+test "after a cancel and a listing, the tape starts when it would have with no run, and no sooner" {
   var recorder = Recorder.start()
   first = start_falsely(edit recorder, age: 1s)
   expect recorder.cancel_run() == 9000
@@ -110,7 +110,7 @@ test "the tape then starts when it would have with no false run, and no sooner" 
   expect recorder.confirmed() == 1001
 }
 
-test "nor does it wait for the cancel, if the run only just filled a quarter of the buffer" {
+test "after a listing, the tape restarts before any cancel if a run only just started it" {
   var recorder = Recorder.start()
   first = start_falsely(edit recorder, age: 8s, false_readings: 7330)
   _ = listed()
@@ -247,7 +247,9 @@ fn read_both(edit rig: Rig, edit twin: Rig) {
   }
 }
 
-test "nor is it later if the tape is read, but for the extra time that reading takes" (seed: Int) {
+test "reading the tape only delays what came before a canceled run by the extra time it takes" (
+  seed: Int,
+) {
   // These rigs have room for a backlog, and a wait that can outlast a listing.
   var rig = Rig(seed, scale: 5), twin = Rig(seed, scale: 5), dice = random.new(seed ^ 1)
   earlier = rig.recorder.accepted()

@@ -123,7 +123,7 @@ test "a canceled run doesn't count toward the limit" {
   expect listed().size == 800 and listed()[799] == (800, "last", 0, 0)
 }
 
-test "it's too late once the run's start has gone to the drive, whatever comes of that write" {
+test "it's too late to cancel a run once its start has gone to the drive, even if that has a flaw" {
   Drive.set_flaw(64, each(none, Flaw.garbled, Flaw.dropped, Flaw.false_alarm))
   var recorder = Recorder.start()
   _ = recorder.begin_run("a")
@@ -137,7 +137,7 @@ test "it's too late once the run's start has gone to the drive, whatever comes o
   expect listed() == [(1, "a", 0, 3)] and on_tape() == readings(3)
 }
 
-test "it isn't too late while the tape is only writing what came before the run" {
+test "a run can be canceled while the tape is only writing what came before it" {
   var recorder = Recorder.start(Options { buffer_blocks: 8 })
   append_filled(edit recorder, 200, size: 1000, byte: 1)
   _ = recorder.begin_run("false")

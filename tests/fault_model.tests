@@ -96,4 +96,6 @@ test "flaws and power cuts only do to a tape what the proofs allow for" (seed: I
   _ = check_run(seed)
 }
 
-test "those runs have writes of each outcome" { expect check_run(1).size == Outcome.all.size }
+test "the runs that test the fault model have writes of each outcome" {
+  expect check_run(1).size == Outcome.all.size
+}

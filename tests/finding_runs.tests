@@ -70,7 +70,8 @@ test "a tape of any length and shape is listed and read within 15 s of a whole r
   _ = check(counts)
 }
 
-test "so is one whose catalogs are all bad, from the first hop on or from the second" {
+test "a tape whose catalogs are bad is listed and read within 15 s of a whole read back" {
+  // They're all bad from the first hop on, or from the second.
   for slot in each(127, 127 * 30)..8000 by 127 { Drive.set_flaw(slot, :garbled) }
   record([0, 10, 3500, 3500])
   _ = check([0, 10, 3500, 3500])

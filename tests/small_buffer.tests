@@ -55,7 +55,7 @@ test "with 8 blocks or more, no steady flow that the speeds cover stops the tape
   expect never_stops(Flow.at(rate, size), options)
 }
 
-test "nor does beginning runs, or writing their catalogs" (seed: Int) {
+test "beginning runs and writing their catalogs never stops the tape in a steady flow" (seed: Int) {
   set_time_limit(120s)
 
   var dice = random.new(seed)
@@ -68,7 +68,7 @@ test "nor does beginning runs, or writing their catalogs" (seed: Int) {
   expect never_stops(Flow { ..Flow.at(rate, size), readings_per_run }, options)
 }
 
-test "nor does canceling runs" (seed: Int) {
+test "canceling runs never stops the tape in a steady flow" (seed: Int) {
   set_time_limit(120s)
 
   var dice = random.new(seed)
@@ -80,7 +80,7 @@ test "nor does canceling runs" (seed: Int) {
 }
 
 // These sizes fill a block exactly, or leave as much of it empty as they can.
-test "nor does the slowest flow, however badly its readings fit a block" {
+test "a flow of 2 MB/s never stops the tape, however badly its readings fit a block" {
   size = each(21_831, 32_748, 32_749, 65_500)
   options = Options { buffer_blocks: each(8, 16), padding_slots: u32(each(0, 1, 2, 3, 32)) }
   expect never_stops(Flow.at(2_000_000, size), options)
@@ -114,7 +114,7 @@ test "README.md's buffer refuses nothing in a slow flow, once the tape is going"
   expect offer(edit recorder, flow, 30s).refusals == 0
 }
 
-test "its buffers refuse nothing in any steady flow, whatever the runs and the options" (
+test "README.md's buffers refuse nothing in any steady flow, with any runs and options" (
   seed: Int,
 ) {
   set_time_limit(120s)

@@ -36,7 +36,7 @@ test "a trigger that chatters doesn't keep the tape moving" {
   expect listed() == [(0, "", 0, 30_000)]
 }
 
-test "nor does a short wait, though each reading still starts it" {
+test "a short wait doesn't let a trickle keep the tape moving, though it still starts it" {
   var recorder = Recorder.start(Options { max_wait: each(50ms, 0s, 20ms) })
   for number in 0..30_000 {
     recorder.append(ten_bytes(number))
@@ -92,7 +92,7 @@ test "no trickle keeps the tape moving, or is left waiting" (seed: Int) {
   expect tape.stats.writes - before.writes <= 5 * starts + paid
 }
 
-test "nor does a tenth of the slowest speed, in a buffer so small that the speed keeps changing" {
+test "200 KB/s doesn't keep the tape moving, in a buffer so small that the speed keeps changing" {
   options = Options { buffer_blocks: each(2, 3, 4, 8), max_wait: each(0s, 50ms, 10s) }
   has_chatter = each(false, true)
   var recorder = Recorder.start(options)

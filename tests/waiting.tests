@@ -40,7 +40,7 @@ test "a false run has its whole wait after a long read of the tape" {
   expect listed() == [(1, "a", 0, 150_000)]
 }
 
-test "so has a reading, and no more" {
+test "a reading has its whole wait after a long listing, and no more" {
   var recorder = with_a_long_run()
   _ = listed()
   writes = Drive.stats.writes
