@@ -21,7 +21,7 @@ None.
    before it really has. The wait counts from when I next let the recorder run.
 9. A recorder never writes to any tape but its own, and never confirms a reading by another drive's
    word.
-10. A drive that does all that drive.stet and README.md ask never hangs the recorder.
+10. A drive that does all that drive.stet asks never hangs the recorder.
 11. A run is safe by the time that any reading after its start is confirmed, or a flush returns. Whenever
     the power failed, every safe run is listed under its name, and the listed runs, read in turn, give
     exactly what a whole read back gives.
@@ -42,6 +42,13 @@ None.
     takes.
 
 ## Other rules
+### Sizes
+- A buffer can have as few as 2 blocks, but under 8 may let the tape stop. In a small one, about half the
+  tape may go to padding.
+- With blocks of under 100 bytes, a run's name can have the block's size less 36. Run 0's name is empty.
+- Finding a run is only quick while a block has room for a catalog, which takes 36 bytes and 73 for each
+  run. Any tape after that point, or before the first run, is read in full.
+
 ### Failures
 - More than 30 bad slots in a row fail with `bad_stretch`. Resuming tries the same slots again, so a
   lasting scratch of that length ends the tape.
@@ -51,10 +58,14 @@ None.
   then, and on any drive.
 - Starting or resuming takes the drive from any earlier recorder, which fails with `reservation_lost`.
   That comes ahead of any other failure of the drive or the tape, such as `power_lost` or `tape_full`.
-- A reading or a run that wasn't safe may survive, if it reached the tape whole, along with all before
+- A copy of a simulated drive stops passing for the original once it's restarted or reserved.
+- A reading or a run that wasn't safe only survives if it reached the tape whole, along with all before
   it. If a run is lost, the next one gets its number.
 
 ### When the tape moves
+- The tape is at its top speed from when the buffer is half full.
+- A trickle takes at least 3 slots for each start. With a wait of 0, that's about 10,000 an hour on the
+  default drive, so a longer wait saves tape.
 - Reading back during a recording is allowed, and costs the tape its place.
 - A flow of about 1 MB/s only just earns the padding that keeps the default drive moving. A catalog
   shifts how its blocks fill, as one more reading would, and it may then run dry.
@@ -63,11 +74,18 @@ None.
   drive that says it's still moving a second after its last write is taken to have stopped.
 
 ### Canceling
-- A run's start counts as given to the drive even if that write has a flaw.
+- A cancel makes the run before current again, and a second call cancels that one. Run 0 can't be canceled,
+  which fails with `no_run`. The next reading gets the first number that was dropped.
+- A run's start counts as given to the drive even if that write has a flaw, or the tape is still getting up
+  to speed. An older reading's wait, or the run's own readings, may start the tape for it.
+- If the tape has stood still since a run began, it goes on after a cancel as if there had been no run.
 - After a cancel, a tape that's moving writes all that came before the run, even if that takes a
   part-filled block which no padding is left for. In a trickle, it may stop first, unless the run had
   a block of its own when a write began. Until that's confirmed, it only slows if it might otherwise
   run dry.
+- If reading the tape stops it short of what came before a run that started it or changed its speed, it
+  starts again when it would if it had written nothing since it set out, which may be at once. That's so
+  whether or not the run is canceled, since it still might be.
 
 ### Damage that comes after a block was checked
 This is outside the fault model.

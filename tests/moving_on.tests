@@ -1,6 +1,6 @@
 // Moving what a stopped recorder hadn't made safe to another recorder, as README.md advises.
 
-import streamtape { Recorder, RunStart }
+import streamtape { Options, Recorder, RunStart }
 import ../drive { Drive }
 import ../simulator { Mechanics, SimulatedDrive }
 import ./helpers { append_filled, append_some, listed, on_tape, readings, run_for, small }
@@ -24,8 +24,8 @@ fn move_unsafe(stopped: Recorder, edit next: Recorder, kept_readings: Int, kept_
   for run in runs[begun..] { _ = next.begin_run(run.name) }
 }
 
-fn resume_from(stopped: Recorder) {
-  var next = Recorder.resume()
+fn resume_from(stopped: Recorder, options: Options = Options {}) {
+  var next = Recorder.resume(options)
   move_unsafe(stopped, edit next, next.confirmed(), next.safe_runs())
   next.flush()
 }
@@ -59,6 +59,22 @@ test "nothing is moved twice, though readings and runs that weren't safe may be 
   resume_from(stray)
   expect listed() == [(1, "a", 0, 3), (2, "b", 3, 0), (3, "c", 3, 4), (4, "d", 7, 0)]
   expect on_tape() == readings(7)
+}
+
+test "what a power cut left in a full buffer keeps its runs when it's moved"
+    with Drive = SimulatedDrive(small) {
+  options = Options { buffer_blocks: 4 }
+  var stopped = Recorder.start(options)
+  for name in ["a", "b"] {
+    _ = stopped.begin_run(name)
+    append_some(edit stopped, 3)
+  }
+
+  Drive.cut_power_after(1s + each(0..8) * 8ms)
+  expect stopped.buffered_blocks() == 4 and stopped.flush() fails :power_lost
+  Drive.restart()
+  resume_from(stopped, options)
+  expect listed() == [(1, "a", 0, 3), (2, "b", 3, 3)] and on_tape() == readings(6)
 }
 
 test "what a full tape had no room for keeps its runs when it's moved to a new tape"

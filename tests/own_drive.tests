@@ -1,4 +1,4 @@
-// A drive such as a caller might write, from drive.stet and README.md alone.
+// A drive such as a caller might write, from drive.stet alone.
 
 import random
 import streamtape { CancelRefusal, Options, Recorder, Refusal }
