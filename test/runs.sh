@@ -5,5 +5,5 @@ set -e
 
 work=$(mktemp -d)
 trap 'rm -rf "$work"' EXIT
-stet build test/runs/main.stet -o "$work/runs"
+stet build tests/full_size_runs.stet -o "$work/runs"
 timeout 300 "$work/runs"

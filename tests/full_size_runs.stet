@@ -3,8 +3,8 @@
 // depend on the machine.
 
 import streamtape { NoSuchRun, Recorder, Refusal, Run }
-import ../../drive { Drive, DriveError }
-import ../../simulator { Faults, SimulatedDrive }
+import ../drive { Drive, DriveError }
+import ../simulator { Faults, SimulatedDrive }
 
 data Wrong { what: Text }
 
